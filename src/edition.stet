@@ -1,0 +1,16 @@
+// The editions on sale, from the lowest to the highest. Each includes those before it.
+const names: [Str; 2] = ["basic", "pro"]
+
+pub type Edition { rank: Int } where 0 <= rank < names.size
+
+Edition is Ordered
+
+pub Edition is Shown {
+  fn text(self) -> Text { names[@rank] }
+}
+
+pub Edition is FromText {
+  misfit = "isn't an edition"
+
+  fn read(text: Str) -> Edition? { Edition { rank: try names.find(text) } }
+}

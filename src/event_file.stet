@@ -1,0 +1,66 @@
+// Reads the developer's CSV file of billing events. One bad row refuses the whole file, since
+// skipping a row would silently give its customer the wrong verdict.
+import csv
+import error
+import time
+import ./days { Span }
+import ./edition { Edition }
+import ./history { Event, Fact, Payment }
+
+type Kind = | payment
+
+data Row {
+  id: Text,
+  customer: u64,
+  date: time.Date,
+  kind: Kind,
+  edition: Edition?,
+  through: time.Date?,
+}
+
+Row is csv.Csv
+
+data BadCell { column: Text, message: error.Sentence }
+
+fn missing(column: Str) -> BadCell { BadCell { column, message: "can't be empty" } }
+
+fn Row.required_edition(self) -> Edition { @edition else fail missing("edition") }
+
+fn Row.period(self) -> Span {
+  first = @date.day_number()
+  last = (@through else fail missing("through")).day_number()
+  if last < first {
+    fail BadCell { column: "through", message: "can't be before the date" }
+  }
+
+  Span { first, last }
+}
+
+fn Row.fact(self) -> Fact {
+  if @id.is_empty() { fail missing("id") }
+  match @kind {
+    :payment => :payment(Payment { days: @period(), edition: @required_edition(), id: @id })
+  }
+}
+
+pub fn parse(text: Str) -> List<Event> {
+  var reader = csv.named_reader(text, ','), events = List<Event>()
+  reader.rename_columns(name => name.trim())
+  for column in csv.column_names<Row>() {
+    if not reader.names.has(column) {
+      fail csv.RecordError { column, line: 1, message: "is missing from the header" }
+    }
+  }
+
+  while reader.next() {
+    if reader.row.all(cell => cell.is_blank()) { continue }
+    row = reader.decode<Row>(csv.RecordOptions { trim_cells: true })
+    fact = row.fact() catch cell {
+      fail csv.RecordError { column: cell.column, line: reader.line, message: cell.message }
+    }
+
+    events.push(Event { customer: row.customer, fact })
+  }
+
+  events
+}

@@ -1,0 +1,28 @@
+const header = "id,customer,date,kind,edition,through,months,refunds"
+
+// Returns the line and the column for which these rows are refused.
+fn fault(rows: Str) -> (Int, Text)? {
+  _ = parse("{header}\n{rows}") catch csv.RecordError(e) { return (e.line, e.column) }
+  none
+}
+
+test "a bad cell is refused by its line and column" {
+  expect fault(",1,2027-01-01,payment,pro,2027-01-31,,") == (2, "id")
+  expect fault("p,ann,2027-01-01,payment,pro,2027-01-31,,") == (2, "customer")
+  expect fault("p,1,2027-02-30,payment,pro,2027-03-31,,") == (2, "date")
+  expect fault("p,1,2027-01-01,barter,pro,2027-01-31,,") == (2, "kind")
+  expect fault("p,1,2027-01-01,payment,gold,2027-01-31,,") == (2, "edition")
+  expect fault("p,1,2027-01-01,payment,,2027-01-31,,") == (2, "edition")
+  expect fault("p,1,2027-01-01,payment,pro,,,") == (2, "through")
+  expect fault("p,1,2027-01-01,payment,pro,2026-12-31,,") == (2, "through")
+}
+
+test "spaces, blank rows and CR LF are allowed" {
+  expect parse("{header}\r\n\r\n,,,,,,,\r\np , 1, 2027-01-01, payment, pro, 2027-01-01, ,\r\n")
+    == parse("{header}\np,1,2027-01-01,payment,pro,2027-01-01,,")
+}
+
+test "a file needs its header, even if it has no events" {
+  expect parse(header).is_empty()
+  expect parse(each("", "\n", "p,1,2027-01-01,payment,pro,2027-01-31,,")) fails _
+}

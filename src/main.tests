@@ -1,0 +1,107 @@
+// These tests run the real main on a simulated network, disk and clock.
+import server/scenarios {
+  checkpoint, move_clock, run_command, send_sigterm, udp_connect_to, write_bytes,
+}
+
+with scenarios
+
+const events = """
+  id,customer,date,kind,edition,through,months,refunds
+  p1,1,2027-01-01,payment,pro,2027-01-31,,
+  p2,2,2027-01-01,payment,basic,2027-12-31,,
+
+  """
+
+// Starts the server, at noon on January 31, 2027.
+fn with_server(scenario: fn()) {
+  scenarios.run(
+    main,
+    settings: ["TOKEN=0123456789abcdef", "--listen", "127.0.0.1:8090", "--events", "events.csv"],
+    files: [("events.csv", events)],
+    () => {
+      noon = time.parse("2027-01-31T12:00:00Z") else panic("that's a time")
+      move_clock(noon - Moment.from_ms(checkpoint().at))
+      udp_connect_to("backend", 8090)
+      scenario()
+    },
+  )
+}
+
+fn send(request: [u8], client: Str = "backend") -> Text {
+  write_bytes(client, request, 1s).bytes().utf8_lossy()
+}
+
+fn ask(question: Str, client: Str = "backend") -> Text {
+  send("check 0123456789abcdef {question}", client)
+}
+
+test "a customer is let in through the last paid day, and not after it" {
+  with_server(() => {
+    expect ask("1 2026-12-01\n")
+      == "allow customer=1 release=2026-12-01 edition=pro reason=paid expires=2027-01-31\n"
+    move_clock(12h)
+    expect ask("1 2026-12-01")
+      == "deny customer=1 release=2026-12-01 edition=none reason=expired expires=none\n"
+  })
+}
+
+test "a stranger is denied" {
+  with_server(() => {
+    expect ask("3 2026-12-01")
+      == "deny customer=3 release=2026-12-01 edition=none reason=unknown_customer expires=none\n"
+  })
+}
+
+test "a bad check is told what's wrong, and nothing about the customer" {
+  with_server(() => {
+    expect send("check guess 1 2026-12-01") == "error bad_token\n"
+    expect send("check 1 2026-12-01") == "error bad_request\n"
+    expect ask("1 2026-12-01 more") == "error bad_request\n"
+    expect ask("-1 2026-12-01") == "error bad_customer\n"
+    expect ask("18446744073709551616 2026-12-01") == "error bad_customer\n"
+    expect ask("1 2026-02-30") == "error bad_release\n"
+  })
+}
+
+test "a datagram that isn't a check gets no reply" {
+  with_server(() => {
+    expect send("error bad_request\n") == ""
+    expect send([0, 255, 1]) == ""
+    expect ask("1 2026-12-01{" ".repeat(protocol.max_request_size)}") == ""
+    expect ask("1 2026-12-01").starts_with("allow ")
+  })
+}
+
+test "backends that ask at once each get their own answer" {
+  with_server(() => {
+    for i in 0..3 { udp_connect_to("backend-{i}", 8090) }
+    replies =
+      simulate(only: [], () => tasks.map_index(3, i => ask("{i} 2026-12-01", "backend-{i}")))
+    for i, edition in ["none", "pro", "basic"] {
+      expect replies[i].contains("customer={i} release=2026-12-01 edition={edition} ")
+    }
+  })
+}
+
+test "the server stops cleanly" {
+  with_server(() => {
+    since = checkpoint()
+    send_sigterm()
+    expect since.exit_codes() == [0]
+  })
+}
+
+test "the server won't start without a token and a good events file" {
+  files: [(Str, [u8]); 2] = [
+    ("good.csv", events),
+    ("bad.csv", "{events}p3,3,2027-01-01,payment,pro,,,\n"),
+  ]
+  scenarios.run(main, autostart: false, files: files, () => {
+    options = "--listen 127.0.0.1:8090 --events"
+    expect run_command("{options} good.csv").exit_code == 2
+    expect run_command("TOKEN=0123456789abcdef {options} missing.csv").exit_code == 2
+    bad = run_command("TOKEN=0123456789abcdef {options} bad.csv")
+    expect bad.exit_code == 2
+    expect bad.stderr.contains("line 4")
+  })
+}
