@@ -5,9 +5,14 @@ import error
 import time
 import ./days { Span }
 import ./edition { Edition }
-import ./history { Event, Fact, Payment }
+import ./history { Event, Fact, Payment, Trial, Upgrade }
 
-type Kind = | payment
+// Which of the optional columns each kind of event has.
+table Kind | has_through: Bool {
+  trial    | true
+  payment  | true
+  upgrade  | false
+}
 
 data Row {
   id: Text,
@@ -24,6 +29,10 @@ data BadCell { column: Text, message: error.Sentence }
 
 fn missing(column: Str) -> BadCell { BadCell { column, message: "can't be empty" } }
 
+fn unwanted(column: Str) -> BadCell {
+  BadCell { column, message: "must be empty for this kind of event" }
+}
+
 fn Row.required_edition(self) -> Edition { @edition else fail missing("edition") }
 
 fn Row.period(self) -> Span {
@@ -38,8 +47,12 @@ fn Row.period(self) -> Span {
 
 fn Row.fact(self) -> Fact {
   if @id.is_empty() { fail missing("id") }
+  if @through is not none and not @kind.has_through { fail unwanted("through") }
   match @kind {
+    :trial => :trial(Trial { days: @period(), edition: @required_edition() })
     :payment => :payment(Payment { days: @period(), edition: @required_edition(), id: @id })
+    :upgrade =>
+      :upgrade(Upgrade { date: @date.day_number(), edition: @required_edition(), id: @id })
   }
 }
 

@@ -15,6 +15,7 @@ test "a bad cell is refused by its line and column" {
   expect fault("p,1,2027-01-01,payment,,2027-01-31,,") == (2, "edition")
   expect fault("p,1,2027-01-01,payment,pro,,,") == (2, "through")
   expect fault("p,1,2027-01-01,payment,pro,2026-12-31,,") == (2, "through")
+  expect fault("u,1,2027-01-01,upgrade,pro,2027-01-31,,") == (2, "through")
 }
 
 test "spaces, blank rows and CR LF are allowed" {

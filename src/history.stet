@@ -1,17 +1,21 @@
 // The billing events, and all that is known of one customer.
-import ./days { Span }
+import ./days { Day, Span }
 import ./edition { Edition }
 
+pub data Trial { days: Span, edition: Edition }
 pub data Payment { days: Span, edition: Edition, id: Text }
+pub data Upgrade { date: Day, edition: Edition, id: Text }
 
-pub type Fact = payment(Payment)
+pub type Fact = trial(Trial) | payment(Payment) | upgrade(Upgrade)
 
 pub data Event { customer: u64, fact: Fact }
 
-pub data History { payments: List<Payment> }
+pub data History { trials: List<Trial>, payments: List<Payment>, upgrades: List<Upgrade> }
 
-pub fn History.of(events: [Event]) -> History {
+pub fn History.of(facts: [Fact]) -> History {
   History {
-    payments: events.filter_map(event => if event.fact is :payment(it) { it } else { none }),
+    trials: facts.filter_map(fact => if fact is :trial(it) { it } else { none }),
+    payments: facts.filter_map(fact => if fact is :payment(it) { it } else { none }),
+    upgrades: facts.filter_map(fact => if fact is :upgrade(it) { it } else { none }),
   }
 }

@@ -26,8 +26,8 @@ fn date(day: Day) -> time.Date { time.Date.from_day_number(day) }
 fn reply_line(question: Question, verdict: Verdict) -> Text {
   asked = "customer={question.customer} release={date(question.release)}"
   match verdict {
-    :allow(edition, through) =>
-      "allow {asked} edition={edition} reason=paid expires={date(through)}\n"
+    :allow(edition, basis, through) =>
+      "allow {asked} edition={edition} reason={basis} expires={date(through)}\n"
     :deny(denial) => "deny {asked} edition=none reason={denial} expires=none\n"
   }
 }

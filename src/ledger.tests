@@ -1,0 +1,50 @@
+// The billing rules, by example. Each history is written as rows of the events file.
+import time
+import ./event_file
+
+fn day(date: Str) -> Day {
+  (time.Date.parse(date) else panic("that's a date")).day_number()
+}
+
+// Returns customer 1's verdict in a few words.
+fn on(today: Str, rows: [Str], release: Str = "2025-06-01") -> Text {
+  file = "id,customer,date,kind,edition,through,months,refunds\n{rows.join("\n")}"
+  question = Question { customer: 1, release: day(release) }
+  match Ledger.of(event_file.parse(file)).verdict(question, day(today)) {
+    :allow(edition, basis, through) => "{edition} {basis} {time.Date.from_day_number(through)}"
+    :deny(denial) => "{denial}"
+  }
+}
+
+const january = "jan,1,2026-01-01,payment,basic,2026-01-31,,"
+const february = "feb,1,2026-02-01,payment,basic,2026-02-28,,"
+const march = "mar,1,2026-03-01,payment,basic,2026-03-31,,"
+const upgrade = "up,1,2026-01-10,upgrade,pro,,,"
+
+test "a payment covers both ends of its period, for its own customer" {
+  expect on("2025-12-31", [january]) == "not_started"
+  expect on(each("2026-01-01", "2026-01-31"), [january]) == "basic paid 2026-01-31"
+  expect on("2026-02-01", [january]) == "expired"
+  expect on("2026-01-01", [january.replace(",1,", ",2,")]) == "unknown_customer"
+}
+
+test "the expiry runs on through renewals, and stops at a gap" {
+  expect on("2026-01-05", [march, january, february]) == "basic paid 2026-03-31"
+  expect on("2026-01-05", [march, january]) == "basic paid 2026-01-31"
+}
+
+test "a trial gives its edition until it ends" {
+  trial = "t,1,2025-12-25,trial,pro,2026-01-07,,"
+  expect on("2026-01-07", [trial, january]) == "pro trial 2026-01-07"
+  expect on("2026-01-08", [trial, january]) == "basic paid 2026-01-31"
+  expect on("2026-01-08", [trial]) == "trial_ended"
+  expect on("2026-01-07", [trial.replace("pro", "basic"), january]) == "basic paid 2026-01-31"
+}
+
+test "an upgrade raises the rest of the paid period that it falls in" {
+  rows = [upgrade, january, february]
+  expect on("2026-01-09", rows) == "basic paid 2026-02-28"
+  expect on("2026-01-10", rows) == "pro upgraded 2026-01-31"
+  expect on("2026-02-01", rows) == "basic paid 2026-02-28"
+  expect on("2026-01-10", [upgrade]) == "not_started"
+}
