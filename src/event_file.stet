@@ -5,13 +5,14 @@ import error
 import time
 import ./days { Span }
 import ./edition { Edition }
-import ./history { Event, Fact, Payment, Trial, Upgrade }
+import ./history { Event, Fact, Payment, Refund, Trial, Upgrade }
 
 // Which of the optional columns each kind of event has.
-table Kind | has_through: Bool {
-  trial    | true
-  payment  | true
-  upgrade  | false
+table Kind | has_edition: Bool | has_through: Bool {
+  trial    | true              | true
+  payment  | true              | true
+  upgrade  | true              | false
+  refund   | false             | false
 }
 
 data Row {
@@ -21,6 +22,7 @@ data Row {
   kind: Kind,
   edition: Edition?,
   through: time.Date?,
+  refunds: Text?,
 }
 
 Row is csv.Csv
@@ -45,14 +47,22 @@ fn Row.period(self) -> Span {
   Span { first, last }
 }
 
+// A cell that would be ignored is probably a mistake, such as a refund meant to be partial.
+fn Row.refuse_unwanted_cells(self) {
+  if @edition is not none and not @kind.has_edition { fail unwanted("edition") }
+  if @through is not none and not @kind.has_through { fail unwanted("through") }
+  if @refunds is not none and @kind is not :refund { fail unwanted("refunds") }
+}
+
 fn Row.fact(self) -> Fact {
   if @id.is_empty() { fail missing("id") }
-  if @through is not none and not @kind.has_through { fail unwanted("through") }
+  @refuse_unwanted_cells()
+  date = @date.day_number()
   match @kind {
     :trial => :trial(Trial { days: @period(), edition: @required_edition() })
     :payment => :payment(Payment { days: @period(), edition: @required_edition(), id: @id })
-    :upgrade =>
-      :upgrade(Upgrade { date: @date.day_number(), edition: @required_edition(), id: @id })
+    :upgrade => :upgrade(Upgrade { date, edition: @required_edition(), id: @id })
+    :refund => :refund(Refund { date, charge: @refunds else fail missing("refunds") })
   }
 }
 

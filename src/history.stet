@@ -5,17 +5,24 @@ import ./edition { Edition }
 pub data Trial { days: Span, edition: Edition }
 pub data Payment { days: Span, edition: Edition, id: Text }
 pub data Upgrade { date: Day, edition: Edition, id: Text }
+pub data Refund { date: Day, charge: Text }  // `charge` is the id of a payment or an upgrade.
 
-pub type Fact = trial(Trial) | payment(Payment) | upgrade(Upgrade)
+pub type Fact = trial(Trial) | payment(Payment) | upgrade(Upgrade) | refund(Refund)
 
 pub data Event { customer: u64, fact: Fact }
 
-pub data History { trials: List<Trial>, payments: List<Payment>, upgrades: List<Upgrade> }
+pub data History {
+  trials: List<Trial>,
+  payments: List<Payment>,
+  upgrades: List<Upgrade>,
+  refunds: List<Refund>,
+}
 
 pub fn History.of(facts: [Fact]) -> History {
   History {
     trials: facts.filter_map(fact => if fact is :trial(it) { it } else { none }),
     payments: facts.filter_map(fact => if fact is :payment(it) { it } else { none }),
     upgrades: facts.filter_map(fact => if fact is :upgrade(it) { it } else { none }),
+    refunds: facts.filter_map(fact => if fact is :refund(it) { it } else { none }),
   }
 }

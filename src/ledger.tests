@@ -48,3 +48,32 @@ test "an upgrade raises the rest of the paid period that it falls in" {
   expect on("2026-02-01", rows) == "basic paid 2026-02-28"
   expect on("2026-01-10", [upgrade]) == "not_started"
 }
+
+fn refund(charge: Str, date: Str) -> Text { "refund-{charge},1,{date},refund,,,,{charge}" }
+
+test "a refund removes its payment's days, and leaves those on either side" {
+  rows: List<Str> = [refund("feb", "2026-01-20"), january, february, march]
+  expect on("2026-01-31", rows) == "basic paid 2026-01-31"
+  expect on(each("2026-02-01", "2026-02-28"), rows) == "refunded"
+  expect on("2026-03-01", rows) == "basic paid 2026-03-31"
+  expect on("2026-04-01", rows) == "expired"
+}
+
+test "refunding either half of a double charge leaves the month" {
+  rows: List<Str> = [
+    january,
+    january.replace("jan", "again"),
+    refund(each("jan", "again"), "2026-01-02"),
+  ]
+  expect on("2026-01-15", rows) == "basic paid 2026-01-31"
+}
+
+test "refunding an upgrade leaves its payment, but refunding the payment leaves nothing" {
+  expect on("2026-01-15", [january, upgrade, refund("up", "2026-01-12")]) == "basic paid 2026-01-31"
+  expect on("2026-01-15", [january, upgrade, refund("jan", "2026-01-12")]) == "refunded"
+}
+
+test "a refund of an unknown payment, or of another customer's, removes nothing" {
+  expect on("2026-01-15", [january, refund("feb", "2026-01-12")]) == "basic paid 2026-01-31"
+  expect on("2026-01-15", [january, "r,2,2026-01-12,refund,,,,jan"]) == "basic paid 2026-01-31"
+}

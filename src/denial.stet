@@ -1,0 +1,33 @@
+// Explains why a customer has no edition today. Nothing here decides who gets in.
+import ./days { Day }
+import ./history { History }
+import ./replay { Grant }
+
+// If two things ended on the same day, the reason listed later is given.
+pub type Denial = unknown_customer | not_started | trial_ended | expired | refunded
+
+data Ending { day: Day, reason: Denial }
+
+fn natural_ending(grant: Grant) -> Ending {
+  reason: Denial = match grant.basis {
+    :trial => :trial_ended
+    :paid | :upgraded => :expired
+  }
+
+  Ending { day: grant.days.last, reason }
+}
+
+fn refund_endings(history: History) -> List<Ending> {
+  replay.purchases(history.payments, history.upgrades).filter_map(purchase => {
+    refund = try history.refunds.first_where(refund => purchase.is_undone_by(refund))
+    period = purchase.grant.days
+    Ending { day: refund.date.clamp(period.first, period.last), reason: :refunded }
+  })
+}
+
+// The reason comes from whatever ended last.
+pub fn explain(history: History, grants: [Grant], today: Day) -> Denial {
+  ended = grants.filter(grant => grant.days.last < today)
+  endings = ended.map(grant => natural_ending(grant)) + refund_endings(history)
+  endings.max_by(ending => (ending.day, Int(ending.reason)))?.reason else :not_started
+}
