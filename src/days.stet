@@ -3,6 +3,8 @@ import time
 
 pub type Day = time.DayNumber
 
+pub const end_of_calendar: Day = 2_932_896  // 9999-12-31
+
 // A run of days, which includes both of its ends.
 pub data Span { first: Day, last: Day } where first <= last
 

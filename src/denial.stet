@@ -4,12 +4,20 @@ import ./history { History }
 import ./replay { Grant }
 
 // If two things ended on the same day, the reason listed later is given.
-pub type Denial = unknown_customer | not_started | trial_ended | expired | refunded
+pub type Denial =
+  | unknown_customer
+  | not_started
+  | trial_ended
+  | expired
+  | payment_failed
+  | canceled
+  | refunded
 
 data Ending { day: Day, reason: Denial }
 
 fn natural_ending(grant: Grant) -> Ending {
   reason: Denial = match grant.basis {
+    :grace => :payment_failed
     :trial => :trial_ended
     :paid | :upgraded => :expired
   }
@@ -25,9 +33,21 @@ fn refund_endings(history: History) -> List<Ending> {
   })
 }
 
+// Whether the customer has canceled since their latest paid period began.
+fn has_canceled(cancels: [Day], ended: [Grant], today: Day) -> Bool {
+  cancel = cancels.filter(day => day <= today).max() else return false
+  ended.all(grant => not grant.is_paid() or grant.days.first <= cancel)
+}
+
 // The reason comes from whatever ended last.
 pub fn explain(history: History, grants: [Grant], today: Day) -> Denial {
   ended = grants.filter(grant => grant.days.last < today)
   endings = ended.map(grant => natural_ending(grant)) + refund_endings(history)
-  endings.max_by(ending => (ending.day, Int(ending.reason)))?.reason else :not_started
+  latest = endings.max_by(ending => (ending.day, Int(ending.reason))) else return :not_started
+  was_not_renewed = latest.reason is :expired | :payment_failed
+  if was_not_renewed and has_canceled(history.cancels, ended, today) {
+    :canceled
+  } else {
+    latest.reason
+  }
 }

@@ -8,11 +8,13 @@ import ./edition { Edition }
 import ./history { Event, Fact, Payment, Refund, Trial, Upgrade }
 
 // Which of the optional columns each kind of event has.
-table Kind | has_edition: Bool | has_through: Bool {
-  trial    | true              | true
-  payment  | true              | true
-  upgrade  | true              | false
-  refund   | false             | false
+table Kind       | has_edition: Bool | has_through: Bool {
+  trial          | true              | true
+  payment        | true              | true
+  upgrade        | true              | false
+  refund         | false             | false
+  failed_payment | false             | false
+  cancel         | false             | false
 }
 
 data Row {
@@ -63,6 +65,8 @@ fn Row.fact(self) -> Fact {
     :payment => :payment(Payment { days: @period(), edition: @required_edition(), id: @id })
     :upgrade => :upgrade(Upgrade { date, edition: @required_edition(), id: @id })
     :refund => :refund(Refund { date, charge: @refunds else fail missing("refunds") })
+    :failed_payment => :failed_payment(date)
+    :cancel => :cancel(date)
   }
 }
 

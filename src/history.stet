@@ -7,7 +7,13 @@ pub data Payment { days: Span, edition: Edition, id: Text }
 pub data Upgrade { date: Day, edition: Edition, id: Text }
 pub data Refund { date: Day, charge: Text }  // `charge` is the id of a payment or an upgrade.
 
-pub type Fact = trial(Trial) | payment(Payment) | upgrade(Upgrade) | refund(Refund)
+pub type Fact =
+  | trial(Trial)
+  | payment(Payment)
+  | upgrade(Upgrade)
+  | refund(Refund)
+  | failed_payment(Day)
+  | cancel(Day)
 
 pub data Event { customer: u64, fact: Fact }
 
@@ -16,6 +22,8 @@ pub data History {
   payments: List<Payment>,
   upgrades: List<Upgrade>,
   refunds: List<Refund>,
+  failures: List<Day>,
+  cancels: List<Day>,
 }
 
 pub fn History.of(facts: [Fact]) -> History {
@@ -24,5 +32,7 @@ pub fn History.of(facts: [Fact]) -> History {
     payments: facts.filter_map(fact => if fact is :payment(it) { it } else { none }),
     upgrades: facts.filter_map(fact => if fact is :upgrade(it) { it } else { none }),
     refunds: facts.filter_map(fact => if fact is :refund(it) { it } else { none }),
+    failures: facts.filter_map(fact => if fact is :failed_payment(it) { it } else { none }),
+    cancels: facts.filter_map(fact => if fact is :cancel(it) { it } else { none }),
   }
 }

@@ -77,3 +77,49 @@ test "a refund of an unknown payment, or of another customer's, removes nothing"
   expect on("2026-01-15", [january, refund("feb", "2026-01-12")]) == "basic paid 2026-01-31"
   expect on("2026-01-15", [january, "r,2,2026-01-12,refund,,,,jan"]) == "basic paid 2026-01-31"
 }
+
+fn failure(date: Str) -> Text { "failure-{date},1,{date},failed_payment,,,," }
+
+fn cancel(date: Str) -> Text { "cancel-{date},1,{date},cancel,,,," }
+
+test "a failed renewal earns 14 days, however often it's retried" {
+  rows: List<Str> = [january, failure("2026-02-01"), failure("2026-02-08"), failure("2026-02-15")]
+  expect on("2026-01-31", rows) == "basic paid 2026-02-14"
+  expect on(each("2026-02-01", "2026-02-14"), rows) == "basic grace 2026-02-14"
+  expect on("2026-02-15", rows) == "payment_failed"
+  expect on("2026-02-10", rows + [february]) == "basic paid 2026-02-28"
+}
+
+test "a failure counts as a renewal from a period's last week until its grace would end" {
+  expect on("2026-02-14", [january, failure(each("2026-01-25", "2026-02-14"))])
+    == "basic grace 2026-02-14"
+  expect on("2026-02-14", [january, failure(each("2026-01-24", "2026-02-15"))]) == "expired"
+}
+
+test "a failure earns nothing for someone who wasn't paying" {
+  failed = failure("2026-02-01")
+  expect on("2026-02-01", [failed]) == "not_started"
+  expect on("2026-02-01", [january.replace("payment", "trial"), failed]) == "trial_ended"
+  expect on("2026-02-01", [january, refund("jan", "2026-01-20"), failed]) == "refunded"
+}
+
+test "grace keeps the upgraded edition, and outlasts a later refund" {
+  rows: List<Str> = [january, upgrade, failure("2026-02-01"), refund("jan", "2026-02-02")]
+  expect on("2026-02-03", rows) == "pro grace 2026-02-14"
+}
+
+test "canceling keeps the paid days, and ends only grace" {
+  rows: List<Str> = [january, cancel(each("2026-01-01", "2026-01-31")), failure("2026-02-01")]
+  expect on("2026-01-31", rows) == "basic paid 2026-01-31"
+  expect on("2026-02-01", rows) == "canceled"
+
+  in_grace: List<Str> = [january, failure("2026-02-01"), cancel("2026-02-05")]
+  expect on("2026-02-04", in_grace) == "basic grace 2026-02-04"
+  expect on("2026-02-05", in_grace) == "canceled"
+}
+
+test "paying again undoes a cancellation" {
+  rows: List<Str> = [january, cancel("2026-01-20"), march, failure("2026-04-01")]
+  expect on("2026-04-01", rows) == "basic grace 2026-04-14"
+  expect on("2026-04-15", rows) == "payment_failed"
+}

@@ -3,10 +3,15 @@ import ./days { Day, Span }
 import ./edition { Edition }
 import ./history { History, Payment, Refund, Upgrade }
 
+const grace_days = 14
+const early_renewal_days = 7  // how long before a period ends its renewal may be tried
+
 // Why a grant was made. If two give the same edition on a day, the one listed later is reported.
-pub type Basis = trial | paid | upgraded
+pub type Basis = grace | trial | paid | upgraded
 
 pub data Grant { days: Span, edition: Edition, basis: Basis }
+
+pub fn Grant.is_paid(self) -> Bool { @basis is :paid | :upgraded }
 
 // What one charge bought. `charge` is its id, and `payment` is the id of the payment for those
 // days, which differs only for an upgrade.
@@ -36,18 +41,50 @@ pub fn purchases(payments: [Payment], upgrades: [Upgrade]) -> List<Purchase> {
   bought
 }
 
-fn unrefunded(bought: [Purchase], refunds: [Refund]) -> List<Grant> {
-  refunded = Set.of(refunds.map(refund => refund.charge))
+// Returns the purchases that no refund had undone by the end of this day.
+fn unrefunded(bought: [Purchase], refunds: [Refund], as_of: Day) -> List<Grant> {
+  refunded = Set.of(refunds.filter(refund => refund.date <= as_of).map(refund => refund.charge))
   bought
     .filter(purchase => not refunded.has(purchase.charge) and not refunded.has(purchase.payment))
     .map(purchase => purchase.grant)
+}
+
+// Whether a payment that failed on this day was an attempt to renew this period.
+fn is_renewal_of(period: Span, failure: Day) -> Bool {
+  failure > period.first and period.last - early_renewal_days < failure <= period.last + grace_days
+}
+
+// Grace is counted from the end of the paid period and not from a failure, so that retries can't
+// stretch it. It stops on the day that the customer cancels.
+fn grace_after(period: Span, cancels: [Day]) -> Span? {
+  var last = min(period.last + grace_days, days.end_of_calendar)
+  for cancel in cancels {
+    if cancel >= period.first { last = min(last, cancel - 1) }
+  }
+
+  if period.last < last { Span { first: period.last + 1, last } } else { none }
+}
+
+// A failure earns grace only for a renewal, or a bad card would be a way to get free time.
+fn grace(bought: [Purchase], refunds: [Refund], failures: [Day], cancels: [Day]) -> List<Grant> {
+  var earned = List<Grant>()
+  for failure in failures {
+    for paid in unrefunded(bought, refunds, as_of: failure) {
+      if is_renewal_of(paid.days, failure) and grace_after(paid.days, cancels) is some(span) {
+        earned.push(Grant { days: span, edition: paid.edition, basis: :grace })
+      }
+    }
+  }
+
+  earned
 }
 
 pub fn grants(history: History) -> List<Grant> {
   trials =
     history.trials.map(trial => Grant { days: trial.days, edition: trial.edition, basis: :trial })
   bought = purchases(history.payments, history.upgrades)
-  trials + unrefunded(bought, history.refunds)
+  paid = unrefunded(bought, history.refunds, as_of: days.end_of_calendar)
+  trials + paid + grace(bought, history.refunds, history.failures, history.cancels)
 }
 
 // Returns the unbroken runs of days on which the grants give this edition or a higher one.
