@@ -29,6 +29,9 @@ data Row {
 
 Row is csv.Csv
 
+// Where an id was first seen, in the file and among the events.
+data Sighting { line: Size, index: Size }
+
 data BadCell { column: Text, message: error.Sentence }
 
 fn missing(column: Str) -> BadCell { BadCell { column, message: "can't be empty" } }
@@ -70,8 +73,8 @@ fn Row.fact(self) -> Fact {
   }
 }
 
-pub fn parse(text: Str) -> List<Event> {
-  var reader = csv.named_reader(text, ','), events = List<Event>()
+fn read_header(text: Str) -> csv.Reader {
+  var reader = csv.named_reader(text, ',')
   reader.rename_columns(name => name.trim())
   for column in csv.column_names<Row>() {
     if not reader.names.has(column) {
@@ -79,14 +82,30 @@ pub fn parse(text: Str) -> List<Event> {
     }
   }
 
+  reader
+}
+
+// A row may be repeated. But two different rows of one customer can't share an id, since only their
+// order could say which to believe.
+pub fn parse(text: Str) -> List<Event> {
+  var reader = read_header(text), events = List<Event>(), seen = Map<(u64, Text), Sighting>()
   while reader.next() {
     if reader.row.all(cell => cell.is_blank()) { continue }
+    line = reader.line
     row = reader.decode<Row>(csv.RecordOptions { trim_cells: true })
     fact = row.fact() catch cell {
-      fail csv.RecordError { column: cell.column, line: reader.line, message: cell.message }
+      fail csv.RecordError { column: cell.column, line, message: cell.message }
     }
 
+    first = seen.get_or_insert((row.customer, row.id), Sighting { line, index: events.size })
     events.push(Event { customer: row.customer, fact })
+    if events[first.index].fact != fact {
+      fail csv.RecordError {
+        column: "id",
+        line,
+        message: "names a different event on line {first.line}",
+      }
+    }
   }
 
   events

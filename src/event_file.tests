@@ -27,3 +27,11 @@ test "a file needs its header, even if it has no events" {
   expect parse(header).is_empty()
   expect parse(each("", "\n", "p,1,2027-01-01,payment,pro,2027-01-31,,")) fails _
 }
+
+test "a row may be repeated, but not contradicted" {
+  basic = "p,1,2027-01-01,payment,basic,2027-01-31,,\n"
+  pro = basic.replace("basic", "pro")
+  expect fault(basic + basic) is none
+  expect fault(each(basic + pro, pro + basic)) == (3, "id")
+  expect fault(basic + pro.replace(",1,", ",2,")) is none
+}

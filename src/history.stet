@@ -7,6 +7,11 @@ pub data Payment { days: Span, edition: Edition, id: Text }
 pub data Upgrade { date: Day, edition: Edition, id: Text }
 pub data Refund { date: Day, charge: Text }  // `charge` is the id of a payment or an upgrade.
 
+Trial is Ordered
+Payment is Ordered
+Upgrade is Ordered
+Refund is Ordered
+
 pub type Fact =
   | trial(Trial)
   | payment(Payment)
@@ -17,6 +22,7 @@ pub type Fact =
 
 pub data Event { customer: u64, fact: Fact }
 
+// Each list is sorted and has no repeats, so nothing is left of how the events arrived.
 pub data History {
   trials: List<Trial>,
   payments: List<Payment>,
@@ -26,13 +32,23 @@ pub data History {
   cancels: List<Day>,
 }
 
+fn in_order<T: Copy + Ordered>(items: [T]) -> List<T> {
+  var ordered = items.sorted()
+  ordered.dedup()
+  ordered
+}
+
 pub fn History.of(facts: [Fact]) -> History {
   History {
-    trials: facts.filter_map(fact => if fact is :trial(it) { it } else { none }),
-    payments: facts.filter_map(fact => if fact is :payment(it) { it } else { none }),
-    upgrades: facts.filter_map(fact => if fact is :upgrade(it) { it } else { none }),
-    refunds: facts.filter_map(fact => if fact is :refund(it) { it } else { none }),
-    failures: facts.filter_map(fact => if fact is :failed_payment(it) { it } else { none }),
-    cancels: facts.filter_map(fact => if fact is :cancel(it) { it } else { none }),
+    trials: in_order(facts.filter_map(fact => if fact is :trial(it) { it } else { none })),
+    payments: in_order(facts.filter_map(fact => if fact is :payment(it) { it } else { none })),
+    upgrades: in_order(facts.filter_map(fact => if fact is :upgrade(it) { it } else { none })),
+    refunds: in_order(facts.filter_map(fact => if fact is :refund(it) { it } else { none })),
+    failures: in_order(facts.filter_map(fact => if fact is :failed_payment(it) {
+      it
+    } else {
+      none
+    })),
+    cancels: in_order(facts.filter_map(fact => if fact is :cancel(it) { it } else { none })),
   }
 }

@@ -1,4 +1,5 @@
 // The billing rules, by example. Each history is written as rows of the events file.
+import random
 import time
 import ./event_file
 
@@ -122,4 +123,21 @@ test "paying again undoes a cancellation" {
   rows: List<Str> = [january, cancel("2026-01-20"), march, failure("2026-04-01")]
   expect on("2026-04-01", rows) == "basic grace 2026-04-14"
   expect on("2026-04-15", rows) == "payment_failed"
+}
+
+test "shuffling and repeating the rows changes no verdict" (seed: u64) {
+  rows: List<Str> = [
+    january,
+    february,
+    march,
+    upgrade,
+    refund("feb", "2026-02-03"),
+    failure("2026-04-01"),
+    cancel("2026-04-05"),
+  ]
+  var rng = random.new(seed), mixed = rows + rows[rng.below(rows.size)..]
+  rng.shuffle(edit mixed)
+  for today in ["2026-01-15", "2026-02-15", "2026-03-15", "2026-04-02", "2026-04-05"] {
+    expect on(today, mixed) == on(today, rows)
+  }
 }
