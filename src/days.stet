@@ -12,6 +12,8 @@ Span is Ordered
 
 pub fn Span.has(self, day: Int) -> Bool { @first <= day <= @last }
 
+pub fn Span.size(self) -> Size { @last - @first + 1 }
+
 // Returns the same days as unbroken runs, in order and with a gap after each.
 pub fn merge(spans: [Span]) -> List<Span> {
   var runs = List<Span>()
@@ -24,4 +26,25 @@ pub fn merge(spans: [Span]) -> List<Span> {
   }
 
   runs
+}
+
+// Returns the first `count` days, starting at `from`, that aren't taken. There are fewer only if
+// the calendar runs out.
+pub fn first_free(count: Size, from: Day, taken: [Span]) -> List<Span> {
+  var free = List<Span>(), next: Int = from, left: Int = count
+  for run in merge(taken) {
+    if next < run.first and left > 0 {
+      gap = Span { first: next, last: min(next + left, run.first) - 1 }
+      free.push(gap)
+      left -= gap.size()
+    }
+
+    next = max(next, run.last + 1)
+  }
+
+  if next <= end_of_calendar and left > 0 {
+    free.push(Span { first: next, last: min(next + left - 1, end_of_calendar) })
+  }
+
+  free
 }

@@ -8,6 +8,7 @@ pub type Denial =
   | unknown_customer
   | not_started
   | trial_ended
+  | gift_ended
   | expired
   | payment_failed
   | canceled
@@ -19,6 +20,7 @@ fn natural_ending(grant: Grant) -> Ending {
   reason: Denial = match grant.basis {
     :grace => :payment_failed
     :trial => :trial_ended
+    :gift => :gift_ended
     :paid | :upgraded => :expired
   }
 

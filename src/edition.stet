@@ -1,7 +1,7 @@
 // The editions on sale, from the lowest to the highest. Each includes those before it.
 const names: [Str; 2] = ["basic", "pro"]
 
-pub type Edition { rank: Int } where 0 <= rank < names.size
+pub type Edition { pub readonly rank: Int } where 0 <= rank < names.size
 
 Edition is Ordered
 

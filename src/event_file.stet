@@ -5,13 +5,14 @@ import error
 import time
 import ./days { Span }
 import ./edition { Edition }
-import ./history { Event, Fact, Payment, Refund, Trial, Upgrade }
+import ./history { Event, Fact, Gift, Payment, Refund, Trial, Upgrade }
 
 // Which of the optional columns each kind of event has.
 table Kind       | has_edition: Bool | has_through: Bool {
   trial          | true              | true
   payment        | true              | true
   upgrade        | true              | false
+  gift           | true              | false
   refund         | false             | false
   failed_payment | false             | false
   cancel         | false             | false
@@ -24,6 +25,7 @@ data Row {
   kind: Kind,
   edition: Edition?,
   through: time.Date?,
+  months: Int?,
   refunds: Text?,
 }
 
@@ -52,10 +54,23 @@ fn Row.period(self) -> Span {
   Span { first, last }
 }
 
+// A gift's months are counted on the calendar from its date, whenever its days come to be used.
+fn Row.gifted_days(self) -> Size {
+  months = @months else fail missing("months")
+  if months < 1 {
+    fail BadCell { column: "months", message: "must be at least 1" }
+  }
+
+  end = @date.plus_months(months)
+    else fail BadCell { column: "months", message: "runs past the year 9999" }
+  time.days_between(@date, end)
+}
+
 // A cell that would be ignored is probably a mistake, such as a refund meant to be partial.
 fn Row.refuse_unwanted_cells(self) {
   if @edition is not none and not @kind.has_edition { fail unwanted("edition") }
   if @through is not none and not @kind.has_through { fail unwanted("through") }
+  if @months is not none and @kind is not :gift { fail unwanted("months") }
   if @refunds is not none and @kind is not :refund { fail unwanted("refunds") }
 }
 
@@ -67,6 +82,7 @@ fn Row.fact(self) -> Fact {
     :trial => :trial(Trial { days: @period(), edition: @required_edition() })
     :payment => :payment(Payment { days: @period(), edition: @required_edition(), id: @id })
     :upgrade => :upgrade(Upgrade { date, edition: @required_edition(), id: @id })
+    :gift => :gift(Gift { date, edition: @required_edition(), day_count: @gifted_days(), id: @id })
     :refund => :refund(Refund { date, charge: @refunds else fail missing("refunds") })
     :failed_payment => :failed_payment(date)
     :cancel => :cancel(date)

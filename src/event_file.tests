@@ -16,6 +16,12 @@ test "a bad cell is refused by its line and column" {
   expect fault("p,1,2027-01-01,payment,pro,,,") == (2, "through")
   expect fault("p,1,2027-01-01,payment,pro,2026-12-31,,") == (2, "through")
   expect fault("u,1,2027-01-01,upgrade,pro,2027-01-31,,") == (2, "through")
+  expect fault("g,1,2027-01-01,gift,pro,,{each("", "0", "-1", "9223372036854775807")},")
+    == (2, "months")
+  expect fault("p,1,2027-01-01,payment,pro,2027-01-31,1,") == (2, "months")
+  expect fault("r,1,2027-01-01,refund,,,,") == (2, "refunds")
+  expect fault("c,1,2027-01-01,cancel,,,,p") == (2, "refunds")
+  expect fault("c,1,2027-01-01,cancel,pro,,,") == (2, "edition")
 }
 
 test "spaces, blank rows and CR LF are allowed" {

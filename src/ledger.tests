@@ -125,12 +125,42 @@ test "paying again undoes a cancellation" {
   expect on("2026-04-15", rows) == "payment_failed"
 }
 
+const gift = "g,1,2026-01-10,gift,basic,,1,"  // 31 days
+
+test "a gift starts at once for a customer who has less" {
+  expect on("2026-01-10", [gift]) == "basic gift 2026-02-09"
+  expect on("2026-02-10", [gift]) == "gift_ended"
+  expect on("2026-01-10", [gift.replace("basic", "pro"), january]) == "pro gift 2026-02-09"
+}
+
+test "a gift waits behind paid time, and fills the gaps in it" {
+  expect on("2026-01-10", [gift, january]) == "basic paid 2026-03-03"
+  expect on("2026-02-01", [gift, january, march]) == "basic gift 2026-04-03"
+}
+
+test "two gifts add up, but one that's repeated doesn't" {
+  expect on("2026-01-10", [gift, gift.replace("g,", "h,")]) == "basic gift 2026-03-12"
+  expect on("2026-01-10", [gift, "h,1,2026-01-20,gift,pro,,1,"]) == "basic gift 2026-03-12"
+  expect on("2026-01-10", [gift, gift]) == "basic gift 2026-02-09"
+}
+
+test "a refund doesn't move an earlier gift, and a later gift doesn't wait for refunded days" {
+  expect on("2026-03-03", [january, gift, refund("jan", "2026-01-11")]) == "basic gift 2026-03-03"
+  expect on("2026-01-10", [january, gift, refund("jan", "2026-01-10")]) == "basic gift 2026-02-09"
+}
+
+test "a payment to the end of the calendar leaves no room for a gift or for grace" {
+  rows: List<Str> = ["life,1,2026-01-01,payment,pro,9999-12-31,,", gift, failure("9999-12-31")]
+  expect on("2026-01-10", rows) == "pro paid 9999-12-31"
+}
+
 test "shuffling and repeating the rows changes no verdict" (seed: u64) {
   rows: List<Str> = [
     january,
     february,
     march,
     upgrade,
+    gift,
     refund("feb", "2026-02-03"),
     failure("2026-04-01"),
     cancel("2026-04-05"),

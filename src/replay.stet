@@ -1,17 +1,22 @@
 // Replays a history into grants, each of which lets the customer use an edition on some days.
 import ./days { Day, Span }
 import ./edition { Edition }
-import ./history { History, Payment, Refund, Upgrade }
+import ./history { Gift, History, Payment, Refund, Upgrade }
 
 const grace_days = 14
 const early_renewal_days = 7  // how long before a period ends its renewal may be tried
 
 // Why a grant was made. If two give the same edition on a day, the one listed later is reported.
-pub type Basis = grace | trial | paid | upgraded
+pub type Basis = grace | trial | gift | paid | upgraded
 
 pub data Grant { days: Span, edition: Edition, basis: Basis }
 
 pub fn Grant.is_paid(self) -> Bool { @basis is :paid | :upgraded }
+
+// Returns the days on which the grants give this edition or a higher one.
+pub fn days_with(granted: [Grant], edition: Edition) -> List<Span> {
+  granted.filter(grant => grant.edition >= edition).map(grant => grant.days)
+}
 
 // What one charge bought. `charge` is its id, and `payment` is the id of the payment for those
 // days, which differs only for an upgrade.
@@ -79,15 +84,26 @@ fn grace(bought: [Purchase], refunds: [Refund], failures: [Day], cancels: [Day])
   earned
 }
 
+// A gift is spent only on days when the customer would otherwise have less, so it waits behind
+// trials, paid time and other gifts. Higher editions go first, or they'd cover up a lower one's
+// days. A refund made after the gift doesn't move it, since that would take away days it never
+// bought.
+fn gifted(gifts: [Gift], trials: [Grant], bought: [Purchase], refunds: [Refund]) -> List<Grant> {
+  var given = List<Grant>()
+  for gift in gifts.sorted_by(gift => -gift.edition.rank) {
+    others = trials + unrefunded(bought, refunds, as_of: gift.date) + given
+    free = days.first_free(gift.day_count, from: gift.date, taken: days_with(others, gift.edition))
+    given.append(free.map(span => Grant { days: span, edition: gift.edition, basis: :gift }))
+  }
+
+  given
+}
+
 pub fn grants(history: History) -> List<Grant> {
   trials =
     history.trials.map(trial => Grant { days: trial.days, edition: trial.edition, basis: :trial })
   bought = purchases(history.payments, history.upgrades)
   paid = unrefunded(bought, history.refunds, as_of: days.end_of_calendar)
-  trials + paid + grace(bought, history.refunds, history.failures, history.cancels)
-}
-
-// Returns the unbroken runs of days on which the grants give this edition or a higher one.
-pub fn runs(granted: [Grant], edition: Edition) -> List<Span> {
-  days.merge(granted.filter(grant => grant.edition >= edition).map(grant => grant.days))
+  gifts = gifted(history.gifts, trials, bought, history.refunds)
+  trials + paid + gifts + grace(bought, history.refunds, history.failures, history.cancels)
 }

@@ -10,7 +10,7 @@ pub type Verdict = allow(edition: Edition, basis: Basis, through: Day) | deny(De
 // Returns the last day before the customer would have less than this edition, which they have
 // today.
 fn expiry(grants: [Grant], edition: Edition, today: Day) -> Day {
-  runs = replay.runs(grants, edition)
+  runs = days.merge(replay.days_with(grants, edition))
   run = runs.first_where(run => run.has(today)) else panic("a grant covers today")
   run.last
 }
