@@ -3,7 +3,8 @@ import time
 
 pub type Day = time.DayNumber
 
-pub const end_of_calendar: Day = 2_932_896  // 9999-12-31
+pub const start_of_calendar: Day = -719_528  // 0000-01-01
+pub const end_of_calendar: Day = 2_932_896   // 9999-12-31
 
 // A run of days, which includes both of its ends.
 pub data Span { first: Day, last: Day } where first <= last
@@ -28,10 +29,10 @@ pub fn merge(spans: [Span]) -> List<Span> {
   runs
 }
 
-// Returns the first `count` days, starting at `from`, that aren't taken. There are fewer only if
+// Returns the first `wanted` days, starting at `from`, that aren't taken. There are fewer only if
 // the calendar runs out.
-pub fn first_free(count: Size, from: Day, taken: [Span]) -> List<Span> {
-  var free = List<Span>(), next: Int = from, left: Int = count
+pub fn first_free(wanted: Size, from: Day, taken: [Span]) -> List<Span> {
+  var free = List<Span>(), next: Int = from, left: Int = wanted
   for run in merge(taken) {
     if next < run.first and left > 0 {
       gap = Span { first: next, last: min(next + left, run.first) - 1 }
@@ -48,3 +49,13 @@ pub fn first_free(count: Size, from: Day, taken: [Span]) -> List<Span> {
 
   free
 }
+
+// Returns the spans without any of their days that come after `last`.
+pub fn through(spans: [Span], last: Day) -> List<Span> {
+  spans
+    .filter(span => span.first <= last)
+    .map(span => Span { first: span.first, last: min(span.last, last) })
+}
+
+// A day that's in several spans counts once.
+pub fn count(spans: [Span]) -> Int { merge(spans).sum(run => run.size()) }

@@ -1,6 +1,7 @@
 // Explains why a customer has no edition today. Nothing here decides who gets in.
 import ./days { Day }
 import ./history { History }
+import ./perpetual
 import ./replay { Grant }
 
 // If two things ended on the same day, the reason listed later is given.
@@ -13,6 +14,7 @@ pub type Denial =
   | payment_failed
   | canceled
   | refunded
+  | release_too_new
 
 data Ending { day: Day, reason: Denial }
 
@@ -41,8 +43,12 @@ fn has_canceled(cancels: [Day], ended: [Grant], today: Day) -> Bool {
   ended.all(grant => not grant.is_paid() or grant.days.first <= cancel)
 }
 
-// The reason comes from whatever ended last.
+// Unless an older release would be allowed, the reason comes from whatever ended last.
 pub fn explain(history: History, grants: [Grant], today: Day) -> Denial {
+  if perpetual.best_owned(grants, release: days.start_of_calendar, today: today) is not none {
+    return :release_too_new
+  }
+
   ended = grants.filter(grant => grant.days.last < today)
   endings = ended.map(grant => natural_ending(grant)) + refund_endings(history)
   latest = endings.max_by(ending => (ending.day, Int(ending.reason))) else return :not_started

@@ -5,6 +5,8 @@ pub type Edition { pub readonly rank: Int } where 0 <= rank < names.size
 
 Edition is Ordered
 
+pub fn Edition.all() -> List<Edition> { List.filled_by(names.size, rank => Edition { rank }) }
+
 pub Edition is Shown {
   fn text(self) -> Text { names[@rank] }
 }

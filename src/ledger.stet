@@ -13,5 +13,5 @@ pub fn Ledger.of(events: [Event]) -> Ledger {
 
 pub fn Ledger.verdict(self, question: Question, today: Day) -> Verdict {
   events = @by_customer.get(question.customer) else return :deny(:unknown_customer)
-  standing.decide(History.of(events.map(event => event.fact)), today)
+  standing.decide(History.of(events.map(event => event.fact)), question.release, today)
 }

@@ -13,6 +13,7 @@ fn on(today: Str, rows: [Str], release: Str = "2025-06-01") -> Text {
   question = Question { customer: 1, release: day(release) }
   match Ledger.of(event_file.parse(file)).verdict(question, day(today)) {
     :allow(edition, basis, through) => "{edition} {basis} {time.Date.from_day_number(through)}"
+    :allow_forever(edition) => "{edition} forever"
     :deny(denial) => "{denial}"
   }
 }
@@ -152,6 +153,38 @@ test "a refund doesn't move an earlier gift, and a later gift doesn't wait for r
 test "a payment to the end of the calendar leaves no room for a gift or for grace" {
   rows: List<Str> = ["life,1,2026-01-01,payment,pro,9999-12-31,,", gift, failure("9999-12-31")]
   expect on("2026-01-10", rows) == "pro paid 9999-12-31"
+}
+
+const year = "year,1,2025-01-01,payment,basic,2025-12-31,,"
+
+test "a paid year earns the releases up to its last day, once that day has come" {
+  expect on("2025-12-30", [year]) == "basic paid 2025-12-31"
+  expect on(each("2025-12-31", "9999-12-31"), [year]) == "basic forever"
+  expect on("2027-01-01", [year, cancel("2025-01-02")], release: "2025-12-31") == "basic forever"
+  expect on("2027-01-01", [year], release: "2026-01-01") == "release_too_new"
+}
+
+test "paid days add up across gaps, and each later one earns its releases" {
+  short = year.replace("12-31", "12-30")
+  expect on("2027-01-01", [short]) == "expired"
+  expect on("2027-01-01", [short, march], release: "2026-03-31") == "basic forever"
+  expect on("2026-03-10", [short, march], release: "2026-03-11") == "basic paid 2026-03-31"
+}
+
+test "free days, refunded days and days paid for twice don't make a year" {
+  short = year.replace("12-31", "12-30")
+  expect on("2027-01-01", [short, gift]) == "gift_ended"
+  expect on("2027-01-01", [short, failure("2025-12-31")]) == "payment_failed"
+  expect on("2027-01-01", [short, short.replace("year", "again")]) == "expired"
+  expect on("2027-01-01", [year.replace("payment", "trial")]) == "trial_ended"
+  expect on("2027-01-01", [year, refund("year", "2026-06-01")]) == "refunded"
+}
+
+test "an edition is owned only after a year of it, or of a higher one" {
+  rows = [year, "up,1,2025-01-02,upgrade,pro,,,"]
+  expect on("2025-12-31", rows) == "pro upgraded 2025-12-31"
+  expect on("2026-01-01", rows) == "basic forever"
+  expect on("2026-01-01", [year, "up,1,2025-01-01,upgrade,pro,,,"]) == "pro forever"
 }
 
 test "shuffling and repeating the rows changes no verdict" (seed: u64) {

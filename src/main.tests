@@ -45,6 +45,16 @@ test "a customer is let in through the last paid day, and not after it" {
   })
 }
 
+test "a paid year outlasts the subscription, for older releases only" {
+  with_server(() => {
+    move_clock(24h * 400)
+    expect ask("2 2027-12-31")
+      == "allow customer=2 release=2027-12-31 edition=basic reason=paid_year expires=never\n"
+    expect ask("2 2028-01-01")
+      == "deny customer=2 release=2028-01-01 edition=none reason=release_too_new expires=none\n"
+  })
+}
+
 test "a stranger is denied" {
   with_server(() => {
     expect ask("3 2026-12-01")

@@ -28,6 +28,7 @@ fn reply_line(question: Question, verdict: Verdict) -> Text {
   match verdict {
     :allow(edition, basis, through) =>
       "allow {asked} edition={edition} reason={basis} expires={date(through)}\n"
+    :allow_forever(edition) => "allow {asked} edition={edition} reason=paid_year expires=never\n"
     :deny(denial) => "deny {asked} edition=none reason={denial} expires=none\n"
   }
 }

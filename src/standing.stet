@@ -3,9 +3,13 @@ import ./days { Day }
 import ./denial { Denial }
 import ./edition { Edition }
 import ./history { History }
+import ./perpetual
 import ./replay { Basis, Grant }
 
-pub type Verdict = allow(edition: Edition, basis: Basis, through: Day) | deny(Denial)
+pub type Verdict =
+  | allow(edition: Edition, basis: Basis, through: Day)
+  | allow_forever(Edition)
+  | deny(Denial)
 
 // Returns the last day before the customer would have less than this edition, which they have
 // today.
@@ -15,9 +19,16 @@ fn expiry(grants: [Grant], edition: Edition, today: Day) -> Day {
   run.last
 }
 
-pub fn decide(history: History, today: Day) -> Verdict {
+// The highest edition wins. If the customer both owns and rents it, owning wins, as it never
+// expires.
+pub fn decide(history: History, release: Day, today: Day) -> Verdict {
   grants = replay.grants(history)
   current = grants.filter(grant => grant.days.has(today))
+  if perpetual.best_owned(grants, release, today) is some(owned)
+      and current.all(grant => grant.edition <= owned) {
+    return :allow_forever(owned)
+  }
+
   best = current.max_by(grant => (grant.edition, Int(grant.basis)))
     else return :deny(denial.explain(history, grants, today))
   :allow(best.edition, best.basis, expiry(grants, best.edition, today))
