@@ -91,8 +91,11 @@ fn grace(bought: [Purchase], refunds: [Refund], failures: [Day], cancels: [Day])
 fn gifted(gifts: [Gift], trials: [Grant], bought: [Purchase], refunds: [Refund]) -> List<Grant> {
   var given = List<Grant>()
   for gift in gifts.sorted_by(gift => -gift.edition.rank) {
-    others = trials + unrefunded(bought, refunds, as_of: gift.date) + given
-    free = days.first_free(gift.day_count, from: gift.date, taken: days_with(others, gift.edition))
+    paid = unrefunded(bought, refunds, as_of: gift.date)
+    taken = days_with(trials, gift.edition)
+      + days_with(paid, gift.edition)
+      + days_with(given, gift.edition)
+    free = days.first_free(gift.day_count, gift.date, taken)
     given.append(free.map(span => Grant { days: span, edition: gift.edition, basis: :gift }))
   }
 
