@@ -2,15 +2,19 @@
 //
 // A UDP server that tells an app's backend which edition a customer may use today.
 import cli
+import cores
 import io
 import net
 import serving
+import settings
 import tasks
 import time
 import server/config
 import ./event_file
 import ./ledger { Ledger }
 import ./protocol { TokenHash }
+
+const reload_interval = 1s
 
 data Options is cli.Cli {
   listen: net.Address,  // where the backend sends its datagrams
@@ -19,10 +23,28 @@ data Options is cli.Cli {
 
 data Datagram { sender: net.Peer, bytes: List<u8> }
 
-fn load(path: Path) -> Ledger {
+// The ledger is only ever replaced whole, so no reply mixes two versions of the file.
+shared port Live = Current { get, set }
+
+type Current { ledger: Frozen<Ledger> }
+
+fn Current.get(self) -> Frozen<Ledger> { @ledger }
+
+fn Current.set(edit self, take ledger: Frozen<Ledger>) { @ledger = ledger }
+
+// Parses on another thread, so that checks are still answered during a reload.
+fn load(path: Path) -> Frozen<Ledger> {
   text = io.read_text(path) catch e { fail config.exit_error(2, "{e}") }
-  events = event_file.parse(text) catch e { fail config.exit_error(2, "{path.display()}: {e}") }
-  Ledger.of(events)
+  loaded = cores.compute(() => Frozen.of(Ledger.of(event_file.parse(text)))) catch e {
+    fail config.exit_error(2, "{path.display()}: {e}")
+  }
+
+  loaded else fail config.exit_error(1, "loading was interrupted")
+}
+
+// If a new version of the file is refused, that's logged, and the last good one stays in use.
+fn follow(path: Path) {
+  settings.on_reload([path], reload_interval, _ => load(path), ledger => Live.set(ledger))
 }
 
 fn receive(socket: net.Socket) -> tasks.Next<Datagram> {
@@ -34,18 +56,18 @@ fn receive(socket: net.Socket) -> tasks.Next<Datagram> {
   }
 }
 
-fn answer(socket: net.Socket, datagram: Datagram, token_hash: TokenHash, ledger: Ledger) {
+fn answer(socket: net.Socket, datagram: Datagram, token_hash: TokenHash) {
   today = time.date(Clock.now()).day_number()
-  reply = protocol.respond(datagram.bytes, token_hash, ledger, today) else return
+  reply = protocol.respond(datagram.bytes, token_hash, Live.get(), today) else return
   _ = Udp.reply(socket, datagram.sender, reply)  // If it's lost, the backend asks again.
 }
 
 // Answers until it's canceled. Each datagram has a task, so a panic costs only that reply.
-fn serve(socket: net.Socket, token_hash: TokenHash, ledger: Ledger) {
+fn serve(socket: net.Socket, token_hash: TokenHash) {
   tasks.workers<Datagram>(
     limits: tasks.request_limits,
     () => receive(socket),
-    datagram => answer(socket, datagram, token_hash, ledger),
+    datagram => answer(socket, datagram, token_hash),
   )
   if not tasks.is_canceled() { fail config.exit_error(1, "the socket failed") }
 }
@@ -53,10 +75,15 @@ fn serve(socket: net.Socket, token_hash: TokenHash, ledger: Ledger) {
 // The exit code is 2 for a bad option, token or events file, and 1 for any other failure.
 fn main() {
   Options { listen: address, events } = cli.read<Options>("standing")
+  path = events.path()
   token_hash = config.secret_hash("TOKEN")
-  ledger = load(events.path())
-  _serving = serving.begin()
-  socket = net.listen_udp(address.host, address.port)
-  Console.line("listening on {address}")
-  tasks.cancel_when(() => serve(socket, token_hash, ledger), () => { _ = Signal.wait_for_term() })
+  with Live = Current { ledger: load(path) } {
+    _serving = serving.begin()
+    socket = net.listen_udp(address.host, address.port)
+    Console.line("listening on {address}")
+    tasks.cancel_when(
+      () => serve(socket, token_hash),
+      () => tasks.cancel_when(() => follow(path), () => { _ = Signal.wait_for_term() }),
+    )
+  }
 }

@@ -1,6 +1,7 @@
 // These tests run the real main on a simulated network, disk and clock.
 import server/scenarios {
-  checkpoint, move_clock, run_command, send_sigterm, udp_connect_to, write_bytes,
+  checkpoint, move_clock, run_command, send_sigterm, udp_connect_to, write_bytes, write_file,
+  reload_config, wait,
 }
 
 with scenarios
@@ -90,6 +91,48 @@ test "backends that ask at once each get their own answer" {
     for i, edition in ["none", "pro", "basic"] {
       expect replies[i].contains("customer={i} release=2026-12-01 edition={edition} ")
     }
+  })
+}
+
+const refund = "r1,1,2027-01-20,refund,,,,p1\n"
+
+test "an event that arrives late is taken up without a restart" {
+  with_server(() => {
+    wait(5s)
+    write_file("events.csv", events + refund)
+    wait(3s)
+    expect ask("1 2026-12-01").contains(" reason=refunded ")
+  })
+}
+
+test "a bad edit is logged, and the last good file stays in use until it's mended" {
+  with_server(() => {
+    since = checkpoint()
+    reload_config([("events.csv", "{events}{refund}p3,3,soon,payment,,,,\n")])
+    wait(3s)
+    expect since.was_logged("line 5")
+    expect ask("1 2026-12-01").contains(" reason=paid ")
+
+    write_file("events.csv", events + refund)
+    wait(3s)
+    expect ask("1 2026-12-01").contains(" reason=refunded ")
+  })
+}
+
+test "checks that race with a reload see the old file or the new one" {
+  with_server(() => {
+    for i in 0..3 { udp_connect_to("backend-{i}", 8090) }
+    before = ask("1 2026-12-01")
+    (_, replies) = simulate(
+      only: [],
+      () => tasks.all(
+        () => reload_config([("events.csv", events + refund)]),
+        () => tasks.map_index(3, i => ask("1 2026-12-01", "backend-{i}")),
+      ),
+    )
+    after = ask("1 2026-12-01")
+    expect after.contains(" reason=refunded ")
+    expect replies.all(reply => reply == before or reply == after)
   })
 }
 
