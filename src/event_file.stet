@@ -119,7 +119,7 @@ pub fn parse(text: Str) -> List<Event> {
       fail csv.RecordError {
         column: "id",
         line,
-        message: "names a different event on line {first.line}",
+        message: "was used for a different event (line {first.line})",
       }
     }
   }
