@@ -25,35 +25,94 @@ pub type Fact =
 
 pub data Event { customer: u64, fact: Fact }
 
-// Each list is sorted and has no repeats, so nothing is left of how the events arrived.
+// `History.of` sorts each list and drops its repeats, so nothing is left of how the events arrived.
 pub data History {
-  trials: List<Trial>,
-  payments: List<Payment>,
-  upgrades: List<Upgrade>,
-  gifts: List<Gift>,
-  refunds: List<Refund>,
-  failures: List<Day>,
-  cancels: List<Day>,
+  trials: List<Trial> = [],
+  payments: List<Payment> = [],
+  upgrades: List<Upgrade> = [],
+  gifts: List<Gift> = [],
+  refunds: List<Refund> = [],
+  failures: List<Day> = [],
+  cancels: List<Day> = [],
 }
 
 fn in_order<T: Copy + Ordered>(items: [T]) -> List<T> {
+  claim every item: T { result.has(item) == items.has(item) }
+  claim result.strictly_sorted((a, b) => a < b)
+
   var ordered = items.sorted()
   ordered.dedup()
   ordered
 }
 
-pub fn History.of(facts: [Fact]) -> History {
-  History {
-    trials: in_order(facts.filter_map(fact => if fact is :trial(it) { it } else { none })),
-    payments: in_order(facts.filter_map(fact => if fact is :payment(it) { it } else { none })),
-    upgrades: in_order(facts.filter_map(fact => if fact is :upgrade(it) { it } else { none })),
-    gifts: in_order(facts.filter_map(fact => if fact is :gift(it) { it } else { none })),
-    refunds: in_order(facts.filter_map(fact => if fact is :refund(it) { it } else { none })),
-    failures: in_order(facts.filter_map(fact => if fact is :failed_payment(it) {
-      it
-    } else {
-      none
-    })),
-    cancels: in_order(facts.filter_map(fact => if fact is :cancel(it) { it } else { none })),
+// Whether the history has each of these facts, and no others.
+pub spec fn History.records(self, facts: [Fact]) -> Bool {
+  (every it: Trial { @trials.has(it) == facts.has(:trial(it)) })
+    and (every it: Payment { @payments.has(it) == facts.has(:payment(it)) })
+    and (every it: Upgrade { @upgrades.has(it) == facts.has(:upgrade(it)) })
+    and (every it: Gift { @gifts.has(it) == facts.has(:gift(it)) })
+    and (every it: Refund { @refunds.has(it) == facts.has(:refund(it)) })
+    and (every it: Day { @failures.has(it) == facts.has(:failed_payment(it)) })
+    and (every it: Day { @cancels.has(it) == facts.has(:cancel(it)) })
+}
+
+pub spec fn History.is_in_order(self) -> Bool {
+  @trials.strictly_sorted((a, b) => a < b)
+    and @payments.strictly_sorted((a, b) => a < b)
+    and @upgrades.strictly_sorted((a, b) => a < b)
+    and @gifts.strictly_sorted((a, b) => a < b)
+    and @refunds.strictly_sorted((a, b) => a < b)
+    and @failures.strictly_sorted((a, b) => a < b)
+    and @cancels.strictly_sorted((a, b) => a < b)
+}
+
+fn by_kind(facts: [Fact]) -> History {
+  claim result.records(facts)
+
+  var found = History {}
+  for at, fact in facts {
+    invariant found.records(facts[..at])
+
+    match fact {
+      :trial(trial) => found.trials.push(trial)
+      :payment(payment) => found.payments.push(payment)
+      :upgrade(upgrade) => found.upgrades.push(upgrade)
+      :gift(gift) => found.gifts.push(gift)
+      :refund(refund) => found.refunds.push(refund)
+      :failed_payment(day) => found.failures.push(day)
+      :cancel(day) => found.cancels.push(day)
+    }
   }
+
+  found
+}
+
+pub fn History.of(facts: [Fact]) -> History {
+  claim result.records(facts), result.is_in_order()
+
+  found = by_kind(facts)
+  History {
+    trials: in_order(found.trials),
+    payments: in_order(found.payments),
+    upgrades: in_order(found.upgrades),
+    gifts: in_order(found.gifts),
+    refunds: in_order(found.refunds),
+    failures: in_order(found.failures),
+    cancels: in_order(found.cancels),
+  }
+}
+
+pub proof fn same_facts_same_history(a: [Fact], b: [Fact]) {
+  require every fact in a { b.has(fact) }
+  require every fact in b { a.has(fact) }
+
+  claim History.of(a) == History.of(b)
+
+  same_members_sorted(History.of(a).trials, History.of(b).trials, (x, y) => x < y)
+  same_members_sorted(History.of(a).payments, History.of(b).payments, (x, y) => x < y)
+  same_members_sorted(History.of(a).upgrades, History.of(b).upgrades, (x, y) => x < y)
+  same_members_sorted(History.of(a).gifts, History.of(b).gifts, (x, y) => x < y)
+  same_members_sorted(History.of(a).refunds, History.of(b).refunds, (x, y) => x < y)
+  same_members_sorted(History.of(a).failures, History.of(b).failures, (x, y) => x < y)
+  same_members_sorted(History.of(a).cancels, History.of(b).cancels, (x, y) => x < y)
 }

@@ -1,6 +1,6 @@
 // Every customer's events.
 import ./days { Day }
-import ./history { Event, History }
+import ./history { Event, Fact, History }
 import ./standing { Verdict }
 
 pub data Question { customer: u64, release: Day }
@@ -11,7 +11,47 @@ pub fn Ledger.of(events: [Event]) -> Ledger {
   Ledger { by_customer: events.group_by(event => event.customer) }
 }
 
+fn Ledger.facts(self, customer: u64) -> List<Fact> {
+  events = @by_customer.get(customer) else return []
+  events.map(event => event.fact)
+}
+
 pub fn Ledger.verdict(self, question: Question, today: Day) -> Verdict {
-  events = @by_customer.get(question.customer) else return :deny(:unknown_customer)
-  standing.decide(History.of(events.map(event => event.fact)), question.release, today)
+  facts = @facts(question.customer)
+  if facts.is_empty() { return :deny(:unknown_customer) }
+  standing.decide(History.of(facts), question.release, today)
+}
+
+// A customer is judged by all of their own events, and by nobody else's.
+pub proof fn facts_are_the_customers(events: [Event], customer: u64) {
+  claim every fact: Fact {
+    Ledger.of(events).facts(customer).has(fact) == events.has(Event { customer, fact })
+  }
+}
+
+// Two lists with the same events, in any order and repeated any number of times, give one verdict.
+pub proof fn order_and_duplicates_change_nothing(
+  a: [Event],
+  b: [Event],
+  question: Question,
+  today: Day,
+) {
+  require every event in a { b.has(event) }
+  require every event in b { a.has(event) }
+  require Ledger.of(a) returns _, Ledger.of(a).verdict(question, today) returns _
+  require Ledger.of(b) returns _, Ledger.of(b).verdict(question, today) returns _
+
+  claim Ledger.of(a).verdict(question, today) == Ledger.of(b).verdict(question, today)
+
+  customer = question.customer
+  facts_are_the_customers(a, customer)
+  facts_are_the_customers(b, customer)
+  from_a = Ledger.of(a).facts(customer)
+  from_b = Ledger.of(b).facts(customer)
+  prove every fact in from_a { b.has(Event { customer, fact }) }
+  prove every fact in from_b { a.has(Event { customer, fact }) }
+  prove every fact in from_a { from_b.has(fact) }
+  prove every fact in from_b { from_a.has(fact) }
+  prove from_a.is_empty() == from_b.is_empty()
+  history.same_facts_same_history(from_a, from_b)
 }
