@@ -15,10 +15,38 @@ pub fn Span.has(self, day: Int) -> Bool { @first <= day <= @last }
 
 pub fn Span.size(self) -> Size { @last - @first + 1 }
 
+pub spec fn covers(spans: [Span], day: Int) -> Bool {
+  any span in spans { span.first <= day <= span.last }
+}
+
+pub spec fn are_apart(runs: [Span]) -> Bool {
+  every j in 0..runs.size {
+    every i in 0..j { runs[i].last + 1 < runs[j].first }
+  }
+}
+
+// How many days the spans cover, up to and including `last`.
+pub spec fn days_covered(spans: [Span], last: Int) -> Int {
+  decreases last - start_of_calendar + 1
+
+  if last < start_of_calendar { return 0 }
+  days_covered(spans, last - 1) + (if covers(spans, last) { 1 } else { 0 })
+}
+
 // Returns the same days as unbroken runs, in order and with a gap after each.
 pub fn merge(spans: [Span]) -> List<Span> {
+  claim every day: Int { covers(result, day) == covers(spans, day) }
+  claim are_apart(result)
+
+  sorted = spans.sorted()
   var runs = List<Span>()
-  for span in spans.sorted() {
+  for at, span in sorted {
+    invariant every day: Int { covers(runs, day) == covers(sorted[..at], day) }
+    invariant are_apart(runs)
+    invariant every run in runs {
+      every later in sorted[at..] { run.first <= later.first }
+    }
+
     if runs.last() is some(run) and span.first <= run.last + 1 {
       runs[runs.size - 1] = Span { first: run.first, last: max(run.last, span.last) }
     } else {
@@ -32,8 +60,13 @@ pub fn merge(spans: [Span]) -> List<Span> {
 // Returns the first `wanted` days, starting at `from`, that aren't taken. There are fewer only if
 // the calendar runs out.
 pub fn first_free(wanted: Size, from: Day, taken: [Span]) -> List<Span> {
+  claim every span in result { span.first >= from }
+  claim result.sum(span => span.size()) <= wanted
+
   var free = List<Span>(), next: Int = from, left: Int = wanted
   for run in merge(taken) {
+    invariant next >= from, left >= 0, free.sum(span => span.size()) + left == wanted
+
     if next < run.first and left > 0 {
       gap = Span { first: next, last: min(next + left, run.first) - 1 }
       free.push(gap)
@@ -52,10 +85,59 @@ pub fn first_free(wanted: Size, from: Day, taken: [Span]) -> List<Span> {
 
 // Returns the spans without any of their days that come after `last`.
 pub fn through(spans: [Span], last: Day) -> List<Span> {
+  claim every day: Int { covers(result, day) == (covers(spans, day) and day <= last) }
+
   spans
     .filter(span => span.first <= last)
     .map(span => Span { first: span.first, last: min(span.last, last) })
 }
 
 // A day that's in several spans counts once.
-pub fn count(spans: [Span]) -> Int { merge(spans).sum(run => run.size()) }
+pub fn count(spans: [Span]) -> Int {
+  claim result == days_covered(spans, end_of_calendar)
+
+  runs = merge(spans)
+  proof runs_add_up(runs, end_of_calendar)
+  proof same_days_same_count(runs, spans, end_of_calendar)
+  runs.sum(run => run.size())
+}
+
+proof fn same_days_same_count(a: [Span], b: [Span], last: Int) {
+  require every day: Int {
+    if day <= last { covers(a, day) == covers(b, day) }
+  }
+
+  claim days_covered(a, last) == days_covered(b, last)
+}
+
+// A run that comes after all the others adds just its own days.
+proof fn last_run_adds(runs: [Span], run: Span, last: Int) {
+  require every earlier in runs { earlier.last < run.first }
+
+  claim days_covered(runs + [run], last)
+    == days_covered(runs, last) + max(min(run.last, last) - run.first + 1, 0)
+  decreases last - start_of_calendar + 1
+
+  if last >= start_of_calendar { last_run_adds(runs, run, last - 1) }
+}
+
+proof fn runs_add_up(runs: [Span], last: Int) {
+  require are_apart(runs), every run in runs { run.last <= last }
+
+  claim days_covered(runs, last) == runs.sum(run => run.size())
+
+  if runs.last() is some(run) {
+    earlier = runs[..runs.size - 1]
+    runs_add_up(earlier, last)
+    last_run_adds(earlier, run, last)
+    prove earlier + [run] == runs
+  } else {
+    no_runs_no_days(runs, last)
+  }
+}
+
+proof fn no_runs_no_days(runs: [Span], last: Int) {
+  require runs.size == 0
+
+  claim days_covered(runs, last) == 0
+}
