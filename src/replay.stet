@@ -1,6 +1,7 @@
 // Replays a history into grants, each of which lets the customer use an edition on some days.
 import ./days { Day, Span }
 import ./edition { Edition }
+import ./entitlement
 import ./history { Gift, History, Payment, Refund, Upgrade }
 
 const grace_days = 14
@@ -13,8 +14,57 @@ pub data Grant { days: Span, edition: Edition, basis: Basis }
 
 pub fn Grant.is_paid(self) -> Bool { @basis is :paid | :upgraded }
 
+pub spec fn Grant.gives(self, edition: Edition, day: Int) -> Bool {
+  @edition.rank >= edition.rank and @days.first <= day <= @days.last
+}
+
+pub spec fn gives(granted: [Grant], edition: Edition, day: Int) -> Bool {
+  any grant in granted { grant.gives(edition, day) }
+}
+
+// Whether the history has the events that this basis calls for.
+pub spec fn Basis.is_founded(self, history: History, edition: Edition, day: Int) -> Bool {
+  match self {
+    :grace => any payment in history.payments { entitlement.is_grace_day(history, payment, day) }
+    :trial => entitlement.is_on_trial(history, edition, day)
+    :gift => entitlement.has_had_gift(history, edition, day)
+    :paid | :upgraded => entitlement.has_paid_for(history, edition, day)
+  }
+}
+
+pub spec fn are_founded(granted: [Grant], history: History) -> Bool {
+  every grant in granted {
+    every day in grant.days.first..=grant.days.last {
+      grant.basis.is_founded(history, grant.edition, day)
+    }
+  }
+}
+
+// Every day that was paid for is granted as paid.
+pub spec fn honor_payments(granted: [Grant], history: History) -> Bool {
+  every edition: Edition {
+    every day: Int {
+      if entitlement.has_paid_for(history, edition, day) {
+        any grant in granted {
+          grant.basis is :paid | :upgraded and grant.gives(edition, day)
+        }
+      }
+    }
+  }
+}
+
+pub spec fn honor_grace(granted: [Grant], history: History) -> Bool {
+  every payment in history.payments {
+    every day: Day {
+      if entitlement.is_owed_grace(history, payment, day) { gives(granted, payment.edition, day) }
+    }
+  }
+}
+
 // Returns the days on which the grants give this edition or a higher one.
 pub fn days_with(granted: [Grant], edition: Edition) -> List<Span> {
+  claim every day: Int { days.covers(result, day) == gives(granted, edition, day) }
+
   granted.filter(grant => grant.edition >= edition).map(grant => grant.days)
 }
 
@@ -27,28 +77,67 @@ pub fn Purchase.is_undone_by(self, refund: Refund) -> Bool {
   refund.charge == @charge or refund.charge == @payment
 }
 
-// Returns what the money bought, before refunds. An upgrade raises the rest of each paid period
-// that it falls in, so one whose payment hasn't arrived yet buys nothing.
+fn bought_by_payment(payment: Payment) -> Purchase {
+  grant = Grant { days: payment.days, edition: payment.edition, basis: :paid }
+  Purchase { grant, charge: payment.id, payment: payment.id }
+}
+
+// An upgrade raises the rest of each paid period that it falls in, so one whose payment hasn't
+// arrived yet buys nothing.
+fn bought_by_upgrade(upgrade: Upgrade, payment: Payment) -> Purchase? {
+  if not payment.days.has(upgrade.date) or upgrade.edition <= payment.edition { return none }
+  rest = Span { first: upgrade.date, last: payment.days.last }
+  grant = Grant { days: rest, edition: upgrade.edition, basis: :upgraded }
+  Purchase { grant, charge: upgrade.id, payment: payment.id }
+}
+
+spec fn Purchase.is_from(self, payment: Payment, upgrades: [Upgrade]) -> Bool {
+  self == bought_by_payment(payment)
+    or any upgrade in upgrades { bought_by_upgrade(upgrade, payment) == self }
+}
+
+// Returns what the money bought, before refunds.
 pub fn purchases(payments: [Payment], upgrades: [Upgrade]) -> List<Purchase> {
+  claim every it: Purchase {
+    result.has(it) == any payment in payments { it.is_from(payment, upgrades) }
+  }
+
   var bought = List<Purchase>()
-  for payment in payments {
-    paid = Grant { days: payment.days, edition: payment.edition, basis: :paid }
-    bought.push(Purchase { grant: paid, charge: payment.id, payment: payment.id })
-    for upgrade in upgrades {
-      if payment.days.has(upgrade.date) and upgrade.edition > payment.edition {
-        rest = Span { first: upgrade.date, last: payment.days.last }
-        raised = Grant { days: rest, edition: upgrade.edition, basis: :upgraded }
-        bought.push(Purchase { grant: raised, charge: upgrade.id, payment: payment.id })
-      }
+  for at, payment in payments {
+    invariant every it: Purchase {
+      bought.has(it) == any earlier in payments[..at] { it.is_from(earlier, upgrades) }
     }
+
+    bought.push(bought_by_payment(payment))
+    bought.append(upgrades.filter_map(upgrade => bought_by_upgrade(upgrade, payment)))
   }
 
   bought
 }
 
+spec fn Purchase.stands(self, refunds: [Refund], as_of: Int) -> Bool {
+  every refund in refunds { refund.date > as_of or not @is_undone_by(refund) }
+}
+
+fn refunded_charges(refunds: [Refund], as_of: Day) -> Set<Text> {
+  claim every id: Text {
+    result.has(id) == any refund in refunds { refund.date <= as_of and refund.charge == id }
+  }
+
+  Set.of(refunds.filter(refund => refund.date <= as_of).map(refund => refund.charge))
+}
+
 // Returns the purchases that no refund had undone by the end of this day.
 fn unrefunded(bought: [Purchase], refunds: [Refund], as_of: Day) -> List<Grant> {
-  refunded = Set.of(refunds.filter(refund => refund.date <= as_of).map(refund => refund.charge))
+  claim every purchase in bought {
+    if purchase.stands(refunds, as_of) { result.has(purchase.grant) }
+  }
+
+  claim every grant in result {
+    any purchase in bought { purchase.grant == grant and purchase.stands(refunds, as_of) }
+  }
+
+  refunded = refunded_charges(refunds, as_of)
   bought
     .filter(purchase => not refunded.has(purchase.charge) and not refunded.has(purchase.payment))
     .map(purchase => purchase.grant)
@@ -62,6 +151,17 @@ fn is_renewal_of(period: Span, failure: Day) -> Bool {
 // Grace is counted from the end of the paid period and not from a failure, so that retries can't
 // stretch it. It stops on the day that the customer cancels.
 fn grace_after(period: Span, cancels: [Day]) -> Span? {
+  claim if result is some(span) {
+    span.first == period.last + 1 and span.last <= period.last + 14
+  }
+
+  claim every day: Day {
+    if period.last < day <= period.last + 14
+        and not any cancel in cancels { period.first <= cancel <= day } {
+      result is some(span) and day <= span.last
+    }
+  }
+
   var last = min(period.last + grace_days, days.end_of_calendar)
   for cancel in cancels {
     if cancel >= period.first { last = min(last, cancel - 1) }
@@ -71,17 +171,31 @@ fn grace_after(period: Span, cancels: [Day]) -> Span? {
 }
 
 // A failure earns grace only for a renewal, or a bad card would be a way to get free time.
+fn grace_for(paid: Grant, failure: Day, cancels: [Day]) -> Grant? {
+  if not is_renewal_of(paid.days, failure) { return none }
+  Grant { days: try grace_after(paid.days, cancels), edition: paid.edition, basis: :grace }
+}
+
 fn grace(bought: [Purchase], refunds: [Refund], failures: [Day], cancels: [Day]) -> List<Grant> {
-  var earned = List<Grant>()
-  for failure in failures {
-    for paid in unrefunded(bought, refunds, as_of: failure) {
-      if is_renewal_of(paid.days, failure) and grace_after(paid.days, cancels) is some(span) {
-        earned.push(Grant { days: span, edition: paid.edition, basis: :grace })
+  claim every grant in result {
+    any failure in failures {
+      any purchase in bought { grace_for(purchase.grant, failure, cancels) == grant }
+    }
+  }
+
+  claim every failure in failures {
+    every purchase in bought {
+      if purchase.stands(refunds, failure)
+          and grace_for(purchase.grant, failure, cancels) is some(grant) {
+        result.has(grant)
       }
     }
   }
 
-  earned
+  failures.flat_map(failure => {
+    unrefunded(bought, refunds, as_of: failure)
+      .filter_map(paid => grace_for(paid, failure, cancels))
+  })
 }
 
 // A gift is spent only on days when the customer would otherwise have less, so it waits behind
@@ -89,6 +203,12 @@ fn grace(bought: [Purchase], refunds: [Refund], failures: [Day], cancels: [Day])
 // days. A refund made after the gift doesn't move it, since that would take away days it never
 // bought.
 fn gifted(gifts: [Gift], trials: [Grant], bought: [Purchase], refunds: [Refund]) -> List<Grant> {
+  claim every grant in result {
+    grant.basis is :gift and any gift in gifts {
+      gift.edition == grant.edition and gift.date <= grant.days.first
+    }
+  }
+
   var given = List<Grant>()
   for gift in gifts.sorted_by(gift => -gift.edition.rank) {
     paid = unrefunded(bought, refunds, as_of: gift.date)
@@ -103,10 +223,36 @@ fn gifted(gifts: [Gift], trials: [Grant], bought: [Purchase], refunds: [Refund])
 }
 
 pub fn grants(history: History) -> List<Grant> {
+  claim are_founded(result, history), honor_payments(result, history), honor_grace(result, history)
+
   trials =
     history.trials.map(trial => Grant { days: trial.days, edition: trial.edition, basis: :trial })
   bought = purchases(history.payments, history.upgrades)
   paid = unrefunded(bought, history.refunds, as_of: days.end_of_calendar)
   gifts = gifted(history.gifts, trials, bought, history.refunds)
-  trials + paid + gifts + grace(bought, history.refunds, history.failures, history.cancels)
+  in_grace = grace(bought, history.refunds, history.failures, history.cancels)
+  prove are_founded(trials, history)
+  prove are_founded(paid, history)
+  prove are_founded(gifts, history)
+  prove are_founded(in_grace, history)
+  prove every payment in history.payments {
+    if not entitlement.is_refunded(history, payment.id) {
+      bought.has(bought_by_payment(payment)) and paid.has(bought_by_payment(payment).grant)
+    }
+  }
+
+  prove every payment in history.payments {
+    every upgrade in history.upgrades {
+      if bought_by_upgrade(upgrade, payment) is some(it)
+          and not entitlement.is_refunded(history, payment.id)
+          and not entitlement.is_refunded(history, upgrade.id) {
+        bought.has(it) and paid.has(it.grant)
+      }
+    }
+  }
+
+  prove honor_payments(paid, history)
+  prove every payment in history.payments { bought.has(bought_by_payment(payment)) }
+  prove honor_grace(in_grace, history)
+  trials + paid + gifts + in_grace
 }
