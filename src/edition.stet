@@ -5,7 +5,11 @@ pub type Edition { pub readonly rank: Int } where 0 <= rank < names.size
 
 Edition is Ordered
 
-pub fn Edition.all() -> List<Edition> { List.filled_by(names.size, rank => Edition { rank }) }
+pub fn Edition.all() -> List<Edition> {
+  claim every edition: Edition { result.get(edition.rank) == edition }
+
+  List.filled_by(names.size, rank => Edition { rank })
+}
 
 pub Edition is Shown {
   fn text(self) -> Text { names[@rank] }

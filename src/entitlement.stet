@@ -58,3 +58,21 @@ pub spec fn is_owed_grace(history: History, payment: Payment, day: Int) -> Bool 
     and not is_refunded(history, payment.id)
     and not any cancel in history.cancels { payment.days.first <= cancel <= day }
 }
+
+// What a paid year has earned is never lost to time.
+pub proof fn earned_stays_earned(
+  history: History,
+  edition: Edition,
+  release: Int,
+  today: Int,
+  later: Int,
+) {
+  require has_earned(history, edition, release, today), later >= today
+
+  claim has_earned(history, edition, release, later)
+  decreases later - today
+
+  if later > today {
+    earned_stays_earned(history, edition, release, today, later - 1)
+  }
+}
