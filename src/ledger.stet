@@ -1,6 +1,7 @@
 // Every customer's events.
 import ./days { Day }
-import ./history { Event, Fact, History }
+import ./entitlement
+import ./history { Event, Fact, History, Payment }
 import ./standing { Verdict }
 
 pub data Question { customer: u64, release: Day }
@@ -54,4 +55,31 @@ pub proof fn order_and_duplicates_change_nothing(
   prove every fact in from_b { from_a.has(fact) }
   prove from_a.is_empty() == from_b.is_empty()
   history.same_facts_same_history(from_a, from_b)
+}
+
+// Whatever else is in the file, only a payment's own refund can keep its customer from its days.
+pub proof fn paid_days_are_safe(events: [Event], payment: Payment, question: Question, today: Day) {
+  require events.has(Event { customer: question.customer, fact: :payment(payment) })
+  require payment.days.first <= today <= payment.days.last
+  require not any event in events {
+    event.customer == question.customer
+      and event.fact is :refund(refund)
+      and refund.charge == payment.id
+  }
+
+  require Ledger.of(events) returns _, Ledger.of(events).verdict(question, today) returns _
+
+  claim Ledger.of(events).verdict(question, today).allows(payment.edition)
+
+  facts_are_the_customers(events, question.customer)
+  facts = Ledger.of(events).facts(question.customer)
+  prove facts.has(:payment(payment))
+  prove History.of(facts).payments.has(payment)
+  prove every refund in History.of(facts).refunds { facts.has(:refund(refund)) }
+  prove every refund in History.of(facts).refunds {
+    events.has(Event { customer: question.customer, fact: :refund(refund) })
+  }
+
+  prove not entitlement.is_refunded(History.of(facts), payment.id)
+  prove entitlement.has_paid_for(History.of(facts), payment.edition, today)
 }

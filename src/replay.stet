@@ -1,8 +1,10 @@
 // Replays a history into grants, each of which lets the customer use an edition on some days.
+part replay_changes
+
 import ./days { Day, Span }
 import ./edition { Edition }
 import ./entitlement
-import ./history { Gift, History, Payment, Refund, Upgrade }
+import ./history { Gift, History, Payment, Refund, Trial, Upgrade }
 
 const grace_days = 14
 const early_renewal_days = 7  // how long before a period ends its renewal may be tried
@@ -119,6 +121,10 @@ spec fn Purchase.stands(self, refunds: [Refund], as_of: Int) -> Bool {
   every refund in refunds { refund.date > as_of or not @is_undone_by(refund) }
 }
 
+spec fn standing(bought: [Purchase], refunds: [Refund], as_of: Int) -> [Grant] {
+  bought.filter(purchase => purchase.stands(refunds, as_of)).map(purchase => purchase.grant)
+}
+
 fn refunded_charges(refunds: [Refund], as_of: Day) -> Set<Text> {
   claim every id: Text {
     result.has(id) == any refund in refunds { refund.date <= as_of and refund.charge == id }
@@ -137,7 +143,14 @@ fn unrefunded(bought: [Purchase], refunds: [Refund], as_of: Day) -> List<Grant> 
     any purchase in bought { purchase.grant == grant and purchase.stands(refunds, as_of) }
   }
 
+  claim result == standing(bought, refunds, as_of)
+
   refunded = refunded_charges(refunds, as_of)
+  proof filter_same(
+    bought,
+    purchase => not refunded.has(purchase.charge) and not refunded.has(purchase.payment),
+    purchase => purchase.stands(refunds, as_of),
+  )
   bought
     .filter(purchase => not refunded.has(purchase.charge) and not refunded.has(purchase.payment))
     .map(purchase => purchase.grant)
@@ -179,7 +192,9 @@ fn grace_for(paid: Grant, failure: Day, cancels: [Day]) -> Grant? {
 fn grace(bought: [Purchase], refunds: [Refund], failures: [Day], cancels: [Day]) -> List<Grant> {
   claim every grant in result {
     any failure in failures {
-      any purchase in bought { grace_for(purchase.grant, failure, cancels) == grant }
+      any purchase in bought {
+        purchase.stands(refunds, failure) and grace_for(purchase.grant, failure, cancels) == grant
+      }
     }
   }
 
@@ -209,24 +224,27 @@ fn gifted(gifts: [Gift], trials: [Grant], bought: [Purchase], refunds: [Refund])
     }
   }
 
-  var given = List<Grant>()
+  var placed = List<Grant>()
   for gift in gifts.sorted_by(gift => -gift.edition.rank) {
     paid = unrefunded(bought, refunds, as_of: gift.date)
     taken = days_with(trials, gift.edition)
       + days_with(paid, gift.edition)
-      + days_with(given, gift.edition)
+      + days_with(placed, gift.edition)
     free = days.first_free(gift.day_count, gift.date, taken)
-    given.append(free.map(span => Grant { days: span, edition: gift.edition, basis: :gift }))
+    placed.append(free.map(span => Grant { days: span, edition: gift.edition, basis: :gift }))
   }
 
-  given
+  placed
+}
+
+fn trial_grants(trials: [Trial]) -> List<Grant> {
+  trials.map(trial => Grant { days: trial.days, edition: trial.edition, basis: :trial })
 }
 
 pub fn grants(history: History) -> List<Grant> {
   claim are_founded(result, history), honor_payments(result, history), honor_grace(result, history)
 
-  trials =
-    history.trials.map(trial => Grant { days: trial.days, edition: trial.edition, basis: :trial })
+  trials = trial_grants(history.trials)
   bought = purchases(history.payments, history.upgrades)
   paid = unrefunded(bought, history.refunds, as_of: days.end_of_calendar)
   gifts = gifted(history.gifts, trials, bought, history.refunds)

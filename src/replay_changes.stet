@@ -1,0 +1,74 @@
+// Proofs that compare a replay with and without a cancellation or a refund.
+part of replay
+
+// Cancellations take away nothing but grace.
+pub proof fn canceling_ends_only_grace(before: History, after: History) {
+  require after == History { ..before, cancels: after.cancels }
+  require grants(before) returns _, grants(after) returns _
+
+  claim every grant in grants(before) { grant.basis is :grace or grants(after).has(grant) }
+}
+
+spec fn has_one_more(after: [Refund], before: [Refund], added: Refund) -> Bool {
+  every refund: Refund { after.has(refund) == (before.has(refund) or refund == added) }
+}
+
+// A refund takes away only what its charge bought. Gifts and failures that are dated on or after
+// the refund are another matter, since they never had that payment to build on.
+pub proof fn refund_removes_only_its_purchase(before: History, after: History, refund: Refund) {
+  require after == History { ..before, refunds: after.refunds }
+  require has_one_more(after.refunds, before.refunds, refund)
+  require every gift in before.gifts { gift.date < refund.date }
+  require every failure in before.failures { failure < refund.date }
+  require grants(before) returns _, grants(after) returns _
+
+  claim every grant in grants(before) {
+    grants(after).has(grant) or any purchase in purchases(before.payments, before.upgrades) {
+      purchase.grant == grant
+        and (refund.charge == purchase.charge or refund.charge == purchase.payment)
+    }
+  }
+
+  bought = purchases(before.payments, before.upgrades)
+  trials = trial_grants(before.trials)
+  prove every gift in before.gifts {
+    standing(bought, before.refunds, gift.date) == standing(bought, after.refunds, gift.date)
+  } by {
+    filter_same(
+      bought,
+      it => it.stands(before.refunds, gift.date),
+      it => it.stands(after.refunds, gift.date),
+    )
+  }
+
+  same_gifts(before.gifts, trials, bought, before.refunds, after.refunds)
+  prove every failure in before.failures {
+    every it in bought {
+      it.stands(before.refunds, failure) == it.stands(after.refunds, failure)
+    }
+  }
+
+  prove every grant in grace(bought, before.refunds, before.failures, before.cancels) {
+    grace(bought, after.refunds, before.failures, before.cancels).has(grant)
+  }
+
+  prove every grant in unrefunded(bought, before.refunds, days.end_of_calendar) {
+    unrefunded(bought, after.refunds, days.end_of_calendar).has(grant)
+      or any it in bought { it.grant == grant and it.is_undone_by(refund) }
+  }
+}
+
+proof fn same_gifts(gifts: [Gift], trials: [Grant], bought: [Purchase], a: [Refund], b: [Refund]) {
+  require every gift in gifts {
+    standing(bought, a, gift.date) == standing(bought, b, gift.date)
+  }
+
+  require gifted(gifts, trials, bought, a) returns _, gifted(gifts, trials, bought, b) returns _
+
+  claim gifted(gifts, trials, bought, a) == gifted(gifts, trials, bought, b)
+
+  prove every n in 0..gifts.size + 1 {
+    gifted.given(gifts, trials, bought, a).after(n).placed
+      == gifted.given(gifts, trials, bought, b).after(n).placed
+  }
+}
