@@ -7,6 +7,7 @@ import io
 import net
 import serving
 import settings
+import sha256
 import tasks
 import time
 import server/config
@@ -31,6 +32,18 @@ type Current { ledger: Frozen<Ledger> }
 fn Current.get(self) -> Frozen<Ledger> { @ledger }
 
 fn Current.set(edit self, take ledger: Frozen<Ledger>) { @ledger = ledger }
+
+// A sender's address can be forged, so guesses can't be slowed by address. The token has to be
+// long.
+fn read_token() -> TokenHash {
+  secret = settings.secret("TOKEN") else fail settings.invalid("TOKEN", "isn't set")
+  token = secret.expose()
+  if not (16 <= token.size <= 256) or token.bytes.any(byte => byte.is_space()) {
+    fail settings.invalid("TOKEN", "needs 16 to 256 bytes, and no spaces")
+  }
+
+  sha256.sha256(token)
+}
 
 // Parses on another thread, so that checks are still answered during a reload.
 fn load(path: Path) -> Frozen<Ledger> {
@@ -76,7 +89,7 @@ fn serve(socket: net.Socket, token_hash: TokenHash) {
 fn main() {
   Options { listen: address, events } = cli.read<Options>("standing")
   path = events.path()
-  token_hash = config.secret_hash("TOKEN")
+  token_hash = read_token()
   with Live = Current { ledger: load(path) } {
     _serving = serving.begin()
     socket = net.listen_udp(address.host, address.port)

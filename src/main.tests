@@ -152,6 +152,10 @@ test "the server won't start without a token and a good events file" {
   scenarios.run(main, autostart: false, files: files, () => {
     options = "--listen 127.0.0.1:8090 --events"
     expect run_command("{options} good.csv").exit_code == 2
+    for token in ["short", "'0123456789 abcdef'", "x".repeat(257)] {
+      expect run_command("TOKEN={token} {options} good.csv").exit_code == 2
+    }
+
     expect run_command("TOKEN=0123456789abcdef {options} missing.csv").exit_code == 2
     bad = run_command("TOKEN=0123456789abcdef {options} bad.csv")
     expect bad.exit_code == 2
