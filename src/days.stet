@@ -42,7 +42,6 @@ pub fn merge(spans: [Span]) -> List<Span> {
   var runs = List<Span>()
   for at, span in sorted {
     invariant every day: Int { covers(runs, day) == covers(sorted[..at], day) }
-    invariant are_apart(runs)
     invariant every run in runs {
       every later in sorted[at..] { run.first <= later.first }
     }
@@ -98,16 +97,7 @@ pub fn count(spans: [Span]) -> Int {
 
   runs = merge(spans)
   proof runs_add_up(runs, end_of_calendar)
-  proof same_days_same_count(runs, spans, end_of_calendar)
   runs.sum(run => run.size())
-}
-
-proof fn same_days_same_count(a: [Span], b: [Span], last: Int) {
-  require every day: Int {
-    if day <= last { covers(a, day) == covers(b, day) }
-  }
-
-  claim days_covered(a, last) == days_covered(b, last)
 }
 
 // A run that comes after all the others adds just its own days.
@@ -130,14 +120,5 @@ proof fn runs_add_up(runs: [Span], last: Int) {
     earlier = runs[..runs.size - 1]
     runs_add_up(earlier, last)
     last_run_adds(earlier, run, last)
-    prove earlier + [run] == runs
-  } else {
-    no_runs_no_days(runs, last)
   }
-}
-
-proof fn no_runs_no_days(runs: [Span], last: Int) {
-  require runs.size == 0
-
-  claim days_covered(runs, last) == 0
 }

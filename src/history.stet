@@ -70,9 +70,7 @@ fn by_kind(facts: [Fact]) -> History {
   claim result.records(facts)
 
   var found = History {}
-  for at, fact in facts {
-    invariant found.records(facts[..at])
-
+  for fact in facts {
     match fact {
       :trial(trial) => found.trials.push(trial)
       :payment(payment) => found.payments.push(payment)

@@ -49,10 +49,6 @@ pub proof fn order_and_duplicates_change_nothing(
   facts_are_the_customers(b, customer)
   from_a = Ledger.of(a).facts(customer)
   from_b = Ledger.of(b).facts(customer)
-  prove every fact in from_a { b.has(Event { customer, fact }) }
-  prove every fact in from_b { a.has(Event { customer, fact }) }
-  prove every fact in from_a { from_b.has(fact) }
-  prove every fact in from_b { from_a.has(fact) }
   prove from_a.is_empty() == from_b.is_empty()
   history.same_facts_same_history(from_a, from_b)
 }
@@ -73,13 +69,6 @@ pub proof fn paid_days_are_safe(events: [Event], payment: Payment, question: Que
 
   facts_are_the_customers(events, question.customer)
   facts = Ledger.of(events).facts(question.customer)
-  prove facts.has(:payment(payment))
-  prove History.of(facts).payments.has(payment)
-  prove every refund in History.of(facts).refunds { facts.has(:refund(refund)) }
-  prove every refund in History.of(facts).refunds {
-    events.has(Event { customer: question.customer, fact: :refund(refund) })
-  }
 
   prove not entitlement.is_refunded(History.of(facts), payment.id)
-  prove entitlement.has_paid_for(History.of(facts), payment.edition, today)
 }

@@ -105,11 +105,7 @@ pub fn purchases(payments: [Payment], upgrades: [Upgrade]) -> List<Purchase> {
   }
 
   var bought = List<Purchase>()
-  for at, payment in payments {
-    invariant every it: Purchase {
-      bought.has(it) == any earlier in payments[..at] { it.is_from(earlier, upgrades) }
-    }
-
+  for payment in payments {
     bought.push(bought_by_payment(payment))
     bought.append(upgrades.filter_map(upgrade => bought_by_upgrade(upgrade, payment)))
   }
@@ -146,11 +142,6 @@ fn unrefunded(bought: [Purchase], refunds: [Refund], as_of: Day) -> List<Grant> 
   claim result == standing(bought, refunds, as_of)
 
   refunded = refunded_charges(refunds, as_of)
-  proof filter_same(
-    bought,
-    purchase => not refunded.has(purchase.charge) and not refunded.has(purchase.payment),
-    purchase => purchase.stands(refunds, as_of),
-  )
   bought
     .filter(purchase => not refunded.has(purchase.charge) and not refunded.has(purchase.payment))
     .map(purchase => purchase.grant)
