@@ -9,6 +9,8 @@ SPEC.md leaves these open. Each has the answer that the program gives today.
 - **Which releases are "older"?** Those dated up to the customer's latest paid day.
 - **When is a prepaid year earned?** On its 365th day, and not on the day of payment.
 - **Does a refunded payment leave a gap?** Yes. Later periods, and gifts that were already waiting behind it, keep their dates.
+- **What about a gift or a failed payment dated on or after a refund?** It's replayed as if the refunded payment had never been made: the gift doesn't wait for those days, and the failure earns no grace from them. So a refund that arrives late can bring such a gift forward, or withdraw such grace.
+- **Does a refund take anything that rested on its days?** An upgrade of those days goes with them, and they stop counting toward a paid year, even one that was complete.
 - **Whose "today"?** UTC's.
 - **Who may ask?** Whoever has the one shared token, since a reply tells what a customer has bought.
 
@@ -20,3 +22,17 @@ SPEC.md leaves these open. Each has the answer that the program gives today.
 5. Nobody is let in without a trial, a payment, a gift or a grace period to show for it.
 6. A failed renewal earns a grace period, and failing again never makes it longer.
 7. A full paid year earns older releases for good, and nothing less does.
+
+## Other rules
+- A refund takes effect as soon as it's loaded, even if it's dated in the future.
+- A refund or an upgrade whose payment isn't in the file does nothing until that arrives. Trials and gifts can't be refunded; delete their rows instead.
+- An upgrade to an edition that's no higher than its payment's does nothing.
+- Every trial in the file is honored, even a customer's second.
+- Grace is in the edition that the period ended in, upgrades included. A failure on a period's first day belongs to the period before it.
+- A payment or an upgrade that begins after a cancellation can earn grace again. One that begins on the same day counts as canceled.
+- Paid days of `pro` also count toward a year of `basic`. Trial, gifted and grace days count toward neither, and a day paid for twice counts once.
+- While a subscription, trial, gift or grace lasts, any release is allowed.
+- A denial says `release_too_new` if the customer owns older releases. Otherwise it names whatever ended last, or says `not_started` if nothing has.
+- A cell that the row's kind doesn't use has to be empty. Extra columns are ignored.
+- A datagram gets no reply if it's over 1,024 bytes, or if its first word isn't `check`.
+- Gifts and grace stop at 9999-12-31.
