@@ -51,7 +51,7 @@ A million events load in about a second and take up to 400 MB during a reload.
 - The same events give the same verdict, reason and expiry, in any order and however often each is repeated.
 - A day that an unrefunded payment or its unrefunded upgrade covers is allowed, in at least that edition, whatever was canceled and whatever else was refunded. An expiry is never the day before a paid day of that edition.
 - Canceling takes away nothing but grace.
-- A refunded payment's days don't count as paid. A refund that's dated after the customer's gifts and failed payments leaves all gifted, grace and trial days exactly where they were. For one that's dated earlier, see NOTES.md.
+- A day counts as paid only if an unrefunded payment covers it. A refund that's dated after the customer's gifts and failed payments leaves all gifted, grace and trial days exactly where they were. For one that's dated earlier, see NOTES.md.
 - A failed renewal of an unrefunded payment gives the 14 days after it, unless the customer has canceled. `grace` is never given outside the 14 days after a payment whose renewal failed.
 - `paid_year` is given only after 365 paid days, and only for releases up to the latest one. Whoever has earned it is allowed on every later day too, unless a refund undoes those days.
 - `paid`, `upgraded` and `trial` are given only on a day that such events cover, and `gift` only from the date of a gift of that edition.
