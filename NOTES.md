@@ -28,7 +28,7 @@ SPEC.md leaves these open. Each has the answer that the program gives today.
 - A refund or an upgrade whose payment isn't in the file does nothing until that arrives. Trials and gifts can't be refunded; delete their rows instead.
 - An upgrade to an edition that's no higher than its payment's does nothing.
 - Every trial in the file is honored, even a customer's second.
-- Grace is in the edition that the period ended in, upgrades included. A failure on a period's first day belongs to the period before it.
+- Grace is in the edition that the period ended in, upgrades included, even one that came after the failure. A refund dated after the failure doesn't lower it. A failure on a period's first day belongs to the period before it.
 - A payment or an upgrade that begins after a cancellation can earn grace again. One that begins on the same day counts as canceled.
 - Paid days of `pro` also count toward a year of `basic`. Trial, gifted and grace days count toward neither, and a day paid for twice counts once.
 - While a subscription, trial, gift or grace lasts, any release is allowed.

@@ -110,6 +110,24 @@ test "grace keeps the upgraded edition, and outlasts a later refund" {
   expect on("2026-02-03", rows) == "pro grace 2026-02-14"
 }
 
+test "grace is in the edition that the period ended in, even if the failure came first" {
+  late_upgrade = "up,1,{each("2026-01-26", "2026-01-31")},upgrade,pro,,,"
+  rows: List<Str> = [january, failure("2026-01-26"), late_upgrade]
+  expect on("2026-01-31", rows) == "pro upgraded 2026-02-14"
+  expect on("2026-02-01", rows) == "pro grace 2026-02-14"
+}
+
+test "an upgrade that was refunded by the day of the failure doesn't raise grace" {
+  rows: List<Str> = [january, upgrade, refund("up", "2026-02-01"), failure("2026-02-01")]
+  expect on("2026-02-01", rows) == "basic grace 2026-02-14"
+}
+
+test "an upgrade undoes a cancellation from an earlier day" {
+  rows: List<Str> = [january, upgrade, failure("2026-02-01")]
+  expect on("2026-02-01", rows + [cancel("2026-01-09")]) == "pro grace 2026-02-14"
+  expect on("2026-02-01", rows + [cancel("2026-01-10")]) == "canceled"
+}
+
 test "canceling keeps the paid days, and ends only grace" {
   rows: List<Str> = [january, cancel(each("2026-01-01", "2026-01-31")), failure("2026-02-01")]
   expect on("2026-01-31", rows) == "basic paid 2026-01-31"

@@ -71,8 +71,8 @@ pub fn days_with(granted: [Grant], edition: Edition) -> List<Span> {
 }
 
 // What one charge bought. `charge` is its id, and `payment` is the id of the payment for those
-// days, which differs only for an upgrade.
-pub data Purchase { grant: Grant, charge: Text, payment: Text }
+// days, which differs only for an upgrade. `period` is all of that payment's days.
+pub data Purchase { grant: Grant, charge: Text, payment: Text, period: Span }
 
 // An upgrade buys an edition and no days, so it also goes when the payment under it is refunded.
 pub fn Purchase.is_undone_by(self, refund: Refund) -> Bool {
@@ -81,7 +81,7 @@ pub fn Purchase.is_undone_by(self, refund: Refund) -> Bool {
 
 fn bought_by_payment(payment: Payment) -> Purchase {
   grant = Grant { days: payment.days, edition: payment.edition, basis: :paid }
-  Purchase { grant, charge: payment.id, payment: payment.id }
+  Purchase { grant, charge: payment.id, payment: payment.id, period: payment.days }
 }
 
 // An upgrade raises the rest of each paid period that it falls in, so one whose payment hasn't
@@ -90,7 +90,7 @@ fn bought_by_upgrade(upgrade: Upgrade, payment: Payment) -> Purchase? {
   if not payment.days.has(upgrade.date) or upgrade.edition <= payment.edition { return none }
   rest = Span { first: upgrade.date, last: payment.days.last }
   grant = Grant { days: rest, edition: upgrade.edition, basis: :upgraded }
-  Purchase { grant, charge: upgrade.id, payment: payment.id }
+  Purchase { grant, charge: upgrade.id, payment: payment.id, period: payment.days }
 }
 
 spec fn Purchase.is_from(self, payment: Payment, upgrades: [Upgrade]) -> Bool {
@@ -174,34 +174,27 @@ fn grace_after(period: Span, cancels: [Day]) -> Span? {
   if period.last < last { Span { first: period.last + 1, last } } else { none }
 }
 
-// A failure earns grace only for a renewal, or a bad card would be a way to get free time.
-fn grace_for(paid: Grant, failure: Day, cancels: [Day]) -> Grant? {
-  if not is_renewal_of(paid.days, failure) { return none }
+// A failure earns grace only for a renewal, or a bad card would be a way to get free time. What's
+// renewed is the payment's whole period, so it doesn't matter whether an upgrade came after the
+// failure.
+fn grace_for(purchase: Purchase, refunds: [Refund], failures: [Day], cancels: [Day]) -> Grant? {
+  has_failed = failures.any(failure => {
+    is_renewal_of(purchase.period, failure)
+      and not refunds.any(refund => refund.date <= failure and purchase.is_undone_by(refund))
+  })
+
+  if not has_failed { return none }
+  paid = purchase.grant
   Grant { days: try grace_after(paid.days, cancels), edition: paid.edition, basis: :grace }
 }
 
 fn grace(bought: [Purchase], refunds: [Refund], failures: [Day], cancels: [Day]) -> List<Grant> {
-  claim every grant in result {
-    any failure in failures {
-      any purchase in bought {
-        purchase.stands(refunds, failure) and grace_for(purchase.grant, failure, cancels) == grant
-      }
-    }
+  claim every grant: Grant {
+    result.has(grant)
+      == any purchase in bought { grace_for(purchase, refunds, failures, cancels) == grant }
   }
 
-  claim every failure in failures {
-    every purchase in bought {
-      if purchase.stands(refunds, failure)
-          and grace_for(purchase.grant, failure, cancels) is some(grant) {
-        result.has(grant)
-      }
-    }
-  }
-
-  failures.flat_map(failure => {
-    unrefunded(bought, refunds, as_of: failure)
-      .filter_map(paid => grace_for(paid, failure, cancels))
-  })
+  bought.filter_map(purchase => grace_for(purchase, refunds, failures, cancels))
 }
 
 // A gift is spent only on days when the customer would otherwise have less, so it waits behind

@@ -57,17 +57,26 @@ fn mark_gifts(edit calendar: Calendar, facts: [Fact]) {
   }
 }
 
-fn mark_grace(edit calendar: Calendar, facts: [Fact]) {
+// Grace follows a payment's whole period, in the edition that it ended in. An upgrade is no period
+// of its own, but it does undo the cancellations before it.
+fn mark_grace(edit calendar: Calendar, facts: [Fact], payment: Payment, failure: Int) {
+  Span { first, last } = payment.days
+  if failure <= first or failure < last - 6 or failure > last + 14 { return }
+  if was_refunded(facts, payment.id, failure) { return }
+
+  var ended_in = payment.edition, last_bought: Int = first
   for fact in facts {
-    :failed_payment(failure) = fact else continue
-    for period in paid_periods(facts, failure) {
-      Span { first, last } = period.days
-      if failure <= first or failure < last - 6 or failure > last + 14 { continue }
-      for day in last + 1..=last + 14 {
-        if facts.any(other => other is :cancel(date) and first <= date <= day) { break }
-        calendar[day].push((period.edition, :grace))
-      }
+    :upgrade(upgrade) = fact else continue
+    if was_refunded(facts, upgrade.id, failure) or upgrade.edition <= payment.edition { continue }
+    if first <= upgrade.date <= last {
+      ended_in = max(ended_in, upgrade.edition)
+      last_bought = max(last_bought, upgrade.date)
     }
+  }
+
+  for day in last + 1..=last + 14 {
+    if facts.any(fact => fact is :cancel(date) and last_bought <= date <= day) { break }
+    calendar[day].push((ended_in, :grace))
   }
 }
 
@@ -79,7 +88,13 @@ fn model_calendar(facts: [Fact]) -> Calendar {
   }
 
   mark_gifts(edit calendar, facts)
-  mark_grace(edit calendar, facts)
+  for fact in facts {
+    :payment(payment) = fact else continue
+    for other in facts {
+      if other is :failed_payment(failure) { mark_grace(edit calendar, facts, payment, failure) }
+    }
+  }
+
   for period in paid_periods(facts, horizon) {
     for day in period.days.first..=period.days.last {
       calendar[day].push((period.edition, period.basis))
