@@ -1,0 +1,200 @@
+// A slow model, which follows README.md and NOTES.md a day at a time. It calls none of the
+// program's rules, and reads the events as they arrived. Its days start at 0.
+import random
+import ./days { Span }
+import ./edition { Edition }
+import ./history { Fact, Gift, Payment, Refund, Trial, Upgrade }
+import ./replay { Basis, Grant }
+import ./standing { Verdict }
+
+// For each day, the editions that the customer has and why.
+type Calendar = List<List<(Edition, Basis)>>
+
+fn has_edition(calendar: Calendar, day: Int, edition: Edition) -> Bool {
+  calendar[day].any(entry => entry.0 >= edition)
+}
+
+fn was_refunded(facts: [Fact], id: Str, by_day: Int) -> Bool {
+  facts.any(fact => fact is :refund(refund) and refund.charge == id and refund.date <= by_day)
+}
+
+fn paid_periods(facts: [Fact], on_day: Int) -> List<Grant> {
+  var periods = List<Grant>()
+  for fact in facts {
+    :payment(payment) = fact else continue
+    if was_refunded(facts, payment.id, on_day) { continue }
+    periods.push(Grant { days: payment.days, edition: payment.edition, basis: :paid })
+    for other in facts {
+      :upgrade(upgrade) = other else continue
+      if was_refunded(facts, upgrade.id, on_day) or upgrade.edition <= payment.edition { continue }
+      if payment.days.first <= upgrade.date <= payment.days.last {
+        rest = Span { first: upgrade.date, last: payment.days.last }
+        periods.push(Grant { days: rest, edition: upgrade.edition, basis: :upgraded })
+      }
+    }
+  }
+
+  periods
+}
+
+fn mark_gifts(edit calendar: Calendar, facts: [Fact]) {
+  var gifts = List<Gift>()
+  for fact in facts {
+    if fact is :gift(gift) { gifts.push_unique(gift) }
+  }
+
+  for gift in gifts.sorted_by(gift => (-gift.edition.rank, gift.date, gift.day_count)) {
+    paid = paid_periods(facts, gift.date)
+    var left: Int = gift.day_count, day: Int = gift.date
+    while left > 0 {
+      is_paid = paid.any(it => it.edition >= gift.edition and it.days.first <= day <= it.days.last)
+      if not is_paid and not has_edition(calendar, day, gift.edition) {
+        calendar[day].push((gift.edition, :gift))
+        left -= 1
+      }
+
+      day += 1
+    }
+  }
+}
+
+// Grace follows a payment's whole period, in the edition that it ended in. An upgrade is no period
+// of its own, but it does undo the cancellations before it.
+fn mark_grace(edit calendar: Calendar, facts: [Fact], payment: Payment, failure: Int) {
+  Span { first, last } = payment.days
+  if failure <= first or failure < last - 6 or failure > last + 14 { return }
+  if was_refunded(facts, payment.id, failure) { return }
+
+  var ended_in = payment.edition, last_bought: Int = first
+  for fact in facts {
+    :upgrade(upgrade) = fact else continue
+    if was_refunded(facts, upgrade.id, failure) or upgrade.edition <= payment.edition { continue }
+    if first <= upgrade.date <= last {
+      ended_in = max(ended_in, upgrade.edition)
+      last_bought = max(last_bought, upgrade.date)
+    }
+  }
+
+  for day in last + 1..=last + 14 {
+    if facts.any(fact => fact is :cancel(date) and last_bought <= date <= day) { break }
+    calendar[day].push((ended_in, :grace))
+  }
+}
+
+// Returns a day by which all that these facts give has ended.
+fn horizon(facts: [Fact]) -> Int {
+  latest = facts.map(fact => match fact {
+    :trial(Trial { days, .. }) | :payment(Payment { days, .. }) => days.last
+    :upgrade(Upgrade { date, .. }) | :gift(Gift { date, .. }) | :refund(Refund { date, .. }) => date
+    :failed_payment(date) | :cancel(date) => date
+  })
+
+  gifted = facts.sum(fact => if fact is :gift(gift) { gift.day_count } else { 0 })
+  (latest.max() else 0) + gifted + 20
+}
+
+fn calendar_of(facts: [Fact]) -> Calendar {
+  var calendar: Calendar = List.filled(horizon(facts), List<(Edition, Basis)>())
+  for fact in facts {
+    :trial(trial) = fact else continue
+    for day in trial.days.first..=trial.days.last { calendar[day].push((trial.edition, :trial)) }
+  }
+
+  mark_gifts(edit calendar, facts)
+  for fact in facts {
+    :payment(payment) = fact else continue
+    for other in facts {
+      if other is :failed_payment(failure) { mark_grace(edit calendar, facts, payment, failure) }
+    }
+  }
+
+  for period in paid_periods(facts, calendar.size) {
+    for day in period.days.first..=period.days.last {
+      calendar[day].push((period.edition, period.basis))
+    }
+  }
+
+  calendar
+}
+
+// The days of one edition that have been paid for so far.
+data PaidSoFar { count: Int = 0, latest: Int = -1 }
+
+// Returns none for a denial, whose reasons ledger.tests has examples of.
+fn verdict_on(calendar: Calendar, paid: [PaidSoFar], release: Int, today: Int) -> Verdict? {
+  for edition in Edition.all().reversed() {
+    so_far = paid[edition.rank]
+    if so_far.count >= 365 and release <= so_far.latest { return :allow_forever(edition) }
+    for basis in [Basis.upgraded, :paid, :gift, :trial, :grace] {
+      if not calendar[today].has((edition, basis)) { continue }
+      var through = today
+      while has_edition(calendar, through + 1, edition) { through += 1 }
+      return :allow(edition, basis, through)
+    }
+  }
+
+  none
+}
+
+pub data Check { today: Int, release: Int, expected: Verdict? }
+
+// Returns a check for every day until all has ended. Its release is often near the latest paid day.
+pub fn daily_checks(facts: [Fact], edit rng: random.Rng) -> List<Check> {
+  calendar = calendar_of(facts)
+  var paid = Edition.all().map(_ => PaidSoFar {}), checks = List<Check>()
+  for today, entries in calendar {
+    for edition in Edition.all() {
+      if entries.any(entry => entry.0 >= edition and entry.1 is :paid | :upgraded) {
+        paid[edition.rank] = PaidSoFar { count: paid[edition.rank].count + 1, latest: today }
+      }
+    }
+
+    near_latest = paid[rng.below(paid.size)].latest + rng.below(2)
+    release = if rng.below(2) == 0 { near_latest } else { rng.below(today + 10) }
+    checks.push(Check { today, release, expected: verdict_on(calendar, paid, release, today) })
+  }
+
+  checks
+}
+
+fn pick(edit rng: random.Rng, choices: [Int]) -> Int { choices[rng.below(choices.size)] }
+
+// Most dates fall near an end of the latest paid period, or near the event before, so that events
+// often touch, tie or just miss each other.
+fn random_date(edit rng: random.Rng, period: Span, previous: Int) -> Int {
+  match rng.below(8) {
+    0 => 30 * rng.below(16) + pick(edit rng, [0, 1, 13, 14, 22, 23])
+    1 => period.first + pick(edit rng, [-1, 0, 0, 1])
+    2 | 3 => previous + pick(edit rng, [-1, 0, 0, 1])
+    4 | 5 => period.last - pick(edit rng, [0, 1, 3, 6, 7])
+    else => period.last + pick(edit rng, [0, 1, 1, 5, 14, 15])
+  }
+}
+
+pub fn random_facts(edit rng: random.Rng) -> List<Fact> {
+  var facts = List<Fact>(), charges = List<Int>()
+  var period = Span { first: 30, last: 30 }, date = 30
+  for index in 0..rng.below(16) {
+    date = random_date(edit rng, period, previous: date).clamp(0, 500)
+    edition = Edition.all()[rng.below(2)]
+    id = "{index}"
+    length = pick(edit rng, [1, 5, 14, 30, 30, 30, 90, 364, 365])
+    days = Span { first: date, last: date + length - 1 }
+    is_payment = rng.below(if charges.is_empty() { 2 } else { 6 }) == 0
+    fact: Fact = match rng.below(12) {
+      _ if is_payment => :payment(Payment { days, edition, id })
+      0 => :trial(Trial { days, edition })
+      1..=3 => :upgrade(Upgrade { date, edition, id })
+      4 | 5 => :gift(Gift { date, edition, day_count: pick(edit rng, [1, 20, 28, 31, 92]), id })
+      6 | 7 => :refund(Refund { date, charge: "{pick(edit rng, charges + [rng.below(16)])}" })
+      8 => :cancel(date)
+      else => :failed_payment(date)
+    }
+
+    if fact is :payment(_) | :upgrade(_) { charges.push(index) }
+    if is_payment { period = days }
+    facts.push(fact)
+  }
+
+  facts
+}
