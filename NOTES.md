@@ -32,7 +32,8 @@ SPEC.md leaves these open. Each has the answer that the program gives today.
 - A payment or an upgrade that begins after a cancellation can earn grace again. One that begins on the same day counts as canceled.
 - Paid days of `pro` also count toward a year of `basic`. Trial, gifted and grace days count toward neither, and a day paid for twice counts once.
 - While a subscription, trial, gift or grace lasts, any release is allowed.
-- A denial says `release_too_new` if the customer owns older releases. Otherwise it names whatever ended last, or says `not_started` if nothing has.
+- A denial says `release_too_new` if the customer owns older releases. Otherwise it names whatever ended last, or says `not_started` if nothing has. A refunded purchase counts once its first day has come, and ends on its refund's date or the nearest of its own days.
+- `canceled` takes the place of `expired` and `payment_failed` from the day of a cancellation, until the customer buys again.
 - A cell that the row's kind doesn't use has to be empty. Extra columns are ignored.
 - A datagram gets no reply if it's over 1,024 bytes, or if its first word isn't `check`.
 - Gifts and grace stop at 9999-12-31.

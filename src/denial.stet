@@ -29,18 +29,25 @@ fn natural_ending(grant: Grant) -> Ending {
   Ending { day: grant.days.last, reason }
 }
 
-fn refund_endings(history: History) -> List<Ending> {
+// A purchase that hasn't begun isn't why the customer has nothing today.
+fn refund_endings(history: History, today: Day) -> List<Ending> {
   replay.purchases(history.payments, history.upgrades).filter_map(purchase => {
-    refund = try history.refunds.first_where(refund => purchase.is_undone_by(refund))
     period = purchase.grant.days
+    if period.first > today { return none }
+    refund = try history.refunds.first_where(refund => purchase.is_undone_by(refund))
     Ending { day: refund.date.clamp(period.first, period.last), reason: :refunded }
   })
 }
 
-// Whether the customer has canceled since their latest paid period began.
+// Whether the customer has canceled since their latest paid period began. Grace can outlast a
+// refund, and is then all that shows that a period began after the cancellation.
 fn has_canceled(cancels: [Day], ended: [Grant], today: Day) -> Bool {
   cancel = cancels.filter(day => day <= today).max() else return false
-  ended.all(grant => not grant.is_paid() or grant.days.first <= cancel)
+  ended.all(grant => match grant.basis {
+    :paid | :upgraded => grant.days.first <= cancel
+    :grace => grant.days.last < cancel
+    :trial | :gift => true
+  })
 }
 
 // Unless an older release would be allowed, the reason comes from whatever ended last.
@@ -50,7 +57,7 @@ pub fn explain(history: History, grants: [Grant], today: Day) -> Denial {
   }
 
   ended = grants.filter(grant => grant.days.last < today)
-  endings = ended.map(grant => natural_ending(grant)) + refund_endings(history)
+  endings = ended.map(grant => natural_ending(grant)) + refund_endings(history, today)
   latest = endings.max_by(ending => (ending.day, Int(ending.reason))) else return :not_started
   was_not_renewed = latest.reason is :expired | :payment_failed
   if was_not_renewed and has_canceled(history.cancels, ended, today) {

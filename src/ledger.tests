@@ -144,6 +144,18 @@ test "paying again undoes a cancellation" {
   expect on("2026-04-15", rows) == "payment_failed"
 }
 
+test "a refunded period that hasn't begun doesn't hide what ended last" {
+  prepaid: List<Str> = [march, refund("mar", each("2025-12-01", "2026-02-05", "2026-03-05"))]
+  expect on("2026-02-28", prepaid) == "not_started"
+  expect on("2026-02-28", prepaid + [january]) == "expired"
+  expect on("2026-03-01", prepaid + [january]) == "refunded"
+}
+
+test "a cancellation from before a payment isn't blamed for the end of its grace" {
+  rows: List<Str> = [cancel("2025-06-01"), january, failure("2026-02-01")]
+  expect on("2026-02-15", rows + [refund("jan", "2026-02-02")]) == "payment_failed"
+}
+
 const gift = "g,1,2026-01-10,gift,basic,,1,"  // 31 days
 
 test "a gift starts at once for a customer who has less" {

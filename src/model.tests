@@ -2,6 +2,7 @@
 // program's rules, and reads the events as they arrived. Its days start at 0.
 import random
 import ./days { Span }
+import ./denial { Denial }
 import ./edition { Edition }
 import ./history { Fact, Gift, Payment, Refund, Trial, Upgrade }
 import ./replay { Basis, Grant }
@@ -120,8 +121,8 @@ fn calendar_of(facts: [Fact]) -> Calendar {
 // The days of one edition that have been paid for so far.
 data PaidSoFar { count: Int = 0, latest: Int = -1 }
 
-// Returns none for a denial, whose reasons ledger.tests has examples of.
-fn verdict_on(calendar: Calendar, paid: [PaidSoFar], release: Int, today: Int) -> Verdict? {
+// Returns none for a denial.
+fn allowance(calendar: Calendar, paid: [PaidSoFar], release: Int, today: Int) -> Verdict? {
   for edition in Edition.all().reversed() {
     so_far = paid[edition.rank]
     if so_far.count >= 365 and release <= so_far.latest { return :allow_forever(edition) }
@@ -136,7 +137,61 @@ fn verdict_on(calendar: Calendar, paid: [PaidSoFar], release: Int, today: Int) -
   none
 }
 
-pub data Check { today: Int, release: Int, expected: Verdict? }
+// The day on which each refunded purchase that has begun came to an end.
+fn refund_days(facts: [Fact], today: Int) -> List<Int> {
+  var ends = List<Int>()
+  for fact in facts {
+    :payment(payment) = fact else continue
+    Span { first, last } = payment.days
+    var purchases: List<(Text, Int)> = [(payment.id, first)]
+    for other in facts {
+      :upgrade(upgrade) = other else continue
+      if upgrade.edition > payment.edition and first <= upgrade.date <= last {
+        purchases.push((upgrade.id, upgrade.date))
+      }
+    }
+
+    for (id, start) in purchases {
+      dates = facts.filter_map(other => {
+        if other is :refund(it) and (it.charge == id or it.charge == payment.id) {
+          it.date
+        } else {
+          none
+        }
+      })
+
+      if start <= today and dates.min() is some(date) { ends.push(min(max(date, start), last)) }
+    }
+  }
+
+  ends
+}
+
+// A cancellation is in force unless the customer has come back since: a paid period has begun, or
+// they've been in grace.
+fn is_canceled(facts: [Fact], calendar: Calendar, today: Int) -> Bool {
+  facts.any(fact => {
+    :cancel(date) = fact else return false
+    date <= today
+      and not paid_periods(facts, Int.max_value()).any(it => date < it.days.first <= today)
+      and not calendar[date..today].any(entries => entries.any(entry => entry.1 is :grace))
+  })
+}
+
+// Looks back for the last thing that ended.
+fn denial(facts: [Fact], calendar: Calendar, paid: [PaidSoFar], today: Int) -> Denial {
+  if paid.any(so_far => so_far.count >= 365) { return :release_too_new }
+  last_day = calendar[..today].find_last_where(entries => not entries.is_empty())
+  if refund_days(facts, today).any(day => day >= (last_day else 0)) { return :refunded }
+
+  bases = calendar[last_day else return :not_started].map(entry => entry.1)
+  if bases.all(basis => basis is :trial) { return :trial_ended }
+  if bases.all(basis => basis is :trial | :gift) { return :gift_ended }
+  if is_canceled(facts, calendar, today) { return :canceled }
+  if bases.has(:grace) { :payment_failed } else { :expired }
+}
+
+pub data Check { today: Int, release: Int, expected: Verdict }
 
 // Returns a check for every day until all has ended. Its release is often near the latest paid day.
 pub fn daily_checks(facts: [Fact], edit rng: random.Rng) -> List<Check> {
@@ -151,7 +206,9 @@ pub fn daily_checks(facts: [Fact], edit rng: random.Rng) -> List<Check> {
 
     near_latest = paid[rng.below(paid.size)].latest + rng.below(2)
     release = if rng.below(2) == 0 { near_latest } else { rng.below(today + 10) }
-    checks.push(Check { today, release, expected: verdict_on(calendar, paid, release, today) })
+    expected =
+      allowance(calendar, paid, release, today) else :deny(denial(facts, calendar, paid, today))
+    checks.push(Check { today, release, expected })
   }
 
   checks

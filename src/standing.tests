@@ -6,11 +6,7 @@ import ./model
 fn expect_agreement(facts: [Fact], edit rng: random.Rng) {
   history = History.of(facts)
   for check in model.daily_checks(facts, edit rng) {
-    verdict = decide(history, check.release, check.today)
-    match check.expected {
-      some(expected) => expect verdict == expected
-      none => expect verdict is :deny(_)
-    }
+    expect decide(history, check.release, check.today) == check.expected
   }
 }
 
