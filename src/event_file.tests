@@ -41,3 +41,25 @@ test "a row may be repeated, but not contradicted" {
   expect fault(each(basic + pro, pro + basic)) == (3, "id")
   expect fault(basic + pro.replace(",1,", ",2,")) is none
 }
+
+test "columns may come in any order, and extra ones are ignored" {
+  expect parse(
+    "note,refunds,months,through,edition,kind,date,customer,id\nhi,,2,,pro,gift,2027-01-01,1,g"
+  ) == parse("{header}\ng,1,2027-01-01,gift,pro,,2,")
+}
+
+test "a header that names a column twice is refused" {
+  expect parse("{header},date\nc,1,2027-01-01,cancel,,,,,2028-01-01") fails _
+}
+
+fn gifted_days(date: Str, months: Int) -> Int? {
+  [event] = parse("{header}\ng,1,{date},gift,pro,,{months},")[..] else return none
+  if event.fact is :gift(gift) { gift.day_count } else { none }
+}
+
+test "a gift's months are those of the calendar" {
+  expect gifted_days("2027-02-01", 1) == 28
+  expect gifted_days("2028-02-01", 1) == 29
+  expect gifted_days("2027-01-31", 1) == 28
+  expect gifted_days("2027-03-01", 12) == 366
+}

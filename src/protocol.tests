@@ -1,0 +1,96 @@
+// Takes drawn histories the whole way: from the text of an events file to the line of a reply.
+import random
+import ./event_file
+import ./history { Fact, Gift }
+import ./model
+
+const token = "0123456789abcdef"
+
+// Days from January 1970 to the first of this month. Every fourth year is a leap year until 2100.
+fn month_start(month: Int) -> Int {
+  lengths = [31, 28, 31, 30, 31, 30, 31, 31, 30, 31, 30, 31]
+  var total = 0
+  for earlier in 0..month {
+    total += lengths[earlier % 12] + if earlier % 48 == 25 { 1 } else { 0 }
+  }
+
+  total
+}
+
+// Returns the months since January 1970, and the days since that month's first.
+fn month_and_offset(day: Int) -> (Int, Int) {
+  var month = day / 31
+  while month_start(month + 1) <= day { month += 1 }
+  (month, day - month_start(month))
+}
+
+fn written(day: Int) -> Text {
+  if day == -1 { return "1969-12-31" }
+  (month, offset) = month_and_offset(day)
+  "{1970 + month / 12}-{(month % 12 + 1).zero_pad(2)}-{(offset + 1).zero_pad(2)}"
+}
+
+fn months_of(gift: Gift) -> Int { max(gift.day_count / 28, 1) }
+
+// A file can only give whole months. One that would end on a day that its last month lacks ends
+// with that month.
+fn in_whole_months(fact: Fact) -> Fact {
+  :gift(gift) = fact else return fact
+  (month, offset) = month_and_offset(gift.date)
+  last_month = month + months_of(gift)
+  end = min(month_start(last_month) + offset, month_start(last_month + 1) - 1)
+  :gift(Gift { ..gift, day_count: end - gift.date })
+}
+
+fn row(customer: Int, index: Int, fact: Fact) -> Text {
+  cells = match fact {
+    :trial(it) => "{written(it.days.first)},trial,{it.edition},{written(it.days.last)},,"
+    :payment(it) => "{written(it.days.first)},payment,{it.edition},{written(it.days.last)},,"
+    :upgrade(it) => "{written(it.date)},upgrade,{it.edition},,,"
+    :gift(it) => "{written(it.date)},gift,{it.edition},,{months_of(it)},"
+    :refund(it) => "{written(it.date)},refund,,,,{it.charge}"
+    :failed_payment(day) => "{written(day)},failed_payment,,,,"
+    :cancel(day) => "{written(day)},cancel,,,,"
+  }
+
+  "{index},{customer},{cells}"
+}
+
+// Each history is the customer's with its number. They use the same ids, and their rows are mixed
+// up and some are repeated.
+fn events_file(histories: [List<Fact>], edit rng: random.Rng) -> Text {
+  var rows = List<Text>()
+  for customer, facts in histories {
+    for index, fact in facts { rows.grow_by(1 + rng.below(2), row(customer, index, fact)) }
+  }
+
+  rng.shuffle(edit rows)
+  "id,customer,date,kind,edition,through,months,refunds\n{rows.join("\n")}"
+}
+
+fn expected_reply(customer: Int, release: Int, verdict: Verdict) -> Text {
+  (word, rank, reason, expires): (Str, Int, Text, Text) = match verdict {
+    :deny(denial) => ("deny", -1, denial.name, "none")
+    :allow_forever(edition) => ("allow", edition.rank, "paid_year", "never")
+    :allow(edition, basis, through) => ("allow", edition.rank, basis.name, written(through))
+  }
+
+  edition = ["none", "basic", "pro"][rank + 1]
+  asked = "customer={customer} release={written(release)}"
+  "{word} {asked} edition={edition} reason={reason} expires={expires}\n"
+}
+
+test "the reply to a check agrees with the model, whatever else is in the file" (seed: u64) {
+  var rng = random.new(seed)
+  histories = List.filled_by(3, _ => model.random_facts(edit rng))
+  ledger = Ledger.of(event_file.parse(events_file(histories, edit rng)))
+  token_hash = sha256.sha256(token)
+  customer = rng.below(3)
+  facts = histories[customer].map(fact => in_whole_months(fact))
+  for check in model.daily_checks(facts, edit rng) {
+    verdict: Verdict = if facts.is_empty() { :deny(:unknown_customer) } else { check.expected }
+    request = "check {token} {customer} {written(check.release)}"
+    expect respond(request, token_hash, ledger, check.today)
+      == expected_reply(customer, check.release, verdict)
+  }
+}
