@@ -1,5 +1,5 @@
 // Replays a history into grants, each of which lets the customer use an edition on some days.
-part replay_changes
+part replay_changes, replay_lemmas
 
 import ./days { Day, Span }
 import ./edition { Edition }
@@ -24,41 +24,26 @@ pub spec fn gives(granted: [Grant], edition: Edition, day: Int) -> Bool {
   any grant in granted { grant.gives(edition, day) }
 }
 
-// Whether the history has the events that this basis calls for.
+pub spec fn gives_as(granted: [Grant], basis: Basis, edition: Edition, day: Int) -> Bool {
+  any grant in granted { grant.basis == basis and grant.gives(edition, day) }
+}
+
+// Whether the history entitles the customer to this edition, or a higher one, on this basis.
 pub spec fn Basis.is_founded(self, history: History, edition: Edition, day: Int) -> Bool {
   match self {
-    :grace => any payment in history.payments { entitlement.is_grace_day(history, payment, day) }
+    :grace => entitlement.is_in_grace(history, edition, day)
     :trial => entitlement.is_on_trial(history, edition, day)
     :gift => entitlement.has_had_gift(history, edition, day)
-    :paid | :upgraded => entitlement.has_paid_for(history, edition, day)
+    :paid => entitlement.is_subscribed(history, edition, day)
+    :upgraded => entitlement.is_upgraded(history, edition, day)
   }
 }
 
-pub spec fn are_founded(granted: [Grant], history: History) -> Bool {
-  every grant in granted {
-    every day in grant.days.first..=grant.days.last {
-      grant.basis.is_founded(history, grant.edition, day)
-    }
-  }
-}
-
-// Every day that was paid for is granted as paid.
-pub spec fn honor_payments(granted: [Grant], history: History) -> Bool {
+// On this basis, the grants give all that the history entitles the customer to, and no more.
+pub spec fn are_exact(granted: [Grant], history: History, basis: Basis) -> Bool {
   every edition: Edition {
     every day: Int {
-      if entitlement.has_paid_for(history, edition, day) {
-        any grant in granted {
-          grant.basis is :paid | :upgraded and grant.gives(edition, day)
-        }
-      }
-    }
-  }
-}
-
-pub spec fn honor_grace(granted: [Grant], history: History) -> Bool {
-  every payment in history.payments {
-    every day: Day {
-      if entitlement.is_owed_grace(history, payment, day) { gives(granted, payment.edition, day) }
+      gives_as(granted, basis, edition, day) == basis.is_founded(history, edition, day)
     }
   }
 }
@@ -98,11 +83,15 @@ spec fn Purchase.is_from(self, payment: Payment, upgrades: [Upgrade]) -> Bool {
     or any upgrade in upgrades { bought_by_upgrade(upgrade, payment) == self }
 }
 
+pub spec fn are_purchases(bought: [Purchase], payments: [Payment], upgrades: [Upgrade]) -> Bool {
+  every it: Purchase {
+    bought.has(it) == any payment in payments { it.is_from(payment, upgrades) }
+  }
+}
+
 // Returns what the money bought, before refunds.
 pub fn purchases(payments: [Payment], upgrades: [Upgrade]) -> List<Purchase> {
-  claim every it: Purchase {
-    result.has(it) == any payment in payments { it.is_from(payment, upgrades) }
-  }
+  claim are_purchases(result, payments, upgrades)
 
   var bought = List<Purchase>()
   for payment in payments {
@@ -155,15 +144,10 @@ fn is_renewal_of(period: Span, failure: Day) -> Bool {
 // Grace is counted from the end of the paid period and not from a failure, so that retries can't
 // stretch it. It stops on the day that the customer cancels.
 fn grace_after(period: Span, cancels: [Day]) -> Span? {
-  claim if result is some(span) {
-    span.first == period.last + 1 and span.last <= period.last + 14
-  }
-
-  claim every day: Day {
-    if period.last < day <= period.last + 14
-        and not any cancel in cancels { period.first <= cancel <= day } {
-      result is some(span) and day <= span.last
-    }
+  claim every day: Int {
+    (result is some(span) and span.first <= day <= span.last)
+      == (period.last < day <= min(period.last + 14, days.end_of_calendar)
+        and not any cancel in cancels { period.first <= cancel <= day })
   }
 
   var last = min(period.last + grace_days, days.end_of_calendar)
@@ -177,24 +161,47 @@ fn grace_after(period: Span, cancels: [Day]) -> Span? {
 // A failure earns grace only for a renewal, or a bad card would be a way to get free time. What's
 // renewed is the payment's whole period, so it doesn't matter whether an upgrade came after the
 // failure.
-fn grace_for(purchase: Purchase, refunds: [Refund], failures: [Day], cancels: [Day]) -> Grant? {
-  has_failed = failures.any(failure => {
+fn failed_to_renew(purchase: Purchase, refunds: [Refund], failures: [Day]) -> Bool {
+  claim result == any failure in failures {
+    is_renewal_of(purchase.period, failure) and purchase.stands(refunds, failure)
+  }
+
+  failures.any(failure => {
     is_renewal_of(purchase.period, failure)
       and not refunds.any(refund => refund.date <= failure and purchase.is_undone_by(refund))
   })
-
-  if not has_failed { return none }
-  paid = purchase.grant
-  Grant { days: try grace_after(paid.days, cancels), edition: paid.edition, basis: :grace }
 }
 
-fn grace(bought: [Purchase], refunds: [Refund], failures: [Day], cancels: [Day]) -> List<Grant> {
-  claim every grant: Grant {
-    result.has(grant)
-      == any purchase in bought { grace_for(purchase, refunds, failures, cancels) == grant }
+fn grace_for(purchase: Purchase, history: History) -> Grant? {
+  if not failed_to_renew(purchase, history.refunds, history.failures) { return none }
+  paid = purchase.grant
+  Grant { days: try grace_after(paid.days, history.cancels), edition: paid.edition, basis: :grace }
+}
+
+fn grace(history: History, bought: [Purchase]) -> List<Grant> {
+  proved require are_purchases(bought, history.payments, history.upgrades)
+
+  claim every grant in result { grant.basis is :grace }
+  claim are_exact(result, history, :grace)
+
+  granted = bought.filter_map(purchase => grace_for(purchase, history))
+  prove every edition: Edition {
+    every day: Int {
+      gives_as(granted, :grace, edition, day)
+        == any purchase in bought { purchase.earns_grace(history, edition, day) }
+    }
   }
 
-  bought.filter_map(purchase => grace_for(purchase, refunds, failures, cancels))
+  prove every edition: Edition {
+    every day: Int {
+      entitlement.is_in_grace(history, edition, day)
+        == any purchase in bought { purchase.earns_grace(history, edition, day) }
+    }
+  } by {
+    grace_follows_purchases(history, bought, edition, day)
+  }
+
+  granted
 }
 
 // A gift is spent only on days when the customer would otherwise have less, so it waits behind
@@ -221,40 +228,33 @@ fn gifted(gifts: [Gift], trials: [Grant], bought: [Purchase], refunds: [Refund])
   placed
 }
 
-fn trial_grants(trials: [Trial]) -> List<Grant> {
-  trials.map(trial => Grant { days: trial.days, edition: trial.edition, basis: :trial })
+fn trial_grants(history: History) -> List<Grant> {
+  claim every grant in result { grant.basis is :trial }
+  claim are_exact(result, history, :trial)
+
+  history.trials.map(trial => Grant { days: trial.days, edition: trial.edition, basis: :trial })
+}
+
+fn paid_grants(history: History, bought: [Purchase]) -> List<Grant> {
+  proved require are_purchases(bought, history.payments, history.upgrades)
+
+  claim every grant in result { grant.basis is :paid | :upgraded }
+  claim are_exact(result, history, :paid), are_exact(result, history, :upgraded)
+
+  proof each_is_bought(history, bought)
+  unrefunded(bought, history.refunds, as_of: days.end_of_calendar)
 }
 
 pub fn grants(history: History) -> List<Grant> {
-  claim are_founded(result, history), honor_payments(result, history), honor_grace(result, history)
+  claim every basis: Basis { basis is :gift or are_exact(result, history, basis) }
+  claim every grant in result {
+    if grant.basis is :gift {
+      entitlement.has_had_gift(history, grant.edition, grant.days.first)
+    }
+  }
 
-  trials = trial_grants(history.trials)
+  trials = trial_grants(history)
   bought = purchases(history.payments, history.upgrades)
-  paid = unrefunded(bought, history.refunds, as_of: days.end_of_calendar)
   gifts = gifted(history.gifts, trials, bought, history.refunds)
-  in_grace = grace(bought, history.refunds, history.failures, history.cancels)
-  prove are_founded(trials, history)
-  prove are_founded(paid, history)
-  prove are_founded(gifts, history)
-  prove are_founded(in_grace, history)
-  prove every payment in history.payments {
-    if not entitlement.is_refunded(history, payment.id) {
-      bought.has(bought_by_payment(payment)) and paid.has(bought_by_payment(payment).grant)
-    }
-  }
-
-  prove every payment in history.payments {
-    every upgrade in history.upgrades {
-      if bought_by_upgrade(upgrade, payment) is some(it)
-          and not entitlement.is_refunded(history, payment.id)
-          and not entitlement.is_refunded(history, upgrade.id) {
-        bought.has(it) and paid.has(it.grant)
-      }
-    }
-  }
-
-  prove honor_payments(paid, history)
-  prove every payment in history.payments { bought.has(bought_by_payment(payment)) }
-  prove honor_grace(in_grace, history)
-  trials + paid + gifts + in_grace
+  trials + paid_grants(history, bought) + gifts + grace(history, bought)
 }

@@ -30,7 +30,7 @@ pub proof fn refund_removes_only_its_purchase(before: History, after: History, r
   }
 
   bought = purchases(before.payments, before.upgrades)
-  trials = trial_grants(before.trials)
+  trials = trial_grants(before)
   prove every gift in before.gifts {
     standing(bought, before.refunds, gift.date) == standing(bought, after.refunds, gift.date)
   } by {
@@ -48,9 +48,7 @@ pub proof fn refund_removes_only_its_purchase(before: History, after: History, r
     }
   }
 
-  prove every grant in grace(bought, before.refunds, before.failures, before.cancels) {
-    grace(bought, after.refunds, before.failures, before.cancels).has(grant)
-  }
+  prove every grant in grace(before, bought) { grace(after, bought).has(grant) }
 
   prove every grant in unrefunded(bought, before.refunds, days.end_of_calendar) {
     unrefunded(bought, after.refunds, days.end_of_calendar).has(grant)

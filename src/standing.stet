@@ -42,8 +42,12 @@ pub fn decide(history: History, release: Day, today: Day) -> Verdict {
     if entitlement.has_earned(history, edition, release, today) { result.allows(edition) }
   }
 
-  claim every payment in history.payments {
-    if entitlement.is_owed_grace(history, payment, today) { result.allows(payment.edition) }
+  claim every edition: Edition {
+    if entitlement.is_on_trial(history, edition, today) { result.allows(edition) }
+  }
+
+  claim every edition: Edition {
+    if entitlement.is_in_grace(history, edition, today) { result.allows(edition) }
   }
 
   // An expiry never cuts paid time short.

@@ -1,0 +1,33 @@
+// Lemmas that tie the replay's purchases to the events that entitlement.stet speaks of.
+part of replay
+
+proof fn each_is_bought(history: History, bought: [Purchase]) {
+  require are_purchases(bought, history.payments, history.upgrades)
+
+  claim every payment in history.payments { bought.has(bought_by_payment(payment)) }
+  claim every payment in history.payments {
+    every upgrade in history.upgrades {
+      if entitlement.raises(upgrade, payment) {
+        bought_by_upgrade(upgrade, payment) is some(it) and bought.has(it)
+      }
+    }
+  }
+}
+
+spec fn Purchase.earns_grace(self, history: History, edition: Edition, day: Int) -> Bool {
+  @grant.edition.rank >= edition.rank
+    and @grant.days.last < day <= min(@grant.days.last + 14, days.end_of_calendar)
+    and not entitlement.canceled_between(history, @grant.days.first, day)
+    and any failure in history.failures {
+      is_renewal_of(@period, failure) and @stands(history.refunds, failure)
+    }
+}
+
+proof fn grace_follows_purchases(history: History, bought: [Purchase], edition: Edition, day: Int) {
+  require are_purchases(bought, history.payments, history.upgrades)
+
+  claim entitlement.is_in_grace(history, edition, day)
+    == any purchase in bought { purchase.earns_grace(history, edition, day) }
+
+  each_is_bought(history, bought)
+}
