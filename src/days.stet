@@ -33,6 +33,15 @@ pub spec fn days_covered(spans: [Span], last: Int) -> Int {
   days_covered(spans, last - 1) + (if covers(spans, last) { 1 } else { 0 })
 }
 
+// How many of the days from `first` through `last` the spans leave free.
+pub spec fn days_free(spans: [Span], first: Int, last: Int) -> Int {
+  claim result >= 0
+  decreases last - first + 1
+
+  if last < first { return 0 }
+  days_free(spans, first, last - 1) + (if covers(spans, last) { 0 } else { 1 })
+}
+
 // Returns the same days as unbroken runs, in order and with a gap after each.
 pub fn merge(spans: [Span]) -> List<Span> {
   claim every day: Int { covers(result, day) == covers(spans, day) }
@@ -56,16 +65,35 @@ pub fn merge(spans: [Span]) -> List<Span> {
   runs
 }
 
+pub spec fn is_among_first_free(wanted: Int, from: Int, taken: [Span], day: Int) -> Bool {
+  from <= day <= end_of_calendar
+    and not covers(taken, day)
+    and days_free(taken, from, day) <= wanted
+}
+
 // Returns the first `wanted` days, starting at `from`, that aren't taken. There are fewer only if
 // the calendar runs out.
 pub fn first_free(wanted: Size, from: Day, taken: [Span]) -> List<Span> {
   claim every span in result { span.first >= from }
   claim result.sum(span => span.size()) <= wanted
+  claim every day: Int {
+    covers(result, day) == is_among_first_free(wanted, from, taken, day)
+  }
 
+  runs = merge(taken)
   var free = List<Span>(), next: Int = from, left: Int = wanted
-  for run in merge(taken) {
+  for at, run in runs {
     invariant next >= from, left >= 0, free.sum(span => span.size()) + left == wanted
+    invariant next == if at == 0 { from } else { max(from, runs[at - 1].last + 1) }
+    invariant left == max(wanted - days_free(taken, from, next - 1), 0)
+    invariant every day: Int {
+      covers(free, day) == (day < next and is_among_first_free(wanted, from, taken, day))
+    }
 
+    prove every day in next..run.first { not covers(runs, day) }
+    prove every day in run.first..=run.last { covers(runs, day) }
+    proof free_stretch(taken, from, next, run.first - 1)
+    proof taken_stretch(taken, from, max(next, run.first), run.last)
     if next < run.first and left > 0 {
       gap = Span { first: next, last: min(next + left, run.first) - 1 }
       free.push(gap)
@@ -75,6 +103,8 @@ pub fn first_free(wanted: Size, from: Day, taken: [Span]) -> List<Span> {
     next = max(next, run.last + 1)
   }
 
+  prove every day in next..=end_of_calendar { not covers(runs, day) }
+  proof free_stretch(taken, from, next, end_of_calendar)
   if next <= end_of_calendar and left > 0 {
     free.push(Span { first: next, last: min(next + left - 1, end_of_calendar) })
   }
@@ -121,4 +151,28 @@ proof fn runs_add_up(runs: [Span], last: Int) {
     runs_add_up(earlier, last)
     last_run_adds(earlier, run, last)
   }
+}
+
+proof fn free_stretch(taken: [Span], from: Int, first: Int, last: Int) {
+  require from <= first, every day in first..=last { not covers(taken, day) }
+
+  claim every day in first..=last {
+    days_free(taken, from, day) == days_free(taken, from, first - 1) + day - first + 1
+  }
+
+  decreases last - first + 1
+
+  if first <= last { free_stretch(taken, from, first, last - 1) }
+}
+
+proof fn taken_stretch(taken: [Span], from: Int, first: Int, last: Int) {
+  require from <= first, every day in first..=last { covers(taken, day) }
+
+  claim if first <= last {
+    days_free(taken, from, last) == days_free(taken, from, first - 1)
+  }
+
+  decreases last - first + 1
+
+  if first <= last { taken_stretch(taken, from, first, last - 1) }
 }

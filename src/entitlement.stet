@@ -2,7 +2,7 @@
 // claims hold the replay to these, so they must share none of its code or its constants.
 import ./days
 import ./edition { Edition }
-import ./history { History, Payment, Upgrade }
+import ./history { Gift, History, Payment, Upgrade }
 
 pub spec fn is_refunded(history: History, id: Text) -> Bool {
   any refund in history.refunds { refund.charge == id }
@@ -72,8 +72,65 @@ pub spec fn is_on_trial(history: History, edition: Edition, day: Int) -> Bool {
   }
 }
 
-pub spec fn has_had_gift(history: History, edition: Edition, day: Int) -> Bool {
-  any gift in history.gifts { gift.edition == edition and gift.date <= day }
+// Like `has_paid_for`, but going by the refunds up to `as_of`.
+pub spec fn had_paid_for(history: History, edition: Edition, day: Int, as_of: Int) -> Bool {
+  any payment in history.payments {
+    payment.days.first <= day <= payment.days.last
+      and not was_refunded_by(history, payment.id, as_of)
+      and (payment.edition.rank >= edition.rank or any upgrade in history.upgrades {
+        payment.days.first <= upgrade.date <= day
+          and upgrade.edition.rank >= edition.rank
+          and not was_refunded_by(history, upgrade.id, as_of)
+      })
+  }
+}
+
+// Gifts take their days in this order: higher editions first, and then as the history lists them,
+// which is by date.
+pub spec fn gift_queue(history: History) -> [Gift] {
+  history.gifts.sorted_by(gift => -gift.edition.rank)
+}
+
+// Whether the gift could be spent on this day: no trial, payment or gift ahead of it gives as much.
+pub spec fn is_open(history: History, ahead: [Gift], gift: Gift, day: Int) -> Bool {
+  decreases (ahead.size, 1, 0)
+
+  not is_on_trial(history, gift.edition, day)
+    and not had_paid_for(history, gift.edition, day, as_of: gift.date)
+    and not is_gifted_by(history, ahead, gift.edition, day)
+}
+
+// How many days are open to the gift, from its date through `last`.
+pub spec fn open_days(history: History, ahead: [Gift], gift: Gift, last: Int) -> Int {
+  claim 0 <= result <= max(last - gift.date + 1, 0)
+  decreases (ahead.size, 2, last - gift.date + 1)
+
+  if last < gift.date { return 0 }
+  open_days(history, ahead, gift, last - 1)
+    + (if is_open(history, ahead, gift, last) { 1 } else { 0 })
+}
+
+// A gift is spent on the first `day_count` days that are open to it.
+pub spec fn is_spent_on(history: History, ahead: [Gift], gift: Gift, day: Int) -> Bool {
+  decreases (ahead.size, 3, 0)
+
+  gift.date <= day <= days.end_of_calendar
+    and is_open(history, ahead, gift, day)
+    and open_days(history, ahead, gift, day) <= gift.day_count
+}
+
+// Whether one of the queue's gifts, of this edition or a higher one, is spent on this day.
+pub spec fn is_gifted_by(history: History, queue: [Gift], edition: Edition, day: Int) -> Bool {
+  decreases (queue.size, 0, 0)
+
+  gift = queue.last() else return false
+  ahead = queue[..queue.size - 1]
+  is_gifted_by(history, ahead, edition, day)
+    or (gift.edition.rank >= edition.rank and is_spent_on(history, ahead, gift, day))
+}
+
+pub spec fn is_gifted(history: History, edition: Edition, day: Int) -> Bool {
+  is_gifted_by(history, gift_queue(history), edition, day)
 }
 
 // This failure was an attempt to renew the payment, which hadn't been refunded.

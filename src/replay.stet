@@ -33,7 +33,7 @@ pub spec fn Basis.is_founded(self, history: History, edition: Edition, day: Int)
   match self {
     :grace => entitlement.is_in_grace(history, edition, day)
     :trial => entitlement.is_on_trial(history, edition, day)
-    :gift => entitlement.has_had_gift(history, edition, day)
+    :gift => entitlement.is_gifted(history, edition, day)
     :paid => entitlement.is_subscribed(history, edition, day)
     :upgraded => entitlement.is_upgraded(history, edition, day)
   }
@@ -204,24 +204,73 @@ fn grace(history: History, bought: [Purchase]) -> List<Grant> {
   granted
 }
 
-// A gift is spent only on days when the customer would otherwise have less, so it waits behind
-// trials, paid time and other gifts. Higher editions go first, or they'd cover up a lower one's
-// days. A refund made after the gift doesn't move it, since that would take away days it never
-// bought.
-fn gifted(gifts: [Gift], trials: [Grant], bought: [Purchase], refunds: [Refund]) -> List<Grant> {
-  claim every grant in result {
-    grant.basis is :gift and any gift in gifts {
-      gift.edition == grant.edition and gift.date <= grant.days.first
-    }
+// Returns the days on which the customer would have this gift's edition without it. A refund made
+// after the gift doesn't move it, since that would take away days it never bought.
+fn days_taken(
+  gift: Gift,
+  history: History,
+  trials: [Grant],
+  bought: [Purchase],
+  placed: [Grant],
+) -> List<Span> {
+  proved require are_purchases(bought, history.payments, history.upgrades)
+
+  claim every day: Int {
+    days.covers(result, day)
+      == (gives(trials, gift.edition, day)
+        or entitlement.had_paid_for(history, gift.edition, day, as_of: gift.date)
+        or gives(placed, gift.edition, day))
   }
 
+  paid = unrefunded(bought, history.refunds, as_of: gift.date)
+  proof each_is_bought(history, bought)
+  prove every day: Int {
+    gives(paid, gift.edition, day)
+      == entitlement.had_paid_for(history, gift.edition, day, as_of: gift.date)
+  }
+
+  days_with(trials, gift.edition) + days_with(paid, gift.edition) + days_with(placed, gift.edition)
+}
+
+// A gift is spent only on days when the customer would otherwise have less, so it waits behind
+// trials, paid time and other gifts. Higher editions go first, or they'd cover up a lower one's
+// days.
+fn gifted(history: History, bought: [Purchase]) -> List<Grant> {
+  proved require are_purchases(bought, history.payments, history.upgrades)
+
+  claim every grant in result { grant.basis is :gift }
+  claim are_exact(result, history, :gift)
+
+  trials = trial_grants(history)
+  queue = history.gifts.sorted_by(gift => -gift.edition.rank)
+  proof stable_sorts_agree(
+    queue,
+    entitlement.gift_queue(history),
+    history.gifts,
+    (a, b) => a.edition.rank > b.edition.rank,
+  )
   var placed = List<Grant>()
-  for gift in gifts.sorted_by(gift => -gift.edition.rank) {
-    paid = unrefunded(bought, refunds, as_of: gift.date)
-    taken = days_with(trials, gift.edition)
-      + days_with(paid, gift.edition)
-      + days_with(placed, gift.edition)
+  for at, gift in queue {
+    invariant every grant in placed { grant.basis is :gift }
+    invariant every edition: Edition {
+      every day: Int {
+        gives(placed, edition, day) == entitlement.is_gifted_by(history, queue[..at], edition, day)
+      }
+    }
+
+    taken = days_taken(gift, history, trials, bought, placed)
     free = days.first_free(gift.day_count, gift.date, taken)
+    prove every day: Int {
+      days.covers(taken, day) != entitlement.is_open(history, queue[..at], gift, day)
+    }
+
+    prove every day: Int {
+      days.covers(free, day) == entitlement.is_spent_on(history, queue[..at], gift, day)
+    } by {
+      free_days_are_open(history, queue[..at], gift, taken, day)
+    }
+
+    prove queue[..at + 1][..at] == queue[..at]
     placed.append(free.map(span => Grant { days: span, edition: gift.edition, basis: :gift }))
   }
 
@@ -246,15 +295,11 @@ fn paid_grants(history: History, bought: [Purchase]) -> List<Grant> {
 }
 
 pub fn grants(history: History) -> List<Grant> {
-  claim every basis: Basis { basis is :gift or are_exact(result, history, basis) }
-  claim every grant in result {
-    if grant.basis is :gift {
-      entitlement.has_had_gift(history, grant.edition, grant.days.first)
-    }
-  }
+  claim every basis: Basis { are_exact(result, history, basis) }
 
-  trials = trial_grants(history)
   bought = purchases(history.payments, history.upgrades)
-  gifts = gifted(history.gifts, trials, bought, history.refunds)
-  trials + paid_grants(history, bought) + gifts + grace(history, bought)
+  trial_grants(history)
+    + paid_grants(history, bought)
+    + gifted(history, bought)
+    + grace(history, bought)
 }

@@ -30,7 +30,6 @@ pub proof fn refund_removes_only_its_purchase(before: History, after: History, r
   }
 
   bought = purchases(before.payments, before.upgrades)
-  trials = trial_grants(before)
   prove every gift in before.gifts {
     standing(bought, before.refunds, gift.date) == standing(bought, after.refunds, gift.date)
   } by {
@@ -41,7 +40,7 @@ pub proof fn refund_removes_only_its_purchase(before: History, after: History, r
     )
   }
 
-  same_gifts(before.gifts, trials, bought, before.refunds, after.refunds)
+  same_gifts(before, after, bought)
   prove every failure in before.failures {
     every it in bought {
       it.stands(before.refunds, failure) == it.stands(after.refunds, failure)
@@ -56,17 +55,17 @@ pub proof fn refund_removes_only_its_purchase(before: History, after: History, r
   }
 }
 
-proof fn same_gifts(gifts: [Gift], trials: [Grant], bought: [Purchase], a: [Refund], b: [Refund]) {
-  require every gift in gifts {
-    standing(bought, a, gift.date) == standing(bought, b, gift.date)
+proof fn same_gifts(a: History, b: History, bought: [Purchase]) {
+  require b == History { ..a, refunds: b.refunds }, are_purchases(bought, a.payments, a.upgrades)
+  require every gift in a.gifts {
+    standing(bought, a.refunds, gift.date) == standing(bought, b.refunds, gift.date)
   }
 
-  require gifted(gifts, trials, bought, a) returns _, gifted(gifts, trials, bought, b) returns _
+  require gifted(a, bought) returns _, gifted(b, bought) returns _
 
-  claim gifted(gifts, trials, bought, a) == gifted(gifts, trials, bought, b)
+  claim gifted(a, bought) == gifted(b, bought)
 
-  prove every n in 0..gifts.size + 1 {
-    gifted.given(gifts, trials, bought, a).after(n).placed
-      == gifted.given(gifts, trials, bought, b).after(n).placed
+  prove every n in 0..a.gifts.size + 1 {
+    gifted.given(a, bought).after(n).placed == gifted.given(b, bought).after(n).placed
   }
 }

@@ -31,3 +31,17 @@ proof fn grace_follows_purchases(history: History, bought: [Purchase], edition: 
 
   each_is_bought(history, bought)
 }
+
+proof fn free_days_are_open(history: History, ahead: [Gift], gift: Gift, taken: [Span], last: Int) {
+  require every day: Int {
+    days.covers(taken, day) != entitlement.is_open(history, ahead, gift, day)
+  }
+
+  claim if last <= days.end_of_calendar {
+    days.days_free(taken, gift.date, last) == entitlement.open_days(history, ahead, gift, last)
+  }
+
+  decreases last - gift.date + 1
+
+  if last >= gift.date { free_days_are_open(history, ahead, gift, taken, last - 1) }
+}

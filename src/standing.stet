@@ -47,6 +47,10 @@ pub fn decide(history: History, release: Day, today: Day) -> Verdict {
   }
 
   claim every edition: Edition {
+    if entitlement.is_gifted(history, edition, today) { result.allows(edition) }
+  }
+
+  claim every edition: Edition {
     if entitlement.is_in_grace(history, edition, today) { result.allows(edition) }
   }
 
