@@ -1,6 +1,8 @@
 // What a history entitles a customer to, said a day at a time and straight from the events. The
 // claims hold the replay to these, so they must share none of its code or its constants.
-import ./days
+part gift_lemmas
+
+import ./days { Day }
 import ./edition { Edition }
 import ./history { Gift, History, Payment, Upgrade }
 
