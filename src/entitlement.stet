@@ -177,6 +177,14 @@ pub spec fn is_in_grace(history: History, edition: Edition, day: Int) -> Bool {
   }
 }
 
+// Whether the customer has this edition, or a higher one, for any release.
+pub spec fn has_access(history: History, edition: Edition, day: Int) -> Bool {
+  has_paid_for(history, edition, day)
+    or is_on_trial(history, edition, day)
+    or is_gifted(history, edition, day)
+    or is_in_grace(history, edition, day)
+}
+
 // What a paid year has earned is never lost to time.
 pub proof fn earned_stays_earned(
   history: History,

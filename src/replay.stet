@@ -48,6 +48,14 @@ pub spec fn are_exact(granted: [Grant], history: History, basis: Basis) -> Bool 
   }
 }
 
+pub spec fn match_access(granted: [Grant], history: History) -> Bool {
+  every edition: Edition {
+    every day: Int {
+      gives(granted, edition, day) == entitlement.has_access(history, edition, day)
+    }
+  }
+}
+
 // Returns the days on which the grants give this edition or a higher one.
 pub fn days_with(granted: [Grant], edition: Edition) -> List<Span> {
   claim every day: Int { days.covers(result, day) == gives(granted, edition, day) }
@@ -296,10 +304,13 @@ fn paid_grants(history: History, bought: [Purchase]) -> List<Grant> {
 
 pub fn grants(history: History) -> List<Grant> {
   claim every basis: Basis { are_exact(result, history, basis) }
+  claim match_access(result, history)
 
   bought = purchases(history.payments, history.upgrades)
-  trial_grants(history)
+  granted = trial_grants(history)
     + paid_grants(history, bought)
     + gifted(history, bought)
     + grace(history, bought)
+  proof exact_grants_match_access(granted, history)
+  granted
 }

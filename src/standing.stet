@@ -19,6 +19,33 @@ pub spec fn Verdict.allows(self, wanted: Edition) -> Bool {
   }
 }
 
+// The first of the reasons that would let the customer use this edition.
+spec fn first_reason(history: History, edition: Edition, day: Int) -> Basis? {
+  if entitlement.is_upgraded(history, edition, day) { return :upgraded }
+  if entitlement.is_subscribed(history, edition, day) { return :paid }
+  if entitlement.is_gifted(history, edition, day) { return :gift }
+  if entitlement.is_on_trial(history, edition, day) { return :trial }
+  if entitlement.is_in_grace(history, edition, day) { :grace } else { none }
+}
+
+// Whether the verdict gives the edition, the reason and the expiry that the history calls for.
+pub spec fn Verdict.is_right(self, history: History, release: Day, today: Day) -> Bool {
+  (every edition: Edition {
+    @allows(edition)
+      == (entitlement.has_access(history, edition, today)
+        or entitlement.has_earned(history, edition, release, today))
+  })
+    and match self {
+      :allow(edition, basis, through) => first_reason(history, edition, today) == basis
+        and not entitlement.has_earned(history, edition, release, today)
+        and through >= today
+        and (every day in today..=through { entitlement.has_access(history, edition, day) })
+        and not entitlement.has_access(history, edition, through + 1)
+      :allow_forever(edition) => entitlement.has_earned(history, edition, release, today)
+      :deny(_) => true
+    }
+}
+
 // Returns the last day before the customer would have less than this edition, which they have
 // today.
 fn expiry(grants: [Grant], edition: Edition, today: Day) -> Day {
@@ -33,37 +60,19 @@ fn expiry(grants: [Grant], edition: Edition, today: Day) -> Day {
 // The highest edition wins. If the customer both owns and rents it, owning wins, as it never
 // expires.
 pub fn decide(history: History, release: Day, today: Day) -> Verdict {
-  // Nobody is denied what they've paid for, earned or are owed.
+  claim result.is_right(history, release, today)
+
+  // Nobody is denied what they've paid for, and an expiry never cuts paid time short.
   claim every edition: Edition {
     if entitlement.has_paid_for(history, edition, today) { result.allows(edition) }
   }
 
-  claim every edition: Edition {
-    if entitlement.has_earned(history, edition, release, today) { result.allows(edition) }
-  }
-
-  claim every edition: Edition {
-    if entitlement.is_on_trial(history, edition, today) { result.allows(edition) }
-  }
-
-  claim every edition: Edition {
-    if entitlement.is_gifted(history, edition, today) { result.allows(edition) }
-  }
-
-  claim every edition: Edition {
-    if entitlement.is_in_grace(history, edition, today) { result.allows(edition) }
-  }
-
-  // An expiry never cuts paid time short.
   claim if result is :allow(edition, _, through) {
     through >= today and not entitlement.has_paid_for(history, edition, through + 1)
   }
 
   // Nobody is let in for a reason that their events don't bear out.
   claim if result is :allow(edition, basis, _) { basis.is_founded(history, edition, today) }
-  claim if result is :allow_forever(edition) {
-    entitlement.has_earned(history, edition, release, today)
-  }
 
   grants = replay.grants(history)
   prove perpetual.match_payments(grants, history)
@@ -75,5 +84,21 @@ pub fn decide(history: History, release: Day, today: Day) -> Verdict {
 
   best = current.max_by(grant => (grant.edition, Int(grant.basis)))
     else return :deny(denial.explain(history, grants, today))
+  prove every basis: Basis {
+    if basis.is_founded(history, best.edition, today) { Int(basis) <= Int(best.basis) }
+  }
+
+  prove best.basis.is_founded(history, best.edition, today)
+  prove first_reason(history, best.edition, today) == best.basis by {
+    prove Basis.upgraded.is_founded(history, best.edition, today)
+      == entitlement.is_upgraded(history, best.edition, today)
+    prove Basis.paid.is_founded(history, best.edition, today)
+      == entitlement.is_subscribed(history, best.edition, today)
+    prove Basis.gift.is_founded(history, best.edition, today)
+      == entitlement.is_gifted(history, best.edition, today)
+    prove Basis.trial.is_founded(history, best.edition, today)
+      == entitlement.is_on_trial(history, best.edition, today)
+  }
+
   :allow(best.edition, best.basis, expiry(grants, best.edition, today))
 }
