@@ -1,8 +1,10 @@
 // Explains why a customer has no edition today. Nothing here decides who gets in.
 import ./days { Day }
+import ./edition { Edition }
+import ./entitlement
 import ./history { History }
 import ./perpetual
-import ./replay { Grant }
+import ./replay { Basis, Grant }
 
 // If two things ended on the same day, the reason listed later is given.
 pub type Denial =
@@ -15,6 +17,34 @@ pub type Denial =
   | canceled
   | refunded
   | release_too_new
+
+// Whether the last day on which the customer had anything was one that this basis gave.
+spec fn ended_last(basis: Basis, history: History, today: Day) -> Bool {
+  any edition: Edition {
+    any day: Day {
+      day < today
+        and basis.is_founded(history, edition, day)
+        and entitlement.has_nothing(history, day + 1, today)
+    }
+  }
+}
+
+// Whether the history bears out this reason.
+pub spec fn Denial.is_founded(self, history: History, today: Day) -> Bool {
+  period_ended = ended_last(:paid, history, today) or ended_last(:upgraded, history, today)
+  grace_ended = ended_last(:grace, history, today)
+  if entitlement.owns_older_releases(history, today) { return self is :release_too_new }
+  match self {
+    :unknown_customer | :release_too_new => false
+    :not_started => entitlement.has_nothing(history, days.start_of_calendar, today)
+    :trial_ended => ended_last(:trial, history, today)
+    :gift_ended => ended_last(:gift, history, today)
+    :expired => period_ended
+    :payment_failed => grace_ended
+    :canceled => (period_ended or grace_ended) and entitlement.has_left(history, today)
+    :refunded => entitlement.lost_to_refund(history, today)
+  }
+}
 
 data Ending { day: Day, reason: Denial }
 
@@ -31,6 +61,13 @@ fn natural_ending(grant: Grant) -> Ending {
 
 // A purchase that hasn't begun isn't why the customer has nothing today.
 fn refund_endings(history: History, today: Day) -> List<Ending> {
+  claim every ending in result {
+    ending.reason is :refunded
+      and if entitlement.has_nothing(history, ending.day + 1, today) {
+        entitlement.lost_to_refund(history, today)
+      }
+  }
+
   replay.purchases(history.payments, history.upgrades).filter_map(purchase => {
     period = purchase.grant.days
     if period.first > today { return none }
@@ -52,15 +89,37 @@ fn has_canceled(cancels: [Day], ended: [Grant], today: Day) -> Bool {
 
 // Unless an older release would be allowed, the reason comes from whatever ended last.
 pub fn explain(history: History, grants: [Grant], today: Day) -> Denial {
+  proved require every basis: Basis { replay.are_exact(grants, history, basis) }
+  proved require replay.match_access(grants, history), perpetual.match_payments(grants, history)
+  proved require replay.keep_periods(grants, history)
+  proved require every grant in grants { not grant.days.has(today) }
+
+  claim result.is_founded(history, today)
+
   if perpetual.best_owned(grants, release: days.start_of_calendar, today: today) is not none {
     return :release_too_new
   }
 
+  prove not entitlement.owns_older_releases(history, today)
   ended = grants.filter(grant => grant.days.last < today)
   endings = ended.map(grant => natural_ending(grant)) + refund_endings(history, today)
+  prove every grant in grants {
+    grant.days.first > today or endings.has(natural_ending(grant))
+  }
+
   latest = endings.max_by(ending => (ending.day, Int(ending.reason))) else return :not_started
+  prove every grant in grants { grant.days.first > today or grant.days.last <= latest.day }
+  prove entitlement.has_nothing(history, latest.day + 1, today)
+  prove every grant in ended {
+    if grant.days.last == latest.day { ended_last(grant.basis, history, today) }
+  } by {
+    prove grant.basis.is_founded(history, grant.edition, grant.days.last)
+  }
+
+  prove latest.reason.is_founded(history, today)
   was_not_renewed = latest.reason is :expired | :payment_failed
   if was_not_renewed and has_canceled(history.cancels, ended, today) {
+    prove entitlement.has_left(history, today)
     :canceled
   } else {
     latest.reason

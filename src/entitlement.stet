@@ -185,6 +185,36 @@ pub spec fn has_access(history: History, edition: Edition, day: Int) -> Bool {
     or is_in_grace(history, edition, day)
 }
 
+pub spec fn has_nothing(history: History, first: Int, last: Int) -> Bool {
+  every edition: Edition {
+    every day in first..=last { not has_access(history, edition, day) }
+  }
+}
+
+pub spec fn owns_older_releases(history: History, today: Int) -> Bool {
+  any edition: Edition { has_earned(history, edition, days.start_of_calendar, today) }
+}
+
+// A refunded purchase has begun, and the customer has had nothing since its period.
+pub spec fn lost_to_refund(history: History, today: Int) -> Bool {
+  any payment in history.payments {
+    has_nothing(history, payment.days.last + 1, today)
+      and ((is_refunded(history, payment.id) and payment.days.first <= today)
+        or any upgrade in history.upgrades {
+          raises(upgrade, payment) and is_refunded(history, upgrade.id) and upgrade.date <= today
+        })
+  }
+}
+
+// The customer has canceled, and no payment that still stands has begun since.
+pub spec fn has_left(history: History, today: Int) -> Bool {
+  any cancel in history.cancels {
+    cancel <= today and every payment in history.payments {
+      is_refunded(history, payment.id) or not (cancel < payment.days.first <= today)
+    }
+  }
+}
+
 // What a paid year has earned is never lost to time.
 pub proof fn earned_stays_earned(
   history: History,

@@ -56,6 +56,14 @@ pub spec fn match_access(granted: [Grant], history: History) -> Bool {
   }
 }
 
+// Each payment that stands has a grant of its own, which shows when its period began.
+pub spec fn keep_periods(granted: [Grant], history: History) -> Bool {
+  every payment in history.payments {
+    entitlement.is_refunded(history, payment.id)
+      or granted.has(Grant { days: payment.days, edition: payment.edition, basis: :paid })
+  }
+}
+
 // Returns the days on which the grants give this edition or a higher one.
 pub fn days_with(granted: [Grant], edition: Edition) -> List<Span> {
   claim every day: Int { days.covers(result, day) == gives(granted, edition, day) }
@@ -297,6 +305,7 @@ fn paid_grants(history: History, bought: [Purchase]) -> List<Grant> {
 
   claim every grant in result { grant.basis is :paid | :upgraded }
   claim are_exact(result, history, :paid), are_exact(result, history, :upgraded)
+  claim keep_periods(result, history)
 
   proof each_is_bought(history, bought)
   unrefunded(bought, history.refunds, as_of: days.end_of_calendar)
@@ -304,7 +313,7 @@ fn paid_grants(history: History, bought: [Purchase]) -> List<Grant> {
 
 pub fn grants(history: History) -> List<Grant> {
   claim every basis: Basis { are_exact(result, history, basis) }
-  claim match_access(result, history)
+  claim match_access(result, history), keep_periods(result, history)
 
   bought = purchases(history.payments, history.upgrades)
   granted = trial_grants(history)

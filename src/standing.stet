@@ -42,7 +42,7 @@ pub spec fn Verdict.is_right(self, history: History, release: Day, today: Day) -
         and (every day in today..=through { entitlement.has_access(history, edition, day) })
         and not entitlement.has_access(history, edition, through + 1)
       :allow_forever(edition) => entitlement.has_earned(history, edition, release, today)
-      :deny(_) => true
+      :deny(denial) => denial.is_founded(history, today)
     }
 }
 
