@@ -35,7 +35,8 @@ pub spec fn Denial.is_founded(self, history: History, today: Day) -> Bool {
   grace_ended = ended_last(:grace, history, today)
   if entitlement.owns_older_releases(history, today) { return self is :release_too_new }
   match self {
-    :unknown_customer | :release_too_new => false
+    :release_too_new => false
+    :unknown_customer => history == History {}
     :not_started => entitlement.has_nothing(history, days.start_of_calendar, today)
     :trial_ended => ended_last(:trial, history, today)
     :gift_ended => ended_last(:gift, history, today)
@@ -94,7 +95,7 @@ pub fn explain(history: History, grants: [Grant], today: Day) -> Denial {
   proved require replay.keep_periods(grants, history)
   proved require every grant in grants { not grant.days.has(today) }
 
-  claim result.is_founded(history, today)
+  claim result.is_founded(history, today), result is not :unknown_customer
 
   if perpetual.best_owned(grants, release: days.start_of_calendar, today: today) is not none {
     return :release_too_new

@@ -1,6 +1,6 @@
 // What a history entitles a customer to, said a day at a time and straight from the events. The
 // claims hold the replay to these, so they must share none of its code or its constants.
-part gift_lemmas
+part entitlement_changes, gift_lemmas
 
 import ./days { Day }
 import ./edition { Edition }

@@ -114,3 +114,27 @@ pub proof fn same_facts_same_history(a: [Fact], b: [Fact]) {
   same_members_sorted(History.of(a).failures, History.of(b).failures, (x, y) => x < y)
   same_members_sorted(History.of(a).cancels, History.of(b).cancels, (x, y) => x < y)
 }
+
+// Whether `after` is `before` and one more item, in any order and with any repeats.
+pub spec fn has_one_more<T: Equal>(after: [T], before: [T], added: T) -> Bool {
+  every item: T { after.has(item) == (before.has(item) or item == added) }
+}
+
+pub spec fn History.adds_cancel(self, before: History, date: Day) -> Bool {
+  self == History { ..before, cancels: @cancels } and has_one_more(@cancels, before.cancels, date)
+}
+
+pub proof fn one_more_fact(a: [Fact], b: [Fact], added: Fact) {
+  require has_one_more(b, a, added)
+
+  claim if added is :cancel(date) { History.of(b).adds_cancel(History.of(a), date) }
+
+  if added is :cancel(_) {
+    same_members_sorted(History.of(a).trials, History.of(b).trials, (x, y) => x < y)
+    same_members_sorted(History.of(a).payments, History.of(b).payments, (x, y) => x < y)
+    same_members_sorted(History.of(a).upgrades, History.of(b).upgrades, (x, y) => x < y)
+    same_members_sorted(History.of(a).gifts, History.of(b).gifts, (x, y) => x < y)
+    same_members_sorted(History.of(a).refunds, History.of(b).refunds, (x, y) => x < y)
+    same_members_sorted(History.of(a).failures, History.of(b).failures, (x, y) => x < y)
+  }
+}

@@ -1,7 +1,11 @@
 // Every customer's events.
+part ledger_changes
+
 import ./days { Day }
+import ./edition { Edition }
 import ./entitlement
 import ./history { Event, Fact, History, Payment }
+import ./replay
 import ./standing { Verdict }
 
 pub data Question { customer: u64, release: Day }
@@ -17,10 +21,20 @@ fn Ledger.facts(self, customer: u64) -> List<Fact> {
   events.map(event => event.fact)
 }
 
+fn Ledger.history(self, customer: u64) -> History {
+  claim (result == History {}) == @facts(customer).is_empty()
+
+  facts = @facts(customer)
+  History.of(facts)
+}
+
 pub fn Ledger.verdict(self, question: Question, today: Day) -> Verdict {
-  facts = @facts(question.customer)
-  if facts.is_empty() { return :deny(:unknown_customer) }
-  standing.decide(History.of(facts), question.release, today)
+  claim result.is_right(@history(question.customer), question.release, today)
+  claim (result is :deny(:unknown_customer)) == @facts(question.customer).is_empty()
+
+  history = @history(question.customer)
+  if history == History {} { return :deny(:unknown_customer) }
+  standing.decide(history, question.release, today)
 }
 
 // A customer is judged by all of their own events, and by nobody else's.

@@ -1,23 +1,11 @@
 // Proofs that compare a replay with and without a cancellation or a refund.
 part of replay
 
-// Cancellations take away nothing but grace.
-pub proof fn canceling_ends_only_grace(before: History, after: History) {
-  require after == History { ..before, cancels: after.cancels }
-  require grants(before) returns _, grants(after) returns _
-
-  claim every grant in grants(before) { grant.basis is :grace or grants(after).has(grant) }
-}
-
-spec fn has_one_more(after: [Refund], before: [Refund], added: Refund) -> Bool {
-  every refund: Refund { after.has(refund) == (before.has(refund) or refund == added) }
-}
-
 // A refund takes away only what its charge bought. Gifts and failures that are dated on or after
 // the refund are another matter, since they never had that payment to build on.
 pub proof fn refund_removes_only_its_purchase(before: History, after: History, refund: Refund) {
   require after == History { ..before, refunds: after.refunds }
-  require has_one_more(after.refunds, before.refunds, refund)
+  require history.has_one_more(after.refunds, before.refunds, refund)
   require every gift in before.gifts { gift.date < refund.date }
   require every failure in before.failures { failure < refund.date }
   require grants(before) returns _, grants(after) returns _

@@ -20,7 +20,7 @@ pub spec fn Verdict.allows(self, wanted: Edition) -> Bool {
 }
 
 // The first of the reasons that would let the customer use this edition.
-spec fn first_reason(history: History, edition: Edition, day: Int) -> Basis? {
+pub spec fn first_reason(history: History, edition: Edition, day: Int) -> Basis? {
   if entitlement.is_upgraded(history, edition, day) { return :upgraded }
   if entitlement.is_subscribed(history, edition, day) { return :paid }
   if entitlement.is_gifted(history, edition, day) { return :gift }
@@ -60,7 +60,7 @@ fn expiry(grants: [Grant], edition: Edition, today: Day) -> Day {
 // The highest edition wins. If the customer both owns and rents it, owning wins, as it never
 // expires.
 pub fn decide(history: History, release: Day, today: Day) -> Verdict {
-  claim result.is_right(history, release, today)
+  claim result.is_right(history, release, today), result is not :deny(:unknown_customer)
 
   // Nobody is denied what they've paid for, and an expiry never cuts paid time short.
   claim every edition: Edition {

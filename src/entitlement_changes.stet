@@ -1,0 +1,97 @@
+// Lemmas about what stays the same when one more event arrives.
+part of entitlement
+
+pub proof fn cancel_ends_only_grace(before: History, after: History, date: Day) {
+  require after.adds_cancel(before, date)
+
+  claim every edition: Edition {
+    every day: Int {
+      is_gifted(after, edition, day) == is_gifted(before, edition, day)
+        and has_paid_for(after, edition, day) == has_paid_for(before, edition, day)
+        and is_upgraded(after, edition, day) == is_upgraded(before, edition, day)
+        and is_subscribed(after, edition, day) == is_subscribed(before, edition, day)
+        and is_on_trial(after, edition, day) == is_on_trial(before, edition, day)
+        and paid_days(after, edition, day) == paid_days(before, edition, day)
+    }
+  }
+
+  claim every edition: Edition {
+    every day: Int {
+      if is_in_grace(after, edition, day) != is_in_grace(before, edition, day) {
+        is_in_grace(before, edition, day) and day >= date
+      }
+    }
+  }
+
+  prove every edition: Edition {
+    every day: Int {
+      is_gifted(after, edition, day) == is_gifted(before, edition, day)
+    }
+  } by {
+    same_gifts(before, after, gift_queue(before), day)
+  }
+
+  prove every edition: Edition {
+    every day: Int {
+      paid_days(after, edition, day) == paid_days(before, edition, day)
+    }
+  } by {
+    same_paid_days(before, after, edition, day)
+  }
+}
+
+proof fn same_paid_days(a: History, b: History, edition: Edition, last: Int) {
+  require every day in days.start_of_calendar..=last {
+    has_paid_for(a, edition, day) == has_paid_for(b, edition, day)
+  }
+
+  claim paid_days(a, edition, last) == paid_days(b, edition, last)
+  decreases last - days.start_of_calendar + 1
+
+  if last >= days.start_of_calendar { same_paid_days(a, b, edition, last - 1) }
+}
+
+// Gifts that have had the same days to wait behind are spent on the same days.
+proof fn same_gifts(a: History, b: History, queue: [Gift], last: Int) {
+  require a.trials == b.trials
+  require every gift in queue {
+    every day in gift.date..=last {
+      had_paid_for(a, gift.edition, day, gift.date) == had_paid_for(b, gift.edition, day, gift.date)
+    }
+  }
+
+  claim every edition: Edition {
+    every day: Int {
+      day > last or is_gifted_by(a, queue, edition, day) == is_gifted_by(b, queue, edition, day)
+    }
+  }
+
+  if queue.last() is some(gift) {
+    ahead = queue[..queue.size - 1]
+    same_gifts(a, b, ahead, last)
+    prove every day in gift.date..=last {
+      is_open(a, ahead, gift, day) == is_open(b, ahead, gift, day)
+    }
+
+    prove every day in gift.date..=last {
+      open_days(a, ahead, gift, day) == open_days(b, ahead, gift, day)
+    } by {
+      same_open_days(a, b, ahead, gift, day)
+    }
+
+    prove every day: Int {
+      day > last or is_spent_on(a, ahead, gift, day) == is_spent_on(b, ahead, gift, day)
+    }
+  }
+}
+
+proof fn same_open_days(a: History, b: History, ahead: [Gift], gift: Gift, last: Int) {
+  require every day in gift.date..=last {
+    is_open(a, ahead, gift, day) == is_open(b, ahead, gift, day)
+  }
+
+  claim open_days(a, ahead, gift, last) == open_days(b, ahead, gift, last)
+  decreases last - gift.date + 1
+
+  if last >= gift.date { same_open_days(a, b, ahead, gift, last - 1) }
+}
