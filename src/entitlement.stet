@@ -4,7 +4,7 @@ part entitlement_changes, gift_lemmas
 
 import ./days { Day }
 import ./edition { Edition }
-import ./history { Gift, History, Payment, Upgrade }
+import ./history { Gift, History, Payment, Refund, Upgrade }
 
 pub spec fn is_refunded(history: History, id: Text) -> Bool {
   any refund in history.refunds { refund.charge == id }

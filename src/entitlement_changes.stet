@@ -1,4 +1,4 @@
-// Lemmas about what stays the same when one more event arrives.
+// What a cancellation or a refund can reach, and lemmas that all else stays the same.
 part of entitlement
 
 pub proof fn cancel_ends_only_grace(before: History, after: History, date: Day) {
@@ -37,6 +37,91 @@ pub proof fn cancel_ends_only_grace(before: History, after: History, date: Day) 
     }
   } by {
     same_paid_days(before, after, edition, day)
+  }
+}
+
+// The charge is this payment, or an upgrade of it that has begun by this day.
+spec fn is_charged_for(history: History, charge: Text, payment: Payment, day: Int) -> Bool {
+  payment.id == charge or any upgrade in history.upgrades {
+    upgrade.id == charge and raises(upgrade, payment) and upgrade.date <= day
+  }
+}
+
+// The refunded charge bought one of the days from `first` through `last`.
+pub spec fn bought_between(history: History, refund: Refund, first: Int, last: Int) -> Bool {
+  any payment in history.payments {
+    max(first, payment.days.first) <= min(last, payment.days.last)
+      and is_charged_for(history, refund.charge, payment, min(last, payment.days.last))
+  }
+}
+
+// A gift that's dated on or after the refund has had some of the refunded days to wait behind.
+pub spec fn gift_waited(history: History, refund: Refund, day: Int) -> Bool {
+  any gift in history.gifts {
+    gift.date >= refund.date and bought_between(history, refund, gift.date, day)
+  }
+}
+
+// The day is one of the 14 after the refunded days, whose renewal failed on or after the refund.
+pub spec fn grace_followed(history: History, refund: Refund, day: Int) -> Bool {
+  any payment in history.payments {
+    any failure in history.failures {
+      failure >= refund.date
+        and is_failed_renewal(history, payment, failure)
+        and payment.days.last < day <= payment.days.last + 14
+        and is_charged_for(history, refund.charge, payment, payment.days.last)
+    }
+  }
+}
+
+pub proof fn refund_leaves_the_rest(before: History, after: History, refund: Refund, day: Int) {
+  require after.adds_refund(before, refund)
+
+  claim bought_between(before, refund, day, day) or every edition: Edition {
+    is_subscribed(after, edition, day) == is_subscribed(before, edition, day)
+      and is_upgraded(after, edition, day) == is_upgraded(before, edition, day)
+      and has_paid_for(after, edition, day) == has_paid_for(before, edition, day)
+  }
+
+  claim grace_followed(before, refund, day) or every edition: Edition {
+    is_in_grace(after, edition, day) == is_in_grace(before, edition, day)
+  }
+
+  claim gift_waited(before, refund, day) or every edition: Edition {
+    is_gifted(after, edition, day) == is_gifted(before, edition, day)
+  }
+
+  if not gift_waited(before, refund, day) {
+    prove every gift in gift_queue(before) { before.gifts.has(gift) }
+    same_gifts(before, after, gift_queue(before), day)
+  }
+}
+
+pub proof fn refund_leaves_earlier_days(
+  before: History,
+  after: History,
+  refund: Refund,
+  last: Int,
+) {
+  require after.adds_refund(before, refund)
+  require not bought_between(before, refund, days.start_of_calendar, last)
+
+  claim every edition: Edition {
+    every release: Day {
+      has_earned(after, edition, release, last) == has_earned(before, edition, release, last)
+    }
+  }
+
+  prove every edition: Edition {
+    every day: Int {
+      day > last or has_paid_for(after, edition, day) == has_paid_for(before, edition, day)
+    }
+  }
+
+  prove every edition: Edition {
+    paid_days(after, edition, last) == paid_days(before, edition, last)
+  } by {
+    same_paid_days(before, after, edition, last)
   }
 }
 

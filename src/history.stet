@@ -124,17 +124,26 @@ pub spec fn History.adds_cancel(self, before: History, date: Day) -> Bool {
   self == History { ..before, cancels: @cancels } and has_one_more(@cancels, before.cancels, date)
 }
 
+pub spec fn History.adds_refund(self, before: History, refund: Refund) -> Bool {
+  self == History { ..before, refunds: @refunds } and has_one_more(@refunds, before.refunds, refund)
+}
+
 pub proof fn one_more_fact(a: [Fact], b: [Fact], added: Fact) {
-  require has_one_more(b, a, added)
+  require has_one_more(b, a, added), added is :cancel(_) | :refund(_)
 
-  claim if added is :cancel(date) { History.of(b).adds_cancel(History.of(a), date) }
+  before = History.of(a)
+  after = History.of(b)
+  claim if added is :cancel(date) { after.adds_cancel(before, date) }
+  claim if added is :refund(refund) { after.adds_refund(before, refund) }
 
+  same_members_sorted(before.trials, after.trials, (x, y) => x < y)
+  same_members_sorted(before.payments, after.payments, (x, y) => x < y)
+  same_members_sorted(before.upgrades, after.upgrades, (x, y) => x < y)
+  same_members_sorted(before.gifts, after.gifts, (x, y) => x < y)
+  same_members_sorted(before.failures, after.failures, (x, y) => x < y)
   if added is :cancel(_) {
-    same_members_sorted(History.of(a).trials, History.of(b).trials, (x, y) => x < y)
-    same_members_sorted(History.of(a).payments, History.of(b).payments, (x, y) => x < y)
-    same_members_sorted(History.of(a).upgrades, History.of(b).upgrades, (x, y) => x < y)
-    same_members_sorted(History.of(a).gifts, History.of(b).gifts, (x, y) => x < y)
-    same_members_sorted(History.of(a).refunds, History.of(b).refunds, (x, y) => x < y)
-    same_members_sorted(History.of(a).failures, History.of(b).failures, (x, y) => x < y)
+    same_members_sorted(before.refunds, after.refunds, (x, y) => x < y)
+  } else {
+    same_members_sorted(before.cancels, after.cancels, (x, y) => x < y)
   }
 }

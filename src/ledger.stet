@@ -4,8 +4,8 @@ part ledger_changes
 import ./days { Day }
 import ./edition { Edition }
 import ./entitlement
-import ./history { Event, Fact, History, Payment }
-import ./replay
+import ./history { Event, Fact, History, Payment, Refund }
+import ./replay { Basis }
 import ./standing { Verdict }
 
 pub data Question { customer: u64, release: Day }

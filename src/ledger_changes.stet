@@ -48,14 +48,91 @@ pub proof fn canceling_ends_only_grace(
   }
 }
 
+// Whether what this basis gives on this day may be owed to the refunded charge. A gift or a failure
+// that's dated on or after the refund never really had that charge to build on.
+spec fn rests_on(refund: Refund, basis: Basis, earlier: History, day: Int) -> Bool {
+  match basis {
+    :paid | :upgraded => entitlement.bought_between(earlier, refund, day, day)
+    :gift => entitlement.gift_waited(earlier, refund, day)
+    :grace => entitlement.grace_followed(earlier, refund, day)
+    :trial => false
+  }
+}
+
+// The customer has this edition on this day for a reason that owes nothing to the refunded charge.
+spec fn stands_without(refund: Refund, earlier: History, edition: Edition, day: Int) -> Bool {
+  any basis: Basis {
+    basis.is_founded(earlier, edition, day) and not rests_on(refund, basis, earlier, day)
+  }
+}
+
+// In any history, a refund takes away only what rests on its charge.
+pub proof fn refund_removes_only_its_purchase(
+  before: [Event],
+  after: [Event],
+  refund: Refund,
+  question: Question,
+  today: Day,
+) {
+  require history.has_one_more(after, before, Event {
+    customer: question.customer,
+    fact: :refund(refund),
+  })
+
+  require Ledger.of(before) returns _, Ledger.of(before).verdict(question, today) returns _
+  require Ledger.of(after) returns _, Ledger.of(after).verdict(question, today) returns _
+
+  was = Ledger.of(before).verdict(question, today)
+  now = Ledger.of(after).verdict(question, today)
+  earlier = Ledger.of(before).history(question.customer)
+  claim every edition: Edition {
+    if stands_without(refund, earlier, edition, today) { now.allows(edition) }
+  }
+
+  claim match was {
+    :allow(edition, basis, _) => now.allows(edition) or rests_on(refund, basis, earlier, today)
+    :allow_forever(edition) => now.allows(edition)
+      or entitlement.bought_between(earlier, refund, days.start_of_calendar, today)
+    :deny(_) => true
+  }
+
+  // The expiry never stops just short of a day that the customer has without the charge.
+  claim if now is :allow(edition, _, through) {
+    not stands_without(refund, earlier, edition, through + 1)
+  }
+
+  later = Ledger.of(after).history(question.customer)
+  one_more_event(before, after, question.customer, :refund(refund))
+  prove was.is_right(earlier, question.release, today), now.is_right(later, question.release, today)
+  refund_leaves_access(earlier, later, refund, today)
+  if now is :allow(_, _, through) { refund_leaves_access(earlier, later, refund, through + 1) }
+  if not entitlement.bought_between(earlier, refund, days.start_of_calendar, today) {
+    entitlement.refund_leaves_earlier_days(earlier, later, refund, today)
+  }
+
+  prove if was is :allow(edition, basis, _) { basis.is_founded(earlier, edition, today) }
+}
+
+proof fn refund_leaves_access(earlier: History, later: History, refund: Refund, day: Int) {
+  require later.adds_refund(earlier, refund)
+
+  claim every edition: Edition {
+    if stands_without(refund, earlier, edition, day) { entitlement.has_access(later, edition, day) }
+  }
+
+  entitlement.refund_leaves_the_rest(earlier, later, refund, day)
+}
+
 proof fn one_more_event(before: [Event], after: [Event], customer: u64, fact: Fact) {
   require history.has_one_more(after, before, Event { customer, fact })
+  require fact is :cancel(_) | :refund(_)
   require Ledger.of(before) returns _, Ledger.of(before).history(customer) returns _
   require Ledger.of(after) returns _, Ledger.of(after).history(customer) returns _
 
   earlier = Ledger.of(before).history(customer)
   later = Ledger.of(after).history(customer)
   claim if fact is :cancel(date) { later.adds_cancel(earlier, date) }
+  claim if fact is :refund(refund) { later.adds_refund(earlier, refund) }
 
   facts_are_the_customers(before, customer)
   facts_are_the_customers(after, customer)
