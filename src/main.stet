@@ -15,6 +15,9 @@ import ./event_file
 import ./ledger { Ledger }
 import ./protocol { TokenHash }
 
+// Nothing but `answer` replies to anyone, so protocol.stet's proofs cover all that's sent.
+claim never uses Udp.reply except [answer]
+
 const reload_interval = 1s
 
 data Options is cli.Cli {
@@ -70,6 +73,15 @@ fn receive(socket: net.Socket) -> tasks.Next<Datagram> {
 }
 
 fn answer(socket: net.Socket, datagram: Datagram, token_hash: TokenHash) {
+  claim before Udp.reply(_, receiver, bytes) {
+    receiver == datagram.sender and any protocol.respond(request, hash, _, _) returned reply {
+      request == datagram.bytes
+        and hash == token_hash
+        and reply is some(line)
+        and bytes == line.bytes
+    }
+  }
+
   today = time.date(Clock.now()).day_number()
   reply = protocol.respond(datagram.bytes, token_hash, Live.get(), today) else return
   _ = Udp.reply(socket, datagram.sender, reply)  // If it's lost, the backend asks again.

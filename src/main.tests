@@ -74,12 +74,37 @@ test "a bad check is told what's wrong, and nothing about the customer" {
   })
 }
 
+test "a caller with nearly the token gets the same replies whoever is in the file" {
+  guess = each("0123456789abcde", "0123456789abcdef0", "0123456789ABCDEF", "1123456789abcdef")
+  with_server(() => {
+    for file in [events, events + refund, events.lines()[0]] {
+      reload_config([("events.csv", file)])
+      wait(3s)
+      for customer in ["1", "2", "3", "ann"] {
+        // A backend's own check mustn't leave anything behind for the next caller.
+        expect not ask("{customer} 2026-12-01").contains("bad_token")
+        expect send("check {guess} {customer} 2026-12-01") == "error bad_token\n"
+        expect send("check {guess} {customer} soon") == "error bad_token\n"
+        expect send("check {guess} {customer}") == "error bad_request\n"
+      }
+    }
+  })
+}
+
 test "a datagram that isn't a check gets no reply" {
   with_server(() => {
     expect send("error bad_request\n") == ""
     expect send([0, 255, 1]) == ""
     expect ask("1 2026-12-01{" ".repeat(protocol.max_request_size)}") == ""
     expect ask("1 2026-12-01").starts_with("allow ")
+  })
+}
+
+test "a datagram may have 1,024 bytes, and no more" {
+  with_server(() => {
+    request = "check 0123456789abcdef 1 2026-12-01"
+    expect send(request.pad_end(1024)).starts_with("allow ")
+    expect send(request.pad_end(1025)) == ""
   })
 }
 
@@ -152,7 +177,7 @@ test "the server won't start without a token and a good events file" {
   scenarios.run(main, autostart: false, files: files, () => {
     options = "--listen 127.0.0.1:8090 --events"
     expect run_command("{options} good.csv").exit_code == 2
-    for token in ["short", "'0123456789 abcdef'", "x".repeat(257)] {
+    for token in ["short", "x".repeat(15), "'0123456789 abcdef'", "x".repeat(257)] {
       expect run_command("TOKEN={token} {options} good.csv").exit_code == 2
     }
 
@@ -161,4 +186,18 @@ test "the server won't start without a token and a good events file" {
     expect bad.exit_code == 2
     expect bad.stderr.contains("line 4")
   })
+}
+
+test "the token that the server was started with is the one that it accepts" {
+  token = "x".repeat(each(16, 256))
+  scenarios.run(
+    main,
+    settings: ["TOKEN={token}", "--listen", "127.0.0.1:8090", "--events", "events.csv"],
+    files: [("events.csv", events)],
+    () => {
+      udp_connect_to("backend", 8090)
+      expect send("check {token} 3 2026-12-01").starts_with("deny customer=3 ")
+      expect ask("3 2026-12-01") == "error bad_token\n"
+    },
+  )
 }

@@ -11,6 +11,20 @@ pub type TokenHash = [u8; 32]
 
 type Refusal = bad_request | bad_token | bad_customer | bad_release
 
+spec fn has_token(request: [u8], token_hash: TokenHash) -> Bool {
+  request.word_list().get(1) is some(word) and sha256.sha256(word) == token_hash
+}
+
+// Whether the request is a well-formed check, with the token, that asks this question.
+spec fn asks(request: [u8], token_hash: TokenHash, question: Question) -> Bool {
+  request.word_list() is [command, _, customer, release]
+    and command == "check"
+    and has_token(request, token_hash)
+    and customer.to_u64() == question.customer
+    and time.Date.parse(release) is some(released)
+    and released.day_number() == question.release
+}
+
 fn parse_check(request: [u8], token_hash: TokenHash) -> Question fails Refusal {
   [_, token, customer, release] = request.words().list()[..] else fail :bad_request
   if not sha256.constant_time_eq(sha256.sha256(token), token_hash) { fail :bad_token }
@@ -24,6 +38,8 @@ fn date(day: Day) -> time.Date { time.Date.from_day_number(day) }
 
 // A reply repeats its question, since datagrams can arrive in any order.
 fn reply_line(question: Question, verdict: Verdict) -> Text {
+  claim result.starts_with(if verdict is :deny(_) { "deny " } else { "allow " })
+
   asked = "customer={question.customer} release={date(question.release)}"
   match verdict {
     :allow(edition, basis, through) =>
@@ -36,8 +52,31 @@ fn reply_line(question: Question, verdict: Verdict) -> Text {
 // Returns none for a datagram that isn't a check. If those were answered, one forged datagram could
 // set two servers trading errors forever.
 pub fn respond(request: [u8], token_hash: TokenHash, ledger: Ledger, today: Day) -> Text? {
+  claim every question: Question {
+    if asks(request, token_hash, question) {
+      result == reply_line(question, ledger.verdict(question, today))
+    }
+  }
+
+  claim has_token(request, token_hash)
+    or result is none | some("error bad_request\n") | some("error bad_token\n")
+
   command = try request.words().first()
   if command != "check" { return none }
   question = parse_check(request, token_hash) catch refusal { return "error {refusal}\n" }
   reply_line(question, ledger.verdict(question, today))
+}
+
+// Without the token, a reply doesn't depend on anyone's events, on the date or on what the token
+// is.
+pub proof fn strangers_learn_nothing(
+  request: [u8],
+  token_hashes: (TokenHash, TokenHash),
+  ledgers: (Ledger, Ledger),
+  todays: (Day, Day),
+) {
+  require not has_token(request, token_hashes.0), not has_token(request, token_hashes.1)
+
+  claim respond(request, token_hashes.0, ledgers.0, todays.0)
+    == respond(request, token_hashes.1, ledgers.1, todays.1)
 }
