@@ -27,6 +27,7 @@ pub spec fn are_apart(runs: [Span]) -> Bool {
 
 // How many days the spans cover, up to and including `last`.
 pub spec fn days_covered(spans: [Span], last: Int) -> Int {
+  claim 0 <= result <= max(last - start_of_calendar + 1, 0)
   decreases last - start_of_calendar + 1
 
   if last < start_of_calendar { return 0 }

@@ -52,6 +52,7 @@ fn reply_line(question: Question, verdict: Verdict) -> Text {
 // Returns none for a datagram that isn't a check. If those were answered, one forged datagram could
 // set two servers trading errors forever.
 pub fn respond(request: [u8], token_hash: TokenHash, ledger: Ledger, today: Day) -> Text? {
+  claim never panics
   claim every question: Question {
     if asks(request, token_hash, question) {
       result == reply_line(question, ledger.verdict(question, today))
