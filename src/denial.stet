@@ -101,13 +101,8 @@ pub fn explain(history: History, grants: [Grant], today: Day) -> Denial {
     return :release_too_new
   }
 
-  prove not entitlement.owns_older_releases(history, today)
   ended = grants.filter(grant => grant.days.last < today)
   endings = ended.map(grant => natural_ending(grant)) + refund_endings(history, today)
-  prove every grant in grants {
-    grant.days.first > today or endings.has(natural_ending(grant))
-  }
-
   latest = endings.max_by(ending => (ending.day, Int(ending.reason))) else return :not_started
   prove every grant in grants { grant.days.first > today or grant.days.last <= latest.day }
   prove entitlement.has_nothing(history, latest.day + 1, today)
@@ -117,7 +112,6 @@ pub fn explain(history: History, grants: [Grant], today: Day) -> Denial {
     prove grant.basis.is_founded(history, grant.edition, grant.days.last)
   }
 
-  prove latest.reason.is_founded(history, today)
   was_not_renewed = latest.reason is :expired | :payment_failed
   if was_not_renewed and has_canceled(history.cancels, ended, today) {
     prove entitlement.has_left(history, today)

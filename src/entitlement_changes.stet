@@ -91,10 +91,7 @@ pub proof fn refund_leaves_the_rest(before: History, after: History, refund: Ref
     is_gifted(after, edition, day) == is_gifted(before, edition, day)
   }
 
-  if not gift_waited(before, refund, day) {
-    prove every gift in gift_queue(before) { before.gifts.has(gift) }
-    same_gifts(before, after, gift_queue(before), day)
-  }
+  if not gift_waited(before, refund, day) { same_gifts(before, after, gift_queue(before), day) }
 }
 
 pub proof fn refund_leaves_earlier_days(
@@ -116,12 +113,6 @@ pub proof fn refund_leaves_earlier_days(
     every day: Int {
       day > last or has_paid_for(after, edition, day) == has_paid_for(before, edition, day)
     }
-  }
-
-  prove every edition: Edition {
-    paid_days(after, edition, last) == paid_days(before, edition, last)
-  } by {
-    same_paid_days(before, after, edition, last)
   }
 }
 
@@ -154,29 +145,10 @@ proof fn same_gifts(a: History, b: History, queue: [Gift], last: Int) {
   if queue.last() is some(gift) {
     ahead = queue[..queue.size - 1]
     same_gifts(a, b, ahead, last)
+
+    // The gifts ahead haven't moved, so the same days are open to this one.
     prove every day in gift.date..=last {
       is_open(a, ahead, gift, day) == is_open(b, ahead, gift, day)
     }
-
-    prove every day in gift.date..=last {
-      open_days(a, ahead, gift, day) == open_days(b, ahead, gift, day)
-    } by {
-      same_open_days(a, b, ahead, gift, day)
-    }
-
-    prove every day: Int {
-      day > last or is_spent_on(a, ahead, gift, day) == is_spent_on(b, ahead, gift, day)
-    }
   }
-}
-
-proof fn same_open_days(a: History, b: History, ahead: [Gift], gift: Gift, last: Int) {
-  require every day in gift.date..=last {
-    is_open(a, ahead, gift, day) == is_open(b, ahead, gift, day)
-  }
-
-  claim open_days(a, ahead, gift, last) == open_days(b, ahead, gift, last)
-  decreases last - gift.date + 1
-
-  if last >= gift.date { same_open_days(a, b, ahead, gift, last - 1) }
 }

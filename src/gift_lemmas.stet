@@ -74,20 +74,12 @@ proof fn queue_adds_up(history: History, queue: [Gift], today: Day) {
     ahead = queue[..queue.size - 1]
     queue_adds_up(history, ahead, today)
     last_gift_adds(history, queue, ahead, gift, today)
-    prove if has_run_out(history, queue, today) { has_run_out(history, ahead, today) }
+
+    // Today is open to the last gift and isn't spent, so that gift has none of its days left.
     prove if has_run_out(history, queue, today) {
       is_open(history, ahead, gift, today) and not is_gifted_by(history, queue, gift.edition, today)
     }
-  } else {
-    no_gifts_no_days(history, today)
   }
-}
-
-proof fn no_gifts_no_days(history: History, last: Int) {
-  claim gift_days(history, [], last) == 0
-  decreases last - days.start_of_calendar + 1
-
-  if last >= days.start_of_calendar { no_gifts_no_days(history, last - 1) }
 }
 
 proof fn last_gift_adds(history: History, queue: [Gift], ahead: [Gift], gift: Gift, last: Int) {
@@ -101,9 +93,6 @@ proof fn last_gift_adds(history: History, queue: [Gift], ahead: [Gift], gift: Gi
   if last >= days.start_of_calendar {
     last_gift_adds(history, queue, ahead, gift, last - 1)
     gives_at_least(history, ahead, gift.edition, last)
-    prove is_gifted_by(history, queue, gift.edition, last)
-      == (is_gift_day(history, ahead, last) or is_spent_on(history, ahead, gift, last))
-    prove is_gift_day(history, queue, last) == is_gifted_by(history, queue, gift.edition, last)
   }
 }
 

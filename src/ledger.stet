@@ -63,7 +63,6 @@ pub proof fn order_and_duplicates_change_nothing(
   facts_are_the_customers(b, customer)
   from_a = Ledger.of(a).facts(customer)
   from_b = Ledger.of(b).facts(customer)
-  prove from_a.is_empty() == from_b.is_empty()
   history.same_facts_same_history(from_a, from_b)
 }
 

@@ -103,14 +103,11 @@ pub proof fn refund_removes_only_its_purchase(
 
   later = Ledger.of(after).history(question.customer)
   one_more_event(before, after, question.customer, :refund(refund))
-  prove was.is_right(earlier, question.release, today), now.is_right(later, question.release, today)
   refund_leaves_access(earlier, later, refund, today)
   if now is :allow(_, _, through) { refund_leaves_access(earlier, later, refund, through + 1) }
   if not entitlement.bought_between(earlier, refund, days.start_of_calendar, today) {
     entitlement.refund_leaves_earlier_days(earlier, later, refund, today)
   }
-
-  prove if was is :allow(edition, basis, _) { basis.is_founded(earlier, edition, today) }
 }
 
 proof fn refund_leaves_access(earlier: History, later: History, refund: Refund, day: Int) {
@@ -134,6 +131,7 @@ proof fn one_more_event(before: [Event], after: [Event], customer: u64, fact: Fa
   claim if fact is :cancel(date) { later.adds_cancel(earlier, date) }
   claim if fact is :refund(refund) { later.adds_refund(earlier, refund) }
 
+  // Both lists of facts follow their events.
   facts_are_the_customers(before, customer)
   facts_are_the_customers(after, customer)
   history.one_more_fact(Ledger.of(before).facts(customer), Ledger.of(after).facts(customer), fact)

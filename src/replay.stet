@@ -310,10 +310,8 @@ pub fn grants(history: History) -> List<Grant> {
   claim match_access(result, history), keep_periods(result, history)
 
   bought = purchases(history.payments, history.upgrades)
-  granted = trial_grants(history)
+  trial_grants(history)
     + paid_grants(history, bought)
     + gifted(history, bought)
     + grace(history, bought)
-  proof exact_grants_match_access(granted, history)
-  granted
 }

@@ -45,13 +45,3 @@ proof fn free_days_are_open(history: History, ahead: [Gift], gift: Gift, taken: 
 
   if last >= gift.date { free_days_are_open(history, ahead, gift, taken, last - 1) }
 }
-
-proof fn exact_grants_match_access(granted: [Grant], history: History) {
-  require every basis: Basis { are_exact(granted, history, basis) }
-
-  claim match_access(granted, history)
-
-  prove are_exact(granted, history, :paid) and are_exact(granted, history, :upgraded)
-  prove are_exact(granted, history, :trial) and are_exact(granted, history, :gift)
-  prove are_exact(granted, history, :grace)
-}

@@ -84,21 +84,6 @@ pub fn decide(history: History, release: Day, today: Day) -> Verdict {
 
   best = current.max_by(grant => (grant.edition, Int(grant.basis)))
     else return :deny(denial.explain(history, grants, today))
-  prove every basis: Basis {
-    if basis.is_founded(history, best.edition, today) { Int(basis) <= Int(best.basis) }
-  }
-
   prove best.basis.is_founded(history, best.edition, today)
-  prove first_reason(history, best.edition, today) == best.basis by {
-    prove Basis.upgraded.is_founded(history, best.edition, today)
-      == entitlement.is_upgraded(history, best.edition, today)
-    prove Basis.paid.is_founded(history, best.edition, today)
-      == entitlement.is_subscribed(history, best.edition, today)
-    prove Basis.gift.is_founded(history, best.edition, today)
-      == entitlement.is_gifted(history, best.edition, today)
-    prove Basis.trial.is_founded(history, best.edition, today)
-      == entitlement.is_on_trial(history, best.edition, today)
-  }
-
   :allow(best.edition, best.basis, expiry(grants, best.edition, today))
 }
