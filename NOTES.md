@@ -9,7 +9,7 @@ SPEC.md leaves these open. Each has the answer that the program gives today.
 - **Which releases are "older"?** Those dated up to the customer's latest paid day.
 - **When is a prepaid year earned?** On its 365th day, and not on the day of payment.
 - **Does a refunded payment leave a gap?** Yes. Later periods, and gifts that were already waiting behind it, keep their dates.
-- **What about a gift or a failed payment dated on or after a refund?** It's replayed as if the refunded payment had never been made: the gift doesn't wait for those days, and the failure earns no grace from them. So a refund that arrives late can bring such a gift forward, or withdraw such grace.
+- **What about a gift or a failed payment dated on or after a refund?** It's replayed as if the refunded payment had never been made: the gift doesn't wait for those days, and the failure earns no grace from them. So a refund that arrives late can bring such a gift forward, or withdraw such grace. Read strictly, that bends rule 3, since the gift then ends sooner, though it still gives all its days. The alternative is for a gift made after a refund to wait out days that the customer no longer has.
 - **Does a refund take anything that rested on its days?** An upgrade of those days goes with them, and they stop counting toward a paid year, even one that was complete.
 - **Whose "today"?** UTC's.
 - **Who may ask?** Whoever has the one shared token, since a reply tells what a customer has bought.
@@ -36,4 +36,5 @@ SPEC.md leaves these open. Each has the answer that the program gives today.
 - `canceled` takes the place of `expired` and `payment_failed` from the day of a cancellation, until the customer buys again.
 - A cell that the row's kind doesn't use has to be empty. Extra columns are ignored.
 - A datagram gets no reply if it's over 1,024 bytes, or if its first word isn't `check`.
-- Gifts and grace stop at 9999-12-31.
+- Gifts of one edition are spent in order of date, and `pro` gifts before `basic` ones.
+- Gifts and grace stop at 9999-12-31. A gift whose months would run past it from its own date is a bad row.

@@ -48,17 +48,35 @@ The server takes up changes to the file within a few seconds, or on SIGHUP. It's
 A million events load in about a second and take up to 400 MB during a reload.
 
 ## What's proved
-- The same events give the same verdict, reason and expiry, in any order and however often each is repeated.
-- A day that an unrefunded payment or its unrefunded upgrade covers is allowed, in at least that edition, whatever was canceled and whatever else was refunded. An expiry is never the day before a paid day of that edition.
-- Canceling takes away nothing but grace.
-- A day counts as paid only if an unrefunded payment covers it. A refund that's dated after the customer's gifts and failed payments leaves all gifted, grace and trial days exactly where they were. For one that's dated earlier, see NOTES.md.
-- A failed renewal of an unrefunded payment gives the 14 days after it, unless the customer has canceled. `grace` is never given outside the 14 days after a payment whose renewal failed.
+These hold for any list of events. The proofs begin after the file has been parsed, and take today's date as given.
+
+**The verdict**
+- The same events give the same verdict, reason and expiry, in any order and however often each is repeated. A customer is judged by all of their own events, and by nobody else's.
+- A customer is allowed an edition exactly when a payment, an upgrade, a trial, a gift, grace or a paid year gives that one or a higher one. The reason is the first in the table above that applies, and the expiry is exact.
+- A day that an unrefunded payment or its unrefunded upgrade covers is allowed, in at least that edition, whatever was canceled and whatever else was refunded. No other day counts as paid.
+- Grace is exactly the 14 days after a period whose renewal failed, in the edition that the period ended in. It stops when the customer cancels, unless they upgrade afterward. A charge that was refunded by the day of the failure earns none.
+- A gift is spent on the first days, from its date, on which no trial, payment or gift ahead of it gives as much. Gifts never give more days than they're worth, and by the time that they and all trials and payments (even refunded ones) have run out, they've given every one.
 - `paid_year` is given only after 365 paid days, and only for releases up to the latest one. Whoever has earned it is allowed on every later day too, unless a refund undoes those days.
-- `paid`, `upgraded` and `trial` are given only on a day that such events cover, and `gift` only from the date of a gift of that edition.
+- The events bear out a denial's reason. For instance, `trial_ended` means that a trial gave the last day that the customer had, `canceled` that no unrefunded payment has begun since a cancellation, and `refunded` that a refunded purchase has begun and the customer has had nothing since its period. `release_too_new` is given exactly when a denied customer owns older releases, and `unknown_customer` exactly when they have no events.
+
+**When one more event is loaded**
+- A cancellation gives nothing, and takes away nothing but grace, from its own date on. Any other verdict that allows keeps its edition and its reason, and its expiry moves only to stop before a day of grace.
+- A refund can take away the days that its charge bought, and a paid year if any of them have come. It can reach just two other things, which NOTES.md asks the owner about: the grace after those days, if the failure is dated on or after the refund, and where gifted days fall, if a gift dated on or after the refund had those days to wait behind. On every other day the customer keeps their edition, and the expiry doesn't stop short of one.
+
+**The datagrams**
+- A caller without the token gets `error bad_request`, `error bad_token` or no reply, and which one doesn't depend on anyone's events, the date or the token. "Without the token" means that the request's second word has a different SHA-256 hash. Nothing is proved about how long a reply takes.
+- A well-formed check with the token is answered from that customer's verdict, with a line that starts with `allow` or `deny` to match. Working out a reply never panics, though it could run out of time or memory.
+- The server sends nothing but the reply to a request, and only to its sender.
 
 ## What's only tested
-- How many days a gift gives and where they fall, the edition during grace, that a trial lets its customer in, the exact expiry, and the choice among reasons to allow. These are compared with a day-by-day model.
-- The reasons for a denial, reading the file, refusing contradictions, reloading, the token and the wording of datagrams.
+- Reading the events file: its cells, how many days a gift's months have, and refusing bad or contradictory rows.
+- The wording of a reply after its first word, and which error a malformed check gets.
+- Which reason a denial gives when several are true, and that gifts of one edition are spent in order of date.
+- That the server uses the TOKEN that it was given, the latest good file and UTC's date, that it really sends its replies, and its limits on sizes.
+
+Drawn histories are compared with a model (src/model.tests) on every day. They're also written out as a file, shuffled, repeated and mixed with other customers', and compared by their reply lines. src/main.tests runs the real server on a simulated network, and test/large_file.stet runs the built one.
 
 ## The code
-A request goes through src/main.stet, protocol.stet and ledger.stet. Then history.stet puts the customer's events in order, replay.stet turns them into granted days, and standing.stet gives the verdict. entitlement.stet states the terms that the proofs hold them to.
+A request goes through src/main.stet, protocol.stet and ledger.stet. Then history.stet puts the customer's events in order, replay.stet turns them into granted days, and standing.stet gives the verdict.
+
+entitlement.stet states, a day at a time, the terms that the proofs hold them to, and `Verdict.is_right` in standing.stet puts those together. ledger_changes.stet has the proofs about one more cancellation or refund, and gift_lemmas.stet those about a gift's total.
