@@ -102,7 +102,14 @@ test "a failure earns nothing for someone who wasn't paying" {
   failed = failure("2026-02-01")
   expect on("2026-02-01", [failed]) == "not_started"
   expect on("2026-02-01", [january.replace("payment", "trial"), failed]) == "trial_ended"
-  expect on("2026-02-01", [january, refund("jan", "2026-01-20"), failed]) == "refunded"
+}
+
+test "a refund leaves the grace after its payment's days, whatever its date" {
+  refunded = refund("jan", each("2026-01-20", "2026-02-01", "2026-02-02"))
+  rows: List<Str> = [january, refunded, failure("2026-02-01")]
+  expect on("2026-01-31", rows) == "refunded"
+  expect on(each("2026-02-01", "2026-02-14"), rows) == "basic grace 2026-02-14"
+  expect on("2026-02-15", rows) == "payment_failed"
 }
 
 test "grace keeps the upgraded edition, and outlasts a later refund" {
@@ -126,6 +133,11 @@ test "an upgrade undoes a cancellation from an earlier day" {
   rows: List<Str> = [january, upgrade, failure("2026-02-01")]
   expect on("2026-02-01", rows + [cancel("2026-01-09")]) == "pro grace 2026-02-14"
   expect on("2026-02-01", rows + [cancel("2026-01-10")]) == "canceled"
+}
+
+test "refunding an upgrade doesn't bring back the cancellation that it undid" {
+  rows: List<Str> = [january, cancel("2026-01-09"), upgrade, refund("up", "2026-01-11")]
+  expect on("2026-02-01", rows + [failure("2026-02-01")]) == "basic grace 2026-02-14"
 }
 
 test "canceling keeps the paid days, and ends only grace" {
