@@ -62,15 +62,18 @@ pub spec fn gift_waited(history: History, refund: Refund, day: Int) -> Bool {
   }
 }
 
-// The day is one of the 14 after the refunded days, whose renewal failed on or after the refund.
-pub spec fn grace_followed(history: History, refund: Refund, day: Int) -> Bool {
+// The day is one of the 14 after a period in a lower edition, which the refunded charge upgraded.
+// Its renewal failed on or after the refund.
+pub spec fn raised_grace(history: History, refund: Refund, edition: Edition, day: Int) -> Bool {
   any payment in history.payments {
-    any failure in history.failures {
-      failure >= refund.date
-        and is_failed_renewal(history, payment, failure)
-        and payment.days.last < day <= payment.days.last + 14
-        and is_charged_for(history, refund.charge, payment, payment.days.last)
-    }
+    payment.days.last < day <= payment.days.last + 14
+      and payment.edition.rank < edition.rank
+      and (any failure in history.failures {
+        failure >= refund.date and is_failed_renewal(history, payment, failure)
+      })
+      and any upgrade in history.upgrades {
+        upgrade.id == refund.charge and raises(upgrade, payment)
+      }
   }
 }
 
@@ -83,8 +86,9 @@ pub proof fn refund_leaves_the_rest(before: History, after: History, refund: Ref
       and has_paid_for(after, edition, day) == has_paid_for(before, edition, day)
   }
 
-  claim grace_followed(before, refund, day) or every edition: Edition {
-    is_in_grace(after, edition, day) == is_in_grace(before, edition, day)
+  claim every edition: Edition {
+    raised_grace(before, refund, edition, day)
+      or is_in_grace(after, edition, day) == is_in_grace(before, edition, day)
   }
 
   claim gift_waited(before, refund, day) or every edition: Edition {

@@ -48,13 +48,18 @@ pub proof fn canceling_ends_only_grace(
   }
 }
 
-// Whether what this basis gives on this day may be owed to the refunded charge. A gift or a failure
-// that's dated on or after the refund never really had that charge to build on.
-spec fn rests_on(refund: Refund, basis: Basis, earlier: History, day: Int) -> Bool {
+// Whether having this edition on this day, on this basis, may be owed to the refunded charge.
+spec fn rests_on(
+  refund: Refund,
+  basis: Basis,
+  earlier: History,
+  edition: Edition,
+  day: Int,
+) -> Bool {
   match basis {
     :paid | :upgraded => entitlement.bought_between(earlier, refund, day, day)
     :gift => entitlement.gift_waited(earlier, refund, day)
-    :grace => entitlement.grace_followed(earlier, refund, day)
+    :grace => entitlement.raised_grace(earlier, refund, edition, day)
     :trial => false
   }
 }
@@ -62,7 +67,7 @@ spec fn rests_on(refund: Refund, basis: Basis, earlier: History, day: Int) -> Bo
 // The customer has this edition on this day for a reason that owes nothing to the refunded charge.
 spec fn stands_without(refund: Refund, earlier: History, edition: Edition, day: Int) -> Bool {
   any basis: Basis {
-    basis.is_founded(earlier, edition, day) and not rests_on(refund, basis, earlier, day)
+    basis.is_founded(earlier, edition, day) and not rests_on(refund, basis, earlier, edition, day)
   }
 }
 
@@ -90,11 +95,15 @@ pub proof fn refund_removes_only_its_purchase(
   }
 
   claim match was {
-    :allow(edition, basis, _) => now.allows(edition) or rests_on(refund, basis, earlier, today)
+    :allow(edition, basis, _) =>
+      now.allows(edition) or rests_on(refund, basis, earlier, edition, today)
     :allow_forever(edition) => now.allows(edition)
       or entitlement.bought_between(earlier, refund, days.start_of_calendar, today)
     :deny(_) => true
   }
+
+  // No refund locks out a customer who's on trial or in grace.
+  claim if was is :allow(_, :trial | :grace, _) { now is not :deny(_) }
 
   // The expiry never stops just short of a day that the customer has without the charge.
   claim if now is :allow(edition, _, through) {
