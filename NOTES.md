@@ -9,7 +9,8 @@ SPEC.md leaves these open. Each has the answer that the program gives today.
 - **Which releases are "older"?** Those dated up to the customer's latest paid day.
 - **When is a prepaid year earned?** On its 365th day, and not on the day of payment.
 - **Does a refunded payment leave a gap?** Yes. Later periods, and gifts that were already waiting behind it, keep their dates.
-- **What about a gift or a failed payment dated on or after a refund?** It's replayed as if the refunded payment had never been made: the gift doesn't wait for those days, and the failure earns no grace from them. So a refund that arrives late can bring such a gift forward, or withdraw such grace. Read strictly, that bends rule 3, since the gift then ends sooner, though it still gives all its days. The alternative is for a gift made after a refund to wait out days that the customer no longer has.
+- **What about a gift dated on or after a refund?** It doesn't wait for the refunded days. So a refund that arrives late can bring such a gift forward. Read strictly, that bends rule 3, since the gift then ends sooner, though it still gives all its days. The alternative is for a gift made after a refund to wait out days that the customer no longer has.
+- **Does a refunded period still earn grace?** Yes, if its renewal fails, since rule 3 lets a refund take no other days. Add a `cancel` with the refund to rule that out. A refunded upgrade doesn't raise the grace, unless its refund is dated after the failure.
 - **Does a refund take anything that rested on its days?** An upgrade of those days goes with them, and they stop counting toward a paid year, even one that was complete.
 - **Whose "today"?** UTC's.
 - **Who may ask?** Whoever has the one shared token, since a reply tells what a customer has bought.
@@ -28,8 +29,8 @@ SPEC.md leaves these open. Each has the answer that the program gives today.
 - A refund or an upgrade whose payment isn't in the file does nothing until that arrives. Trials and gifts can't be refunded; delete their rows instead.
 - An upgrade to an edition that's no higher than its payment's does nothing.
 - Every trial in the file is honored, even a customer's second.
-- Grace is in the edition that the period ended in, upgrades included, even one that came after the failure. A refund dated after the failure doesn't lower it. A failure on a period's first day belongs to the period before it.
-- A payment or an upgrade that begins after a cancellation can earn grace again. One that begins on the same day counts as canceled.
+- Grace is in the edition that the period ended in, upgrades included, even one that came after the failure. A failure on a period's first day belongs to the period before it.
+- A payment or an upgrade that begins after a cancellation can earn grace again, even if it's refunded. One that begins on the same day counts as canceled.
 - Paid days of `pro` also count toward a year of `basic`. Trial, gifted and grace days count toward neither, and a day paid for twice counts once.
 - While a subscription, trial, gift or grace lasts, any release is allowed.
 - A denial says `release_too_new` if the customer owns older releases. Otherwise it names whatever ended last, or says `not_started` if nothing has. A refunded purchase counts once its first day has come, and ends on its refund's date or the nearest of its own days.

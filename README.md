@@ -54,14 +54,14 @@ These hold for any list of events. The proofs begin after the file has been pars
 - The same events give the same verdict, reason and expiry, in any order and however often each is repeated. A customer is judged by all of their own events, and by nobody else's.
 - A customer is allowed an edition exactly when a payment, an upgrade, a trial, a gift, grace or a paid year gives that one or a higher one. The reason is the first in the table above that applies, and the expiry is exact.
 - A day that an unrefunded payment or its unrefunded upgrade covers is allowed, in at least that edition, whatever was canceled and whatever else was refunded. No other day counts as paid.
-- Grace is exactly the 14 days after a period whose renewal failed, in the edition that the period ended in. It stops when the customer cancels, unless they upgrade afterward. A charge that was refunded by the day of the failure earns none.
+- Grace is exactly the 14 days after a period whose renewal failed, in the edition that the period ended in. It stops when the customer cancels, unless they upgrade afterward. No refund takes a day of it.
 - A gift is spent on the first days, from its date, on which no trial, payment or gift ahead of it gives as much. Gifts never give more days than they're worth, and by the time that they and all trials and payments (even refunded ones) have run out, they've given every one.
 - `paid_year` is given only after 365 paid days, and only for releases up to the latest one. Whoever has earned it is allowed on every later day too, unless a refund undoes those days.
 - The events bear out a denial's reason. For instance, `trial_ended` means that a trial gave the last day that the customer had, `canceled` that no unrefunded payment has begun since a cancellation, and `refunded` that a refunded purchase has begun and the customer has had nothing since its period. `release_too_new` is given exactly when a denied customer owns older releases, and `unknown_customer` exactly when they have no events.
 
 **When one more event is loaded**
 - A cancellation gives nothing, and takes away nothing but grace, from its own date on. Any other verdict that allows keeps its edition and its reason, and its expiry moves only to stop before a day of grace.
-- A refund can take away the days that its charge bought, and a paid year if any of them have come. It can reach just two other things, which NOTES.md asks the owner about: the grace after those days, if the failure is dated on or after the refund, and where gifted days fall, if a gift dated on or after the refund had those days to wait behind. On every other day the customer keeps their edition, and the expiry doesn't stop short of one.
+- A refund can take away the days that its charge bought, and a paid year if any of them have come. It can reach just two other things, which NOTES.md asks the owner about: the higher edition that a refunded upgrade gave to grace, if the failure is dated on or after the refund, and where gifted days fall, if a gift dated on or after the refund had those days to wait behind. On every other day the customer keeps their edition, and the expiry doesn't stop short of one.
 
 **The datagrams**
 - A caller without the token gets `error bad_request`, `error bad_token` or no reply, and which one doesn't depend on anyone's events, the date or the token. "Without the token" means that the request's second word has a different SHA-256 hash. Nothing is proved about how long a reply takes.

@@ -135,11 +135,9 @@ pub spec fn is_gifted(history: History, edition: Edition, day: Int) -> Bool {
   is_gifted_by(history, gift_queue(history), edition, day)
 }
 
-// This failure was an attempt to renew the payment, which hadn't been refunded.
-pub spec fn is_failed_renewal(history: History, payment: Payment, failure: Int) -> Bool {
-  failure > payment.days.first
-    and payment.days.last - 7 < failure <= payment.days.last + 14
-    and not was_refunded_by(history, payment.id, failure)
+// This failure was an attempt to renew the payment.
+pub spec fn is_failed_renewal(payment: Payment, failure: Int) -> Bool {
+  failure > payment.days.first and payment.days.last - 7 < failure <= payment.days.last + 14
 }
 
 // Whether the period ended in this edition or a higher one, going by the refunds up to `as_of`.
@@ -156,25 +154,29 @@ pub spec fn canceled_between(history: History, first: Int, last: Int) -> Bool {
 }
 
 // By this day the customer hasn't canceled since the period began, or else has upgraded it since.
-pub spec fn wants_renewal(history: History, payment: Payment, day: Int, as_of: Int) -> Bool {
+pub spec fn wants_renewal(history: History, payment: Payment, day: Int) -> Bool {
   not canceled_between(history, payment.days.first, day) or any upgrade in history.upgrades {
-    raises(upgrade, payment)
-      and not was_refunded_by(history, upgrade.id, as_of)
-      and not canceled_between(history, upgrade.date, day)
+    raises(upgrade, payment) and not canceled_between(history, upgrade.date, day)
   }
 }
 
-// The day is one of the 14 after a period whose renewal failed. Grace is in the edition that the
-// period ended in, and lasts until the customer cancels.
-pub spec fn is_in_grace(history: History, edition: Edition, day: Int) -> Bool {
-  any payment in history.payments {
-    any failure in history.failures {
-      payment.days.last < day <= min(payment.days.last + 14, days.end_of_calendar)
-        and is_failed_renewal(history, payment, failure)
-        and ended_in(history, payment, edition, as_of: failure)
-        and wants_renewal(history, payment, day, as_of: failure)
+// The day is one of the 14 after this period, whose renewal failed. Grace is in the edition that
+// the period ended in, and lasts until the customer cancels.
+pub spec fn is_in_grace_after(
+  history: History,
+  payment: Payment,
+  edition: Edition,
+  day: Int,
+) -> Bool {
+  payment.days.last < day <= min(payment.days.last + 14, days.end_of_calendar)
+    and wants_renewal(history, payment, day)
+    and any failure in history.failures {
+      is_failed_renewal(payment, failure) and ended_in(history, payment, edition, as_of: failure)
     }
-  }
+}
+
+pub spec fn is_in_grace(history: History, edition: Edition, day: Int) -> Bool {
+  any payment in history.payments { is_in_grace_after(history, payment, edition, day) }
 }
 
 // Whether the customer has this edition, or a higher one, for any release.

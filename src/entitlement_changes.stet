@@ -69,7 +69,7 @@ pub spec fn raised_grace(history: History, refund: Refund, edition: Edition, day
     payment.days.last < day <= payment.days.last + 14
       and payment.edition.rank < edition.rank
       and (any failure in history.failures {
-        failure >= refund.date and is_failed_renewal(history, payment, failure)
+        failure >= refund.date and is_failed_renewal(payment, failure)
       })
       and any upgrade in history.upgrades {
         upgrade.id == refund.charge and raises(upgrade, payment)

@@ -113,6 +113,10 @@ pub proof fn refund_removes_only_its_purchase(
   later = Ledger.of(after).history(question.customer)
   one_more_event(before, after, question.customer, :refund(refund))
   refund_leaves_access(earlier, later, refund, today)
+  prove if was is :allow(_, :trial | :grace, _) {
+    stands_without(refund, earlier, Edition.all()[0], today)
+  }
+
   if now is :allow(_, _, through) { refund_leaves_access(earlier, later, refund, through + 1) }
   if not entitlement.bought_between(earlier, refund, days.start_of_calendar, today) {
     entitlement.refund_leaves_earlier_days(earlier, later, refund, today)

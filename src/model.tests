@@ -64,14 +64,12 @@ fn mark_gifts(edit calendar: Calendar, facts: [Fact]) {
 fn mark_grace(edit calendar: Calendar, facts: [Fact], payment: Payment, failure: Int) {
   Span { first, last } = payment.days
   if failure <= first or failure < last - 6 or failure > last + 14 { return }
-  if was_refunded(facts, payment.id, failure) { return }
 
   var ended_in = payment.edition, last_bought: Int = first
   for fact in facts {
     :upgrade(upgrade) = fact else continue
-    if was_refunded(facts, upgrade.id, failure) or upgrade.edition <= payment.edition { continue }
-    if first <= upgrade.date <= last {
-      ended_in = max(ended_in, upgrade.edition)
+    if upgrade.edition > payment.edition and first <= upgrade.date <= last {
+      if not was_refunded(facts, upgrade.id, failure) { ended_in = max(ended_in, upgrade.edition) }
       last_bought = max(last_bought, upgrade.date)
     }
   }

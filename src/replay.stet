@@ -72,8 +72,8 @@ pub fn days_with(granted: [Grant], edition: Edition) -> List<Span> {
 }
 
 // What one charge bought. `charge` is its id, and `payment` is the id of the payment for those
-// days, which differs only for an upgrade. `period` is all of that payment's days.
-pub data Purchase { grant: Grant, charge: Text, payment: Text, period: Span }
+// days, which differs only for an upgrade.
+pub data Purchase { grant: Grant, charge: Text, payment: Text }
 
 // An upgrade buys an edition and no days, so it also goes when the payment under it is refunded.
 pub fn Purchase.is_undone_by(self, refund: Refund) -> Bool {
@@ -82,16 +82,20 @@ pub fn Purchase.is_undone_by(self, refund: Refund) -> Bool {
 
 fn bought_by_payment(payment: Payment) -> Purchase {
   grant = Grant { days: payment.days, edition: payment.edition, basis: :paid }
-  Purchase { grant, charge: payment.id, payment: payment.id, period: payment.days }
+  Purchase { grant, charge: payment.id, payment: payment.id }
 }
 
 // An upgrade raises the rest of each paid period that it falls in, so one whose payment hasn't
 // arrived yet buys nothing.
+fn raises(upgrade: Upgrade, payment: Payment) -> Bool {
+  payment.days.has(upgrade.date) and upgrade.edition > payment.edition
+}
+
 fn bought_by_upgrade(upgrade: Upgrade, payment: Payment) -> Purchase? {
-  if not payment.days.has(upgrade.date) or upgrade.edition <= payment.edition { return none }
+  if not raises(upgrade, payment) { return none }
   rest = Span { first: upgrade.date, last: payment.days.last }
   grant = Grant { days: rest, edition: upgrade.edition, basis: :upgraded }
-  Purchase { grant, charge: upgrade.id, payment: payment.id, period: payment.days }
+  Purchase { grant, charge: upgrade.id, payment: payment.id }
 }
 
 spec fn Purchase.is_from(self, payment: Payment, upgrades: [Upgrade]) -> Bool {
@@ -168,50 +172,45 @@ fn grace_after(period: Span, cancels: [Day]) -> Span? {
   if period.last < last { Span { first: period.last + 1, last } } else { none }
 }
 
-// A failure earns grace only for a renewal, or a bad card would be a way to get free time. What's
-// renewed is the payment's whole period, so it doesn't matter whether an upgrade came after the
-// failure.
-fn failed_to_renew(purchase: Purchase, refunds: [Refund], failures: [Day]) -> Bool {
-  claim result == any failure in failures {
-    is_renewal_of(purchase.period, failure) and purchase.stands(refunds, failure)
+// Returns the edition that the period ended in, going by the refunds of its upgrades up to `as_of`.
+fn final_edition(payment: Payment, history: History, as_of: Day) -> Edition {
+  claim every edition: Edition {
+    (result.rank >= edition.rank) == entitlement.ended_in(history, payment, edition, as_of)
   }
 
-  failures.any(failure => {
-    is_renewal_of(purchase.period, failure)
-      and not refunds.any(refund => refund.date <= failure and purchase.is_undone_by(refund))
+  kept = history.upgrades.filter(upgrade => {
+    raises(upgrade, payment)
+      and not history.refunds.any(refund => refund.date <= as_of and refund.charge == upgrade.id)
   })
+
+  kept.map(upgrade => upgrade.edition).max() else payment.edition
 }
 
-fn grace_for(purchase: Purchase, history: History) -> Grant? {
-  if not failed_to_renew(purchase, history.refunds, history.failures) { return none }
-  paid = purchase.grant
-  Grant { days: try grace_after(paid.days, history.cancels), edition: paid.edition, basis: :grace }
+// A failure earns grace only for a renewal, or a bad card would be a way to get free time. No money
+// bought those days, so no refund takes them. An upgrade undoes the cancellations before it.
+fn grace_for(payment: Payment, history: History) -> Grant? {
+  claim every edition: Edition {
+    every day: Int {
+      (result is some(grant) and grant.gives(edition, day))
+        == entitlement.is_in_grace_after(history, payment, edition, day)
+    }
+  }
+
+  failure = try history.failures.filter(day => is_renewal_of(payment.days, day)).min()
+  upgrades = history.upgrades.filter(upgrade => raises(upgrade, payment))
+  last_bought = upgrades.map(upgrade => upgrade.date).max() else payment.days.first
+  Grant {
+    days: try grace_after(Span { first: last_bought, last: payment.days.last }, history.cancels),
+    edition: final_edition(payment, history, as_of: failure),
+    basis: :grace,
+  }
 }
 
-fn grace(history: History, bought: [Purchase]) -> List<Grant> {
-  proved require are_purchases(bought, history.payments, history.upgrades)
-
+fn grace(history: History) -> List<Grant> {
   claim every grant in result { grant.basis is :grace }
   claim are_exact(result, history, :grace)
 
-  granted = bought.filter_map(purchase => grace_for(purchase, history))
-  prove every edition: Edition {
-    every day: Int {
-      gives_as(granted, :grace, edition, day)
-        == any purchase in bought { purchase.earns_grace(history, edition, day) }
-    }
-  }
-
-  prove every edition: Edition {
-    every day: Int {
-      entitlement.is_in_grace(history, edition, day)
-        == any purchase in bought { purchase.earns_grace(history, edition, day) }
-    }
-  } by {
-    grace_follows_purchases(history, bought, edition, day)
-  }
-
-  granted
+  history.payments.filter_map(payment => grace_for(payment, history))
 }
 
 // Returns the days on which the customer would have this gift's edition without it. A refund made
@@ -310,8 +309,5 @@ pub fn grants(history: History) -> List<Grant> {
   claim match_access(result, history), keep_periods(result, history)
 
   bought = purchases(history.payments, history.upgrades)
-  trial_grants(history)
-    + paid_grants(history, bought)
-    + gifted(history, bought)
-    + grace(history, bought)
+  trial_grants(history) + paid_grants(history, bought) + gifted(history, bought) + grace(history)
 }

@@ -14,24 +14,6 @@ proof fn each_is_bought(history: History, bought: [Purchase]) {
   }
 }
 
-spec fn Purchase.earns_grace(self, history: History, edition: Edition, day: Int) -> Bool {
-  @grant.edition.rank >= edition.rank
-    and @grant.days.last < day <= min(@grant.days.last + 14, days.end_of_calendar)
-    and not entitlement.canceled_between(history, @grant.days.first, day)
-    and any failure in history.failures {
-      is_renewal_of(@period, failure) and @stands(history.refunds, failure)
-    }
-}
-
-proof fn grace_follows_purchases(history: History, bought: [Purchase], edition: Edition, day: Int) {
-  require are_purchases(bought, history.payments, history.upgrades)
-
-  claim entitlement.is_in_grace(history, edition, day)
-    == any purchase in bought { purchase.earns_grace(history, edition, day) }
-
-  each_is_bought(history, bought)
-}
-
 proof fn free_days_are_open(history: History, ahead: [Gift], gift: Gift, taken: [Span], last: Int) {
   require every day: Int {
     days.covers(taken, day) != entitlement.is_open(history, ahead, gift, day)
