@@ -100,6 +100,9 @@ fn serve(socket: net.Socket, token_hash: TokenHash) {
 
 // The exit code is 2 for a bad option, token or events file, and 1 for any other failure.
 fn main() {
+  // SIGHUP ends the process until it's first waited for, so that comes before anything slow.
+  claim before load(_) { Reload.wait called }
+
   Options { listen: address, events } = cli.read<Options>("standing")
   path = events.path()
   token_hash = read_token()
