@@ -103,6 +103,7 @@ fn main() {
   // SIGHUP ends the process until it's first waited for, so that comes before anything slow.
   claim before load(_) { Reload.wait called }
 
+  _ = Reload.wait(-1)  // This returns at once.
   Options { listen: address, events } = cli.read<Options>("standing")
   path = events.path()
   token_hash = read_token()
