@@ -22,6 +22,7 @@ fn Ledger.facts(self, customer: u64) -> List<Fact> {
 }
 
 fn Ledger.history(self, customer: u64) -> History {
+  claim result.records(@facts(customer))
   claim (result == History {}) == @facts(customer).is_empty()
 
   facts = @facts(customer)
