@@ -66,7 +66,7 @@ These hold for any list of events. The proofs begin after the file has been pars
 **The datagrams**
 - A caller without the token gets `error bad_request`, `error bad_token` or no reply, and which one doesn't depend on anyone's events, the date or the token. "Without the token" means that the request's second word has a different SHA-256 hash. Nothing is proved about how long a reply takes.
 - A well-formed check with the token is answered from that customer's verdict, with a line that starts with `allow` or `deny` to match. Working out a reply never panics, though it could run out of time or memory.
-- The server sends nothing but the reply to a request, and only to its sender.
+- Answering a request sends at most one datagram, which is its reply, to the sender that it came with. No other code replies to anyone. Pairing each request with its sender, and answering it just once, are only tested.
 
 ## What's only tested
 - Reading the events file: its cells, how many days a gift's months have, and refusing bad or contradictory rows.

@@ -73,7 +73,7 @@ fn receive(socket: net.Socket) -> tasks.Next<Datagram> {
 }
 
 fn answer(socket: net.Socket, datagram: Datagram, token_hash: TokenHash) {
-  claim Udp.reply_all never called
+  claim Udp.reply.calls.size <= 1, Udp.reply_all never called
   claim before Udp.reply(_, receiver, bytes) {
     receiver == datagram.sender and any protocol.respond(request, hash, _, _) returned reply {
       request == datagram.bytes
