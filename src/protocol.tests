@@ -94,3 +94,23 @@ test "the reply to a check agrees with the model, whatever else is in the file" 
       == expected_reply(customer, check.release, verdict)
   }
 }
+
+const sample: [u8] = embed "../sample.csv"
+
+// Returns the reply on January 6, 2027.
+fn reply_from(file: [u8], question: Str) -> Text? {
+  ledger = Ledger.of(event_file.parse(try file.utf8()))
+  today = (time.Date.parse("2027-01-06") else panic("that's a date")).day_number()
+  respond("check {token} {question}", sha256.sha256(token), ledger, today)
+}
+
+test "sample.csv gives the replies that README.md shows" {
+  expect reply_from(sample, "1042 2025-10-01")
+    == "allow customer=1042 release=2025-10-01 edition=pro reason=paid_year expires=never\n"
+  expect reply_from(sample, "3001 2027-01-01")
+    == "allow customer=3001 release=2027-01-01 edition=pro reason=upgraded expires=2027-12-31\n"
+  expect reply_from(sample, "4500 2027-01-01")
+    == "allow customer=4500 release=2027-01-01 edition=basic reason=grace expires=2027-01-14\n"
+  expect reply_from(sample, "1042 2027-01-01")
+    == "deny customer=1042 release=2027-01-01 edition=none reason=release_too_new expires=none\n"
+}
