@@ -43,9 +43,9 @@ It's a CSV with the header of [sample.csv](sample.csv). Every row has an `id`, a
 
 Once 365 paid days of an edition have come, the customer keeps it for good for every release dated up to their latest paid day of it.
 
-The server takes up changes to the file within a few seconds, or on SIGHUP. It's safest to rename a new file over the old one. A bad row, or two different events of one customer under one id, refuses the whole file, and the log names the line. At startup that exits with 2, and later the last good file stays in use.
+The server takes up changes to the file within a few seconds, or on SIGHUP. Rename a new file over the old one: a file that's written in place is read only once it has been still for a second, and may then be half written. A bad row, or two different events of one customer under one id, refuses the whole file, and the log names the line. At startup that exits with 2, and later the last good file stays in use.
 
-A million events load in about a second and take up to 400 MB during a reload.
+A million events load in about a second and take about 450 MB during a reload. Checks are answered one at a time, and each replays its customer's whole history, so a huge one holds up the rest. A century of eventful months takes 0.3 s. Overlapping payments cost far more: one customer with a thousand of them, a thousand upgrades and a thousand gifts stalls the server for 10 s at each check, and gets no reply.
 
 ## What's proved
 These hold for any list of events. The proofs begin after the file has been parsed, and take today's date as given.
@@ -74,7 +74,7 @@ These hold for any list of events. The proofs begin after the file has been pars
 - Which reason a denial gives when several are true, and that gifts of one edition are spent in order of date.
 - That the server uses the TOKEN that it was given, the latest good file and UTC's date, that it really sends its replies, and its limits on sizes.
 
-Drawn histories are compared with a model (src/model.tests) on every day. They're also written out as a file, shuffled, repeated and mixed with other customers', and compared by their reply lines. src/main.tests runs the real server on a simulated network, and test/large_file.stet runs the built one.
+Drawn histories are compared with a model (src/model.tests) on every day. They're also written out as a file, shuffled, repeated and mixed with other customers', and compared by their reply lines. src/main.tests runs the real server on a simulated network, and the scripts in test/ run the built one.
 
 ## The code
 A request goes through src/main.stet, protocol.stet and ledger.stet. Then history.stet puts the customer's events in order, replay.stet turns them into granted days, and standing.stet gives the verdict.
