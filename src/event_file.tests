@@ -6,6 +6,12 @@ fn fault(rows: Str) -> (Int, Text)? {
   none
 }
 
+// Returns what's logged if this file is refused.
+fn refusal(file: Str) -> Text? {
+  _ = parse(file) catch e { return "{e}" }
+  none
+}
+
 test "a bad cell is refused by its line and column" {
   expect fault(",1,2027-01-01,payment,pro,2027-01-31,,") == (2, "id")
   expect fault("p,ann,2027-01-01,payment,pro,2027-01-31,,") == (2, "customer")
@@ -62,4 +68,17 @@ test "a gift's months are those of the calendar" {
   expect gifted_days("2028-02-01", 1) == 29
   expect gifted_days("2027-01-31", 1) == 28
   expect gifted_days("2027-03-01", 12) == 366
+}
+
+fn cut_off_on(line: Int) -> Text {
+  "the last row may be cut off, on line {line} (if it's whole, end it with a line break)"
+}
+
+test "a last cell with text in it needs a line break, and an empty one doesn't" {
+  payments = "{header}\np1,1,2027-01-01,payment,pro,2027-12-31,,\n"
+    + "p12,1,2026-11-01,payment,basic,2026-11-30,,"
+  expect refusal("{payments}\nr1,1,2027-01-03,refund,,,,{each("p1", "p1 ", `"p1"`, "p1\r")}")
+    == cut_off_on(4)
+  expect refusal("{payments}\nr1,1,2027-01-03,refund,,,,p12{each("\n", "\r\n")}") is none
+  expect refusal("{payments}{each("", " ", `""`)}") is none
 }

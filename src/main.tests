@@ -144,6 +144,16 @@ test "a bad edit is logged, and the last good file stays in use until it's mende
   })
 }
 
+test "a refund that's cut off is logged, and doesn't undo another payment" {
+  with_server(() => {
+    since = checkpoint()
+    reload_config([("events.csv", "{events}r12,1,2027-01-20,refund,,,,p1")])
+    wait(3s)
+    expect ask("1 2026-12-01").contains(" reason=paid ")
+    expect since.was_logged("line 4 (if it's whole, end it with a line break)")
+  })
+}
+
 test "checks that race with a reload see the old file or the new one" {
   with_server(() => {
     for i in 0..3 { udp_connect_to("backend-{i}", 8090) }

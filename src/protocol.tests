@@ -114,3 +114,12 @@ test "sample.csv gives the replies that README.md shows" {
   expect reply_from(sample, "1042 2027-01-01")
     == "deny customer=1042 release=2027-01-01 edition=none reason=release_too_new expires=none\n"
 }
+
+const header = "id,customer,date,kind,edition,through,months,refunds"
+
+test "a whole refund of p12 leaves p1" {
+  payments = "{header}\np1,1,2027-01-01,payment,pro,2027-12-31,,\n"
+    + "p12,1,2026-11-01,payment,basic,2026-11-30,,"
+  expect reply_from(payments + each("", "\nr1,1,2027-01-03,refund,,,,p12\n"), "1 2027-01-01")
+    == "allow customer=1 release=2027-01-01 edition=pro reason=paid expires=2027-12-31\n"
+}
