@@ -1,4 +1,7 @@
+import random
+
 const header = "id,customer,date,kind,edition,through,months,refunds"
+const header_with_note = "{header},note"
 
 // Returns the line and the column for which these rows are refused.
 fn fault(rows: Str) -> (Int, Text)? {
@@ -81,4 +84,67 @@ test "a last cell with text in it needs a line break, and an empty one doesn't" 
     == cut_off_on(4)
   expect refusal("{payments}\nr1,1,2027-01-03,refund,,,,p12{each("\n", "\r\n")}") is none
   expect refusal("{payments}{each("", " ", `""`)}") is none
+}
+
+// A good file, as the cells that are written on each of its lines.
+data Sheet { lines: List<List<Text>>, line_break: Text }
+
+// It has each kind of event and a column of notes, in any order, and some cells are quoted.
+fn random_sheet(edit rng: random.Rng) -> Sheet {
+  var rows: List<Str> = [
+    "t1,10,2026-10-01,trial,pro,2026-10-14,,,",
+    "p12,10,2026-11-01,payment,basic,2026-11-30,,,paid; by check",
+    "u1,10,2026-11-10,upgrade,pro,,,,",
+    "g1,21,2026-11-15,gift,basic,,12,,a prize",
+    "r1,10,2026-11-20,refund,,,,p12,",
+    "f1,21,2026-12-01,failed_payment,,,,,declined",
+    "c1,21,2026-12-02,cancel,,,,,",
+  ]
+  var columns = List.filled_by(9, column => column), lines = List<List<Text>>()
+  rng.shuffle(edit rows)
+  rng.shuffle(edit columns)
+  rows.insert(0, header_with_note)
+  for row in rows {
+    cells = row.split(',').list()
+    lines.push(columns.map(column => {
+      cell = cells[column].replace(";", ",")
+      if cell.has(',') or rng.below(4) == 0 { "\"{cell}\"" } else { cell }
+    }))
+  }
+
+  Sheet { lines, line_break: if rng.below(2) == 0 { "\n" } else { "\r\n" } }
+}
+
+fn Sheet.first_lines(self, count: Size) -> Text {
+  @lines[..count].map(cells => cells.join(",") + @line_break).join("")
+}
+
+fn Sheet.file(self) -> Text { @first_lines(@lines.size) }
+
+test "a file that's cut off in any cell is refused by that line" (seed: u64) {
+  var rng = random.new(seed)
+  sheet = random_sheet(edit rng)
+  expect parse(sheet.file()).size == 7
+  for index, cells in sheet.lines {
+    var written = sheet.first_lines(index)
+    for cell in cells {
+      for size in 1..=cell.size {
+        if cell[..size] != `""` {
+          expect refusal(written + cell[..size]) == cut_off_on(index + 1)
+        }
+      }
+
+      written.add("{cell},")
+    }
+  }
+}
+
+test "wherever a file is cut off, it gives no event that the whole file doesn't" (seed: u64) {
+  var rng = random.new(seed)
+  file = random_sheet(edit rng).file()
+  whole = parse(file)
+  for size in 0..file.size {
+    events = parse(file[..size]) catch _ { continue }
+    expect events == whole[..events.size]
+  }
 }
