@@ -11,6 +11,7 @@ None.
 5. Nobody is let in without a trial, a payment, a gift or a grace period to show for it.
 6. A failed renewal earns a grace period. It never runs more than 14 days past the paid period or gift that earned it, however often the card fails.
 7. A full paid year earns older releases for good, and nothing less does.
+8. A file that's cut off in the middle of a cell never changes anyone's verdict.
 
 ## Other rules
 ### Editions, trials and gifts

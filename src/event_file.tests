@@ -5,7 +5,7 @@ const header_with_note = "{header},note"
 
 // Returns the line and the column for which these rows are refused.
 fn fault(rows: Str) -> (Int, Text)? {
-  _ = parse("{header}\n{rows}") catch csv.RecordError(e) { return (e.line, e.column) }
+  _ = parse("{header}\n{rows}\n") catch csv.RecordError(e) { return (e.line, e.column) }
   none
 }
 
@@ -39,7 +39,8 @@ test "spaces, blank rows and CR LF are allowed" {
 }
 
 test "a file needs its header, even if it has no events" {
-  expect parse(header).is_empty()
+  expect parse("{header}\n").is_empty()
+  expect refusal(header) == cut_off_on(1)
   expect parse(each("", "\n", "p,1,2027-01-01,payment,pro,2027-01-31,,")) fails _
 }
 
@@ -53,12 +54,12 @@ test "a row may be repeated, but not contradicted" {
 
 test "columns may come in any order, and extra ones are ignored" {
   expect parse(
-    "note,refunds,months,through,edition,kind,date,customer,id\nhi,,2,,pro,gift,2027-01-01,1,g"
+    "note,refunds,months,through,edition,kind,date,customer,id\nhi,,2,,pro,gift,2027-01-01,1,g\n"
   ) == parse("{header}\ng,1,2027-01-01,gift,pro,,2,")
 }
 
 test "a header that names a column twice is refused" {
-  expect parse("{header},date\nc,1,2027-01-01,cancel,,,,,2028-01-01") fails _
+  expect parse("{header},date\nc,1,2027-01-01,cancel,,,,,2028-01-01\n") fails _
 }
 
 fn gifted_days(date: Str, months: Int) -> Int? {

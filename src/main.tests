@@ -77,7 +77,7 @@ test "a bad check is told what's wrong, and nothing about the customer" {
 test "a caller with nearly the token gets the same replies whoever is in the file" {
   guess = each("0123456789abcde", "0123456789abcdef0", "0123456789ABCDEF", "1123456789abcdef")
   with_server(() => {
-    for file in [events, events + refund, events.lines()[0]] {
+    for file in [events, events + refund, "{events.lines()[0]}\n"] {
       reload_config([("events.csv", file)])
       wait(3s)
       for customer in ["1", "2", "3", "ann"] {

@@ -65,7 +65,7 @@ fn events_file(histories: [List<Fact>], edit rng: random.Rng) -> Text {
   }
 
   rng.shuffle(edit rows)
-  "id,customer,date,kind,edition,through,months,refunds\n{rows.join("\n")}"
+  "id,customer,date,kind,edition,through,months,refunds\n{rows.join("\n")}\n"
 }
 
 fn expected_reply(customer: Int, release: Int, verdict: Verdict) -> Text {
