@@ -149,3 +149,13 @@ test "wherever a file is cut off, it gives no event that the whole file doesn't"
     expect events == whole[..events.size]
   }
 }
+
+fn broken_cell_on(line: Int) -> Text {
+  "a cell has a line break inside it, on line {line} (look for a stray quote)"
+}
+
+test "two ditto marks are refused by the line of the first" {
+  january = "2027-01-01,payment,basic,2027-01-31,,"
+  file = "{header_with_note}\np,1,{january},\"\np,2,{january},\np,3,{january},\""
+  expect refusal(file + each("\n", "")) == broken_cell_on(2)
+}

@@ -123,3 +123,12 @@ test "a whole refund of p12 leaves p1" {
   expect reply_from(payments + each("", "\nr1,1,2027-01-03,refund,,,,p12\n"), "1 2027-01-01")
     == "allow customer=1 release=2027-01-01 edition=pro reason=paid expires=2027-12-31\n"
 }
+
+test "quoted notes on one line hide nobody" {
+  january = "2027-01-01,payment,basic,2027-01-31,,"
+  note = `"paid, by check"`
+  file = "{header},note\np,1,{january},{note}\np,2,{january},\np,3,{january},{note}\n"
+  customer = each(1, 2, 3)
+  expect reply_from(file, "{customer} 2027-01-01")
+    == "allow customer={customer} release=2027-01-01 edition=basic reason=paid expires=2027-01-31\n"
+}
