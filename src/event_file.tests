@@ -159,3 +159,24 @@ test "two ditto marks are refused by the line of the first" {
   file = "{header_with_note}\np,1,{january},\"\np,2,{january},\np,3,{january},\""
   expect refusal(file + each("\n", "")) == broken_cell_on(2)
 }
+
+test "a line break in any cell is refused by the line where its row begins" (seed: u64) {
+  var rng = random.new(seed), sheet = random_sheet(edit rng)
+  sheet.lines.insert(1 + rng.below(sheet.lines.size), List.filled(9, ""))
+  (index, column) = (rng.below(sheet.lines.size), rng.below(9))
+  var cell = sheet.lines[index][column].replace(`"`, "")
+  cell.insert(rng.below(cell.size + 1), ["\n", "\r\n", "\r", "\n \n"][rng.below(4)])
+  sheet.lines[index][column] = "\"{cell}\""
+  expect refusal(sheet.file()) == broken_cell_on(index + 1)
+}
+
+test "stray quotes on any lines are refused by the first of them" (seed: u64) {
+  var rng = random.new(seed), sheet = random_sheet(edit rng)
+  first = rng.below(sheet.lines.size)
+  for index in first..sheet.lines.size {
+    if index == first or rng.below(3) == 0 { sheet.lines[index][rng.below(9)] = `"` }
+  }
+
+  // The wording depends on the other quotes on that line.
+  expect refusal(sheet.file()) is some(message) and message.contains(", on line {first + 1} (")
+}
