@@ -11,7 +11,7 @@ None.
 5. Nobody is let in without a trial, a payment, a gift or a grace period to show for it.
 6. A failed renewal earns a grace period. It never runs more than 14 days past the paid period or gift that earned it, however often the card fails.
 7. A full paid year earns older releases for good, and nothing less does.
-8. A file that's cut off in the middle of a cell never changes anyone's verdict.
+8. A file that's cut off in the middle of a cell, or has rows hidden inside a cell, never changes anyone's verdict.
 
 ## Other rules
 ### Editions, trials and gifts
@@ -50,6 +50,7 @@ None.
 
 ### The file and the datagrams
 - A cell that the row's kind doesn't use has to be empty. Extra columns are ignored. Empty lines and rows of empty cells are skipped, but a line of only spaces is a bad row.
+- A last cell of only spaces is empty, so it needs no line break. A lone CR inside a quoted cell counts as a line break.
 - "Today" is UTC's.
 - Only a caller with the one shared token may ask, since a reply tells what a customer has bought.
 - A datagram gets no reply if it's over 1,024 bytes, or if its first word isn't `check`.

@@ -47,6 +47,7 @@ The server takes up changes to the file within a few seconds, or on SIGHUP. Rena
 
 The file is held to more than CSV, so that damage can't change a verdict:
 - If its very last cell has text in it, that needs a line break after it, or the row may have been cut off. A file that's cut off between rows, or just after a row's last comma, can't be told from a whole one.
+- No cell may have a line break inside it, since two stray quotes would hide the rows between them. Quoted cells on one line are fine.
 
 A million events load in about a second and take about 450 MB during a reload. Checks are answered one at a time, and each replays its customer's whole history, so a huge one holds up the rest. A century of eventful months takes 0.3 s. Overlapping payments cost far more: one customer with a thousand of them, a thousand upgrades and a thousand gifts stalls the server for 10 s at each check, and gets no reply.
 

@@ -5,6 +5,7 @@ import error
 import time
 import ./days { Span }
 import ./edition { Edition }
+import ./file_lines
 import ./history { Event, Fact, Gift, Payment, Refund, Trial, Upgrade }
 
 // Which of the optional columns each kind of event has.
@@ -89,30 +90,6 @@ fn Row.fact(self) -> Fact {
   }
 }
 
-// Damage that CSV allows, but that could change a verdict. Each case holds the number of its line.
-type Damage = cut_off(Size)
-
-Damage is Shown {
-  fn text(self) -> Text {
-    match self {
-      :cut_off(line) =>
-        "the last row may be cut off, on line {line} (if it's whole, end it with a line break)"
-    }
-  }
-}
-
-fn has_unpaired_quote(line: Str) -> Bool { line.count(`"`) % 2 == 1 }
-
-// Only a line break shows that the last cell is whole. An empty cell needs none, since a row is
-// refused anyway if it lacks a cell that its kind uses.
-fn refuse_cut_off(text: Str) {
-  last_line = text.cut_last('\n').1 else text
-  last_cell = (last_line.cut_last(',').1 else last_line).trim()
-  if has_unpaired_quote(last_line) or not (last_cell.is_empty() or last_cell == `""`) {
-    fail Damage.cut_off(text.count("\n") + 1)
-  }
-}
-
 fn read_header(text: Str) -> csv.Reader {
   var reader = csv.named_reader(text, ',')
   reader.rename_columns(name => name.trim())
@@ -128,7 +105,7 @@ fn read_header(text: Str) -> csv.Reader {
 // A row may be repeated. But two different rows of one customer can't share an id, since only their
 // order could say which to believe.
 pub fn parse(text: Str) -> List<Event> {
-  refuse_cut_off(text)
+  file_lines.refuse_damage(text)
   var reader = read_header(text), events = List<Event>(), seen = Map<(u64, Text), Sighting>()
   while reader.next() {
     if reader.row.all(cell => cell.is_blank()) { continue }

@@ -180,3 +180,9 @@ test "stray quotes on any lines are refused by the first of them" (seed: u64) {
   // The wording depends on the other quotes on that line.
   expect refusal(sheet.file()) is some(message) and message.contains(", on line {first + 1} (")
 }
+
+test "a quote or a CR that's misplaced in another way is refused in CSV's own words" {
+  row = "{header_with_note}\n\nc,1,2027-01-01,cancel,,,,,"
+  expect parse("{row}a 5\" disk\n") fails csv.ParseError { line: 3, kind: :bare_quote }
+  expect parse("{row}one\rtwo\n") fails csv.ParseError { line: 3, kind: :bare_cr }
+}
