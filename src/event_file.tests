@@ -186,3 +186,8 @@ test "a quote or a CR that's misplaced in another way is refused in CSV's own wo
   expect parse("{row}a 5\" disk\n") fails csv.ParseError { line: 3, kind: :bare_quote }
   expect parse("{row}one\rtwo\n") fails csv.ParseError { line: 3, kind: :bare_cr }
 }
+
+test "a line of only spaces is skipped, before the header, between rows or at the end" {
+  (first, second) = ("p,1,2027-01-01,payment,pro,2027-01-31,,", "c,1,2027-01-02,cancel,,,,")
+  expect parse("  \n{header}\n{first}\n  \n{second}\n  ") == parse("{header}\n{first}\n{second}\n")
+}
