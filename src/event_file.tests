@@ -191,3 +191,29 @@ test "a line of only spaces is skipped, before the header, between rows or at th
   (first, second) = ("p,1,2027-01-01,payment,pro,2027-01-31,,", "c,1,2027-01-02,cancel,,,,")
   expect parse("  \n{header}\n{first}\n  \n{second}\n  ") == parse("{header}\n{first}\n{second}\n")
 }
+
+// Puts blank lines anywhere, and perhaps a byte order mark before them all.
+fn Sheet.padded_file(self, edit rng: random.Rng) -> Text {
+  blanks = ["", " ", "  ", "\t", " \t "]
+  var padded = copy self
+  for _ in 0..rng.below(12) {
+    padded.lines.insert(rng.below(padded.lines.size + 1), [blanks[rng.below(blanks.size)]])
+  }
+
+  ["", "\u{feff}"][rng.below(2)] + padded.file() + blanks[rng.below(blanks.size)]
+}
+
+// Returns the number of the first line that has this text.
+fn line_with(file: Str, text: Str) -> Int {
+  1 + (file.lines().find_where(line => line.contains(text)) else panic("a line has it"))
+}
+
+test "blank lines change no event, and count in line numbers" (seed: u64) {
+  var rng = random.new(seed), sheet = random_sheet(edit rng)
+  expect parse(sheet.padded_file(edit rng)) == parse(sheet.file())
+
+  sheet.lines[1 + rng.below(7)] = List.filled(each(1, 9), each("wrong", `"wrong`))
+  file = sheet.padded_file(edit rng)
+  expect refusal(file) is some(message)
+    and message.cut_text(" (").0.ends_with(", on line {line_with(file, "wrong")}")
+}
