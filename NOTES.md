@@ -49,7 +49,7 @@ None.
 - `canceled` takes the place of `expired` and `payment_failed` from the day of a cancellation, until the customer buys again.
 
 ### The file and the datagrams
-- A cell that the row's kind doesn't use has to be empty. Extra columns are ignored. Empty lines and rows of empty cells are skipped, but a line of only spaces is a bad row.
+- A cell that the row's kind doesn't use has to be empty. Extra columns are ignored. Empty lines, lines of only spaces or tabs, and rows of empty cells are skipped, but count in line numbers.
 - A last cell of only spaces is empty, so it needs no line break. A lone CR inside a quoted cell counts as a line break.
 - "Today" is UTC's.
 - Only a caller with the one shared token may ask, since a reply tells what a customer has bought.

@@ -105,8 +105,8 @@ fn read_header(text: Str) -> csv.Reader {
 // A row may be repeated. But two different rows of one customer can't share an id, since only their
 // order could say which to believe.
 pub fn parse(text: Str) -> List<Event> {
-  file_lines.refuse_damage(text)
-  var reader = read_header(text), events = List<Event>(), seen = Map<(u64, Text), Sighting>()
+  checked = file_lines.checked(text)
+  var reader = read_header(checked), events = List<Event>(), seen = Map<(u64, Text), Sighting>()
   while reader.next() {
     if reader.row.all(cell => cell.is_blank()) { continue }
     line = reader.line

@@ -15,6 +15,12 @@ fn refusal(file: Str) -> Text? {
   none
 }
 
+// Returns the line that the log names.
+fn refused_line(file: Str) -> Int? {
+  message = try refusal(file)
+  (try message.cut_text(", on line ").1).cut(' ').0.to_int()
+}
+
 test "a bad cell is refused by its line and column" {
   expect fault(",1,2027-01-01,payment,pro,2027-01-31,,") == (2, "id")
   expect fault("p,ann,2027-01-01,payment,pro,2027-01-31,,") == (2, "customer")
@@ -178,7 +184,7 @@ test "stray quotes on any lines are refused by the first of them" (seed: u64) {
   }
 
   // The wording depends on the other quotes on that line.
-  expect refusal(sheet.file()) is some(message) and message.contains(", on line {first + 1} (")
+  expect refused_line(sheet.file()) == first + 1
 }
 
 test "a quote or a CR that's misplaced in another way is refused in CSV's own words" {
@@ -214,6 +220,5 @@ test "blank lines change no event, and count in line numbers" (seed: u64) {
 
   sheet.lines[1 + rng.below(7)] = List.filled(each(1, 9), each("wrong", `"wrong`))
   file = sheet.padded_file(edit rng)
-  expect refusal(file) is some(message)
-    and message.cut_text(" (").0.ends_with(", on line {line_with(file, "wrong")}")
+  expect refused_line(file) == line_with(file, "wrong")
 }

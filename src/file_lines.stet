@@ -2,6 +2,8 @@
 // that's cut off, or hidden inside a cell, from a good file.
 import csv
 
+const spaces = ascii_set(" \t")
+
 // Each case holds the number of the line on which the damaged row begins.
 pub type Damage = cut_off(Size) | line_break_in_cell(Size)
 
@@ -36,11 +38,18 @@ fn refuse_line_break_in_cell(line: Str, number: Size) {
   fail Damage.line_break_in_cell(number)
 }
 
-pub fn refuse_damage(text: Str) {
+// Fails at the first damaged line. Lines of only spaces or tabs come back empty, so that a CSV
+// reader skips them and still counts them.
+pub fn checked(text: Str) -> Text {
   lines = text.lines()
+  var kept = ""
   for index, line in lines {
     has_line_break = index + 1 < lines.size or text.ends_with("\n")
     if not has_line_break and needs_line_break(line) { fail Damage.cut_off(index + 1) }
     refuse_line_break_in_cell(line, index + 1)
+    if not line.trim_chars(spaces).is_empty() { kept.add(line) }
+    kept.push('\n')
   }
+
+  kept
 }
