@@ -222,3 +222,8 @@ test "blank lines change no event, and count in line numbers" (seed: u64) {
   file = sheet.padded_file(edit rng)
   expect refused_line(file) == line_with(file, "wrong")
 }
+
+test "a missing column is reported on the header's line" {
+  expect refusal("\n\n{header.replace("kind,", "")}\n")
+    == "kind: is missing from the header, on line 3"
+}
