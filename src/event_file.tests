@@ -227,3 +227,12 @@ test "a missing column is reported on the header's line" {
   expect refusal("\n\n{header.replace("kind,", "")}\n")
     == "kind: is missing from the header, on line 3"
 }
+
+test "any fault in a header is reported on its line, wherever that is" (seed: u64) {
+  var rng = random.new(seed), sheet = random_sheet(edit rng)
+  name = csv.column_names<Row>()[rng.below(8)]
+  wrong: Text = each("misspelled", "{name},{name}", "{name}, {name}", "\"{name}")
+  sheet.lines[0] = sheet.lines[0].map(cell => if cell.contains(name) { wrong } else { cell })
+  file = sheet.padded_file(edit rng)
+  expect refused_line(file) == line_with(file, "note")
+}
