@@ -95,7 +95,7 @@ fn read_header(text: Str) -> csv.Reader {
   reader.rename_columns(name => name.trim())
   for column in csv.column_names<Row>() {
     if not reader.names.has(column) {
-      fail csv.RecordError { column, line: 1, message: "is missing from the header" }
+      fail csv.RecordError { column, line: reader.line, message: "is missing from the header" }
     }
   }
 
