@@ -168,6 +168,16 @@ test "a cancellation from before a payment isn't blamed for the end of its grace
   expect on("2026-02-15", rows + [refund("jan", "2026-02-02")]) == "payment_failed"
 }
 
+test "a refunded double charge isn't blamed for an ordinary lapse" {
+  p = "p,1,2026-12-01,payment,basic,2026-12-31,,"
+  q = "q,1,2026-12-01,payment,basic,2026-12-31,,"
+  rows: List<Str> = [p, refund("q", "2027-01-02")]
+  expect on("2027-01-06", rows + [q]) == "expired"
+  expect on("2027-01-06", rows + [q, cancel("2026-12-20")]) == "canceled"
+  expect on("2027-01-06", rows + [q.replace("basic", "pro")]) == "refunded"
+  expect on("2027-01-06", rows + [q, refund("p", "2027-01-02")]) == "refunded"
+}
+
 const gift = "g,1,2026-01-10,gift,basic,,1,"  // 31 days
 
 test "a gift starts at once for a customer who has less" {
