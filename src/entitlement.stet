@@ -197,13 +197,23 @@ pub spec fn owns_older_releases(history: History, today: Int) -> Bool {
   any edition: Edition { has_earned(history, edition, days.start_of_calendar, today) }
 }
 
-// A refunded purchase has begun, and the customer has had nothing since its period.
+pub spec fn has_unpaid_day(history: History, edition: Edition, first: Int, last: Int) -> Bool {
+  any day in first..=last { not has_paid_for(history, edition, day) }
+}
+
+// A refunded purchase has begun, one of its days is no longer paid for in its edition, and the
+// customer has had nothing since its period.
 pub spec fn lost_to_refund(history: History, today: Int) -> Bool {
   any payment in history.payments {
     has_nothing(history, payment.days.last + 1, today)
-      and ((is_refunded(history, payment.id) and payment.days.first <= today)
+      and ((is_refunded(history, payment.id)
+          and payment.days.first <= today
+          and has_unpaid_day(history, payment.edition, payment.days.first, payment.days.last))
         or any upgrade in history.upgrades {
-          raises(upgrade, payment) and is_refunded(history, upgrade.id) and upgrade.date <= today
+          raises(upgrade, payment)
+            and (is_refunded(history, upgrade.id) or is_refunded(history, payment.id))
+            and upgrade.date <= today
+            and has_unpaid_day(history, upgrade.edition, upgrade.date, payment.days.last)
         })
   }
 }
