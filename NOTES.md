@@ -46,6 +46,7 @@ None.
 
 ### Denials
 - A denial says `release_too_new` if the customer owns older releases. Otherwise it names whatever ended last, or says `not_started` if nothing has. A refunded purchase counts once its first day has come, and ends on its refund's date or the nearest of its own days.
+- A refunded purchase is no reason for a denial if each of its days is still paid for, in its edition or a higher one.
 - `canceled` takes the place of `expired` and `payment_failed` from the day of a cancellation, until the customer buys again.
 
 ### The file and the datagrams

@@ -61,7 +61,7 @@ These hold for any list of events. The proofs begin after the file has been pars
 - Grace is exactly the 14 days after a period whose renewal failed, in the edition that the period ended in. It stops when the customer cancels, unless they upgrade afterward. No refund takes a day of it.
 - A gift is spent on the first days, from its date, on which no trial, payment or gift ahead of it gives as much. Gifts never give more days than they're worth, and by the time that they and all trials and payments (even refunded ones) have run out, they've given every one.
 - `paid_year` is given only after 365 paid days, and only for releases up to the latest one. Whoever has earned it is allowed on every later day too, unless a refund undoes those days.
-- The events bear out a denial's reason. For instance, `trial_ended` means that a trial gave the last day that the customer had, `canceled` that no unrefunded payment has begun since a cancellation, and `refunded` that a refunded purchase has begun and the customer has had nothing since its period. `release_too_new` is given exactly when a denied customer owns older releases, and `unknown_customer` exactly when they have no events.
+- The events bear out a denial's reason. For instance, `trial_ended` means that a trial gave the last day that the customer had, `canceled` that no unrefunded payment has begun since a cancellation, and `refunded` that a refunded purchase has begun, that one of its days is no longer paid for in its edition or a higher one, and that the customer has had nothing since its period. `release_too_new` is given exactly when a denied customer owns older releases, and `unknown_customer` exactly when they have no events.
 
 **When one more event is loaded**
 - A cancellation gives nothing, and takes away nothing but grace, from its own date on. Any other verdict that allows keeps its edition and its reason, and its expiry moves only to stop before a day of grace.

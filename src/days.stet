@@ -66,6 +66,16 @@ pub fn merge(spans: [Span]) -> List<Span> {
   runs
 }
 
+// Whether the runs cover each of the span's days.
+pub fn Span.is_within(self, runs: [Span]) -> Bool {
+  proved require are_apart(runs)
+
+  claim result == every day in @first..=@last { covers(runs, day) }
+
+  prove every run in runs { not covers(runs, run.last + 1) }
+  runs.first_where(run => run.has(@first)) is some(run) and @last <= run.last
+}
+
 pub spec fn is_among_first_free(wanted: Int, from: Int, taken: [Span], day: Int) -> Bool {
   from <= day <= end_of_calendar
     and not covers(taken, day)

@@ -1,5 +1,5 @@
 // Explains why a customer has no edition today. Nothing here decides who gets in.
-import ./days { Day }
+import ./days { Day, Span }
 import ./edition { Edition }
 import ./entitlement
 import ./history { History }
@@ -60,8 +60,21 @@ fn natural_ending(grant: Grant) -> Ending {
   Ending { day: grant.days.last, reason }
 }
 
-// A purchase that hasn't begun isn't why the customer has nothing today.
-fn refund_endings(history: History, today: Day) -> List<Ending> {
+// Returns the unbroken runs of days that are paid for, in this edition or a higher one.
+fn paid_runs(grants: [Grant], edition: Edition) -> List<Span> {
+  claim days.are_apart(result)
+  claim every day: Int {
+    days.covers(result, day) == perpetual.is_paid_day(grants, edition, day)
+  }
+
+  days.merge(replay.days_with(grants.filter(grant => grant.is_paid()), edition))
+}
+
+// A purchase isn't why the customer has nothing today if it hasn't begun, or if its days are all
+// still paid for, as a double charge's are.
+fn refund_endings(history: History, grants: [Grant], today: Day) -> List<Ending> {
+  proved require perpetual.match_payments(grants, history)
+
   claim every ending in result {
     ending.reason is :refunded
       and if entitlement.has_nothing(history, ending.day + 1, today) {
@@ -69,10 +82,12 @@ fn refund_endings(history: History, today: Day) -> List<Ending> {
       }
   }
 
+  paid_by_rank = Edition.all().map(edition => paid_runs(grants, edition))
   replay.purchases(history.payments, history.upgrades).filter_map(purchase => {
     period = purchase.grant.days
     if period.first > today { return none }
     refund = try history.refunds.first_where(refund => purchase.is_undone_by(refund))
+    if period.is_within(paid_by_rank[purchase.grant.edition.rank]) { return none }
     Ending { day: refund.date.clamp(period.first, period.last), reason: :refunded }
   })
 }
@@ -102,7 +117,7 @@ pub fn explain(history: History, grants: [Grant], today: Day) -> Denial {
   }
 
   ended = grants.filter(grant => grant.days.last < today)
-  endings = ended.map(grant => natural_ending(grant)) + refund_endings(history, today)
+  endings = ended.map(grant => natural_ending(grant)) + refund_endings(history, grants, today)
   latest = endings.max_by(ending => (ending.day, Int(ending.reason))) else return :not_started
   prove every grant in grants { grant.days.first > today or grant.days.last <= latest.day }
   prove entitlement.has_nothing(history, latest.day + 1, today)

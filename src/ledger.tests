@@ -178,6 +178,16 @@ test "a refunded double charge isn't blamed for an ordinary lapse" {
   expect on("2027-01-06", rows + [q, refund("p", "2027-01-02")]) == "refunded"
 }
 
+test "a refund is no reason only if payments or upgrades still cover each of its days" {
+  rows: List<Str> = ["both,1,2026-01-01,payment,basic,2026-02-28,,", refund("both", "2026-03-01")]
+  expect on("2026-03-02", rows + [january, february.replace("basic", "pro")]) == "expired"
+  expect on("2026-03-02", rows + [january.replace("01-31", "01-30"), february]) == "refunded"
+  expect on("2026-03-02", rows + [january.replace("payment", "trial"), february]) == "refunded"
+
+  twice = each(january.replace("jan,", "again,"), upgrade.replace("up,", "again,"))
+  expect on("2026-02-02", [january, upgrade, twice, refund("again", "2026-02-01")]) == "expired"
+}
+
 const gift = "g,1,2026-01-10,gift,basic,,1,"  // 31 days
 
 test "a gift starts at once for a customer who has less" {

@@ -15,6 +15,10 @@ fn has_edition(calendar: Calendar, day: Int, edition: Edition) -> Bool {
   calendar[day].any(entry => entry.0 >= edition)
 }
 
+fn is_paid_for(entries: [(Edition, Basis)], edition: Edition) -> Bool {
+  entries.any(entry => entry.0 >= edition and entry.1 is :paid | :upgraded)
+}
+
 fn was_refunded(facts: [Fact], id: Str, by_day: Int) -> Bool {
   facts.any(fact => fact is :refund(refund) and refund.charge == id and refund.date <= by_day)
 }
@@ -135,21 +139,21 @@ fn allowance(calendar: Calendar, paid: [PaidSoFar], release: Int, today: Int) ->
   none
 }
 
-// The day on which each refunded purchase that has begun came to an end.
-fn refund_days(facts: [Fact], today: Int) -> List<Int> {
+// The day on which each refunded purchase came to an end, if it has begun and left a day unpaid.
+fn refund_days(facts: [Fact], calendar: Calendar, today: Int) -> List<Int> {
   var ends = List<Int>()
   for fact in facts {
     :payment(payment) = fact else continue
     Span { first, last } = payment.days
-    var purchases: List<(Text, Int)> = [(payment.id, first)]
+    var purchases: List<(Text, Int, Edition)> = [(payment.id, first, payment.edition)]
     for other in facts {
       :upgrade(upgrade) = other else continue
       if upgrade.edition > payment.edition and first <= upgrade.date <= last {
-        purchases.push((upgrade.id, upgrade.date))
+        purchases.push((upgrade.id, upgrade.date, upgrade.edition))
       }
     }
 
-    for (id, start) in purchases {
+    for (id, start, edition) in purchases {
       dates = facts.filter_map(other => {
         if other is :refund(it) and (it.charge == id or it.charge == payment.id) {
           it.date
@@ -158,7 +162,9 @@ fn refund_days(facts: [Fact], today: Int) -> List<Int> {
         }
       })
 
-      if start <= today and dates.min() is some(date) { ends.push(min(max(date, start), last)) }
+      date = dates.min() else continue
+      is_still_paid = calendar[start..last + 1].all(entries => is_paid_for(entries, edition))
+      if start <= today and not is_still_paid { ends.push(min(max(date, start), last)) }
     }
   }
 
@@ -180,7 +186,7 @@ fn is_canceled(facts: [Fact], calendar: Calendar, today: Int) -> Bool {
 fn denial(facts: [Fact], calendar: Calendar, paid: [PaidSoFar], today: Int) -> Denial {
   if paid.any(so_far => so_far.count >= 365) { return :release_too_new }
   last_day = calendar[..today].find_last_where(entries => not entries.is_empty())
-  if refund_days(facts, today).any(day => day >= (last_day else 0)) { return :refunded }
+  if refund_days(facts, calendar, today).any(day => day >= (last_day else 0)) { return :refunded }
 
   bases = calendar[last_day else return :not_started].map(entry => entry.1)
   if bases.all(basis => basis is :trial) { return :trial_ended }
@@ -197,7 +203,7 @@ pub fn daily_checks(facts: [Fact], edit rng: random.Rng) -> List<Check> {
   var paid = Edition.all().map(_ => PaidSoFar {}), checks = List<Check>()
   for today, entries in calendar {
     for edition in Edition.all() {
-      if entries.any(entry => entry.0 >= edition and entry.1 is :paid | :upgraded) {
+      if is_paid_for(entries, edition) {
         paid[edition.rank] = PaidSoFar { count: paid[edition.rank].count + 1, latest: today }
       }
     }

@@ -7,7 +7,7 @@ import ./replay { Grant }
 
 const days_in_paid_year = 365
 
-spec fn is_paid_day(grants: [Grant], edition: Edition, day: Int) -> Bool {
+pub spec fn is_paid_day(grants: [Grant], edition: Edition, day: Int) -> Bool {
   any grant in grants {
     grant.basis is :paid | :upgraded and grant.gives(edition, day)
   }
