@@ -38,8 +38,8 @@ It's a CSV with the header of [sample.csv](sample.csv). Every row has an `id`, a
 | `upgrade` | `edition` | Raises the rest of the paid period that `date` falls in |
 | `gift` | `edition`, `months` | Gives as many days as those months have from `date`. They're spent only on days when no trial, payment or other gift gives that much |
 | `refund` | `refunds` | Undoes the whole of that customer's payment or upgrade with this id |
-| `failed_payment` | | Gives the 14 days after a paid period, if it's dated in those or in the period's last 7 |
-| `cancel` | | Ends grace from `date` on, for the paid periods that have begun by then |
+| `failed_payment` | | Gives the 14 days after a paid period or a gift, if it's dated in those or in the 7 before them. A gift earns them only if a payment has begun by its last day |
+| `cancel` | | Ends grace from `date` on, for the paid periods that have begun by then, and for any gift unless the customer buys again by its last day |
 
 Once 365 paid days of an edition have come, the customer keeps it for good for every release dated up to their latest paid day of it.
 
@@ -58,14 +58,15 @@ These hold for any list of events. The proofs begin after the file has been pars
 - The same events give the same verdict, reason and expiry, in any order and however often each is repeated. A customer is judged by all of their own events, and by nobody else's.
 - A customer is allowed an edition exactly when a payment, an upgrade, a trial, a gift, grace or a paid year gives that one or a higher one. The reason is the first in the table above that applies, and the expiry is exact.
 - A day that an unrefunded payment or its unrefunded upgrade covers is allowed, in at least that edition, whatever was canceled and whatever else was refunded. No other day counts as paid.
-- Grace is exactly the 14 days after a period whose renewal failed, in the edition that the period ended in. It stops when the customer cancels, unless they upgrade afterward. No refund takes a day of it.
+- A paid period's grace is exactly the 14 days after it, if its renewal failed, in the edition that it ended in. It stops when the customer cancels, unless they upgrade afterward. No refund takes a day of it.
+- A gift's grace is exactly the 14 days after the last day that it's spent on, in its edition, if a payment had begun by then and one failed within the dates above. It stops at the first cancellation since the latest purchase that had begun by that last day. There's no other grace.
 - A gift is spent on the first days, from its date, on which no trial, payment or gift ahead of it gives as much. Gifts never give more days than they're worth, and by the time that they and all trials and payments (even refunded ones) have run out, they've given every one.
 - `paid_year` is given only after 365 paid days, and only for releases up to the latest one. Whoever has earned it is allowed on every later day too, unless a refund undoes those days.
 - The events bear out a denial's reason. For instance, `trial_ended` means that a trial gave the last day that the customer had, `canceled` that no unrefunded payment has begun since a cancellation, and `refunded` that a refunded purchase has begun, that one of its days is no longer paid for in its edition or a higher one, and that the customer has had nothing since its period. `release_too_new` is given exactly when a denied customer owns older releases, and `unknown_customer` exactly when they have no events.
 
 **When one more event is loaded**
 - A cancellation gives nothing, and takes away nothing but grace, from its own date on. Any other verdict that allows keeps its edition and its reason, and its expiry moves only to stop before a day of grace.
-- A refund can take away the days that its charge bought, and a paid year if any of them have come. It can reach just two other things, which NOTES.md asks the owner about: the higher edition that a refunded upgrade gave to grace, if the failure is dated on or after the refund, and where gifted days fall, if a gift dated on or after the refund had those days to wait behind. On every other day the customer keeps their edition, and the expiry doesn't stop short of one.
+- A refund can take away the days that its charge bought, and a paid year if any of them have come. It can reach just two other things: the higher edition that a refunded upgrade gave to grace, if the failure is dated on or after the refund, and where gifted days and their grace fall, if a gift dated on or after the refund had those days to wait behind. On every other day the customer keeps their edition, and the expiry doesn't stop short of one.
 
 **The datagrams**
 - A caller without the token gets `error bad_request`, `error bad_token` or no reply, and which one doesn't depend on anyone's events, the date or the token. "Without the token" means that the request's second word has a different SHA-256 hash. Nothing is proved about how long a reply takes.

@@ -132,6 +132,15 @@ pub fn through(spans: [Span], last: Day) -> List<Span> {
     .map(span => Span { first: span.first, last: min(span.last, last) })
 }
 
+pub fn last_day(spans: [Span]) -> Day? {
+  claim if result is some(last) { covers(spans, last) }
+  claim every day: Int {
+    if covers(spans, day) { result is some(last) and day <= last }
+  }
+
+  spans.map(span => span.last).max()
+}
+
 // A day that's in several spans counts once.
 pub fn count(spans: [Span]) -> Int {
   claim result == days_covered(spans, end_of_calendar)

@@ -175,8 +175,46 @@ pub spec fn is_in_grace_after(
     }
 }
 
-pub spec fn is_in_grace(history: History, edition: Edition, day: Int) -> Bool {
+pub spec fn is_in_payment_grace(history: History, edition: Edition, day: Int) -> Bool {
   any payment in history.payments { is_in_grace_after(history, payment, edition, day) }
+}
+
+pub spec fn is_last_spent_on(history: History, ahead: [Gift], gift: Gift, end: Int) -> Bool {
+  is_spent_on(history, ahead, gift, end)
+    and every day: Int { day <= end or not is_spent_on(history, ahead, gift, day) }
+}
+
+// Whether one of the queue's gifts, of this edition or a higher one, is last spent on this day.
+pub spec fn gift_ends_on(history: History, queue: [Gift], edition: Edition, end: Int) -> Bool {
+  gift = queue.last() else return false
+  ahead = queue[..queue.size - 1]
+  gift_ends_on(history, ahead, edition, end)
+    or (gift.edition.rank >= edition.rank and is_last_spent_on(history, ahead, gift, end))
+}
+
+// Whether a gift whose last day is `end` earns this day of grace: a payment failed near that end,
+// and the customer hasn't canceled since a purchase that had begun by then. Refunds play no part.
+pub spec fn gift_earns(history: History, end: Int, day: Int) -> Bool {
+  end < day <= min(end + 14, days.end_of_calendar)
+    and (any failure in history.failures { end - 7 < failure <= end + 14 })
+    and any payment in history.payments {
+      (payment.days.first <= end and not canceled_between(history, payment.days.first, day))
+        or any upgrade in history.upgrades {
+          raises(upgrade, payment)
+            and upgrade.date <= end
+            and not canceled_between(history, upgrade.date, day)
+        }
+    }
+}
+
+pub spec fn is_in_gift_grace(history: History, edition: Edition, day: Int) -> Bool {
+  any end: Day {
+    gift_ends_on(history, gift_queue(history), edition, end) and gift_earns(history, end, day)
+  }
+}
+
+pub spec fn is_in_grace(history: History, edition: Edition, day: Int) -> Bool {
+  is_in_payment_grace(history, edition, day) or is_in_gift_grace(history, edition, day)
 }
 
 // Whether the customer has this edition, or a higher one, for any release.

@@ -38,6 +38,23 @@ pub proof fn cancel_ends_only_grace(before: History, after: History, date: Day) 
   } by {
     same_paid_days(before, after, edition, day)
   }
+
+  same_gift_ends(before, after, gift_queue(before))
+  prove every end: Day {
+    every day: Int {
+      if gift_earns(after, end, day) != gift_earns(before, end, day) {
+        gift_earns(before, end, day) and day >= date
+      }
+    }
+  }
+
+  prove every edition: Edition {
+    every day: Int {
+      if is_in_payment_grace(after, edition, day) != is_in_payment_grace(before, edition, day) {
+        is_in_payment_grace(before, edition, day) and day >= date
+      }
+    }
+  }
 }
 
 // The charge is this payment, or an upgrade of it that has begun by this day.
@@ -62,6 +79,30 @@ pub spec fn gift_waited(history: History, refund: Refund, day: Int) -> Bool {
   }
 }
 
+// The refund may move a gift's last day from `end`. If the calendar is full, a gift may have days
+// left over, which it would spend on any that are refunded later on.
+pub spec fn moves_gift_end(history: History, refund: Refund, end: Int) -> Bool {
+  gift_waited(history, refund, end)
+    or (not has_run_out(history, gift_queue(history), days.end_of_calendar)
+      and gift_waited(history, refund, days.end_of_calendar))
+}
+
+// The day is in the grace of a gift that the refund leaves where it is.
+pub spec fn keeps_gift_grace(history: History, refund: Refund, edition: Edition, day: Int) -> Bool {
+  any end: Day {
+    gift_ends_on(history, gift_queue(history), edition, end)
+      and gift_earns(history, end, day)
+      and not moves_gift_end(history, refund, end)
+  }
+}
+
+pub proof fn gift_grace_is_kept(history: History, refund: Refund, edition: Edition, day: Day) {
+  claim if is_in_gift_grace(history, edition, day)
+      and not moves_gift_end(history, refund, day - 1) {
+    keeps_gift_grace(history, refund, edition, day)
+  }
+}
+
 // The day is one of the 14 after a period in a lower edition, which the refunded charge upgraded.
 // Its renewal failed on or after the refund.
 pub spec fn raised_grace(history: History, refund: Refund, edition: Edition, day: Int) -> Bool {
@@ -77,6 +118,15 @@ pub spec fn raised_grace(history: History, refund: Refund, edition: Edition, day
   }
 }
 
+pub spec fn keeps_payment_grace(
+  history: History,
+  refund: Refund,
+  edition: Edition,
+  day: Int,
+) -> Bool {
+  is_in_payment_grace(history, edition, day) and not raised_grace(history, refund, edition, day)
+}
+
 pub proof fn refund_leaves_the_rest(before: History, after: History, refund: Refund, day: Int) {
   require after.adds_refund(before, refund)
 
@@ -88,7 +138,11 @@ pub proof fn refund_leaves_the_rest(before: History, after: History, refund: Ref
 
   claim every edition: Edition {
     raised_grace(before, refund, edition, day)
-      or is_in_grace(after, edition, day) == is_in_grace(before, edition, day)
+      or is_in_payment_grace(after, edition, day) == is_in_payment_grace(before, edition, day)
+  }
+
+  claim every edition: Edition {
+    if keeps_gift_grace(before, refund, edition, day) { is_in_gift_grace(after, edition, day) }
   }
 
   claim gift_waited(before, refund, day) or every edition: Edition {
@@ -96,6 +150,20 @@ pub proof fn refund_leaves_the_rest(before: History, after: History, refund: Ref
   }
 
   if not gift_waited(before, refund, day) { same_gifts(before, after, gift_queue(before), day) }
+  prove every edition: Edition {
+    every end: Int {
+      if gift_ends_on(before, gift_queue(before), edition, end)
+          and not moves_gift_end(before, refund, end) {
+        gift_ends_on(after, gift_queue(after), edition, end)
+      }
+    }
+  } by {
+    if gift_waited(before, refund, days.end_of_calendar) {
+      gift_end_stays(before, after, gift_queue(before), edition, end)
+    } else {
+      same_gift_ends(before, after, gift_queue(before))
+    }
+  }
 }
 
 pub proof fn refund_leaves_earlier_days(
@@ -131,14 +199,17 @@ proof fn same_paid_days(a: History, b: History, edition: Edition, last: Int) {
   if last >= days.start_of_calendar { same_paid_days(a, b, edition, last - 1) }
 }
 
-// Gifts that have had the same days to wait behind are spent on the same days.
-proof fn same_gifts(a: History, b: History, queue: [Gift], last: Int) {
-  require a.trials == b.trials
-  require every gift in queue {
+spec fn wait_alike(a: History, b: History, queue: [Gift], last: Int) -> Bool {
+  a.trials == b.trials and every gift in queue {
     every day in gift.date..=last {
       had_paid_for(a, gift.edition, day, gift.date) == had_paid_for(b, gift.edition, day, gift.date)
     }
   }
+}
+
+// Gifts that have had the same days to wait behind are spent on the same days.
+proof fn same_gifts(a: History, b: History, queue: [Gift], last: Int) {
+  require wait_alike(a, b, queue, last)
 
   claim every edition: Edition {
     every day: Int {
@@ -153,6 +224,59 @@ proof fn same_gifts(a: History, b: History, queue: [Gift], last: Int) {
     // The gifts ahead haven't moved, so the same days are open to this one.
     prove every day in gift.date..=last {
       is_open(a, ahead, gift, day) == is_open(b, ahead, gift, day)
+    }
+  }
+}
+
+proof fn same_spending(a: History, b: History, ahead: [Gift], gift: Gift, last: Int) {
+  require wait_alike(a, b, ahead + [gift], last)
+
+  claim open_days(a, ahead, gift, last) == open_days(b, ahead, gift, last)
+  claim every day: Int {
+    day > last or is_spent_on(a, ahead, gift, day) == is_spent_on(b, ahead, gift, day)
+  }
+
+  decreases last - gift.date + 1
+
+  same_gifts(a, b, ahead, last)
+  if last >= gift.date { same_spending(a, b, ahead, gift, last - 1) }
+}
+
+proof fn same_gift_ends(a: History, b: History, queue: [Gift]) {
+  require wait_alike(a, b, queue, days.end_of_calendar)
+
+  claim every edition: Edition {
+    every end: Int {
+      gift_ends_on(a, queue, edition, end) == gift_ends_on(b, queue, edition, end)
+    }
+  }
+
+  if queue.last() is some(gift) {
+    ahead = queue[..queue.size - 1]
+    same_gift_ends(a, b, ahead)
+    same_spending(a, b, ahead, gift, days.end_of_calendar)
+  }
+}
+
+// A gift that has given all its days keeps its end, whatever happens to the days after that.
+proof fn gift_end_stays(a: History, b: History, queue: [Gift], edition: Edition, end: Int) {
+  require wait_alike(a, b, queue, end), has_run_out(a, queue, days.end_of_calendar)
+
+  claim if gift_ends_on(a, queue, edition, end) { gift_ends_on(b, queue, edition, end) }
+
+  if queue.last() is some(gift) {
+    ahead = queue[..queue.size - 1]
+    gift_end_stays(a, b, ahead, edition, end)
+    if is_last_spent_on(a, ahead, gift, end) {
+      prove not is_gifted_by(a, queue, gift.edition, days.end_of_calendar)
+      stops_only_when_used_up(a, ahead, gift, end, days.end_of_calendar)
+      same_spending(a, b, ahead, gift, end)
+      prove open_days(b, ahead, gift, end) == gift.day_count
+      prove every day: Int {
+        if day > end { not is_spent_on(b, ahead, gift, day) }
+      } by {
+        open_days_grow(b, ahead, gift, end, day - 1)
+      }
     }
   }
 }

@@ -105,3 +105,32 @@ proof fn gives_at_least(history: History, queue: [Gift], lowest: Edition, day: I
     gives_at_least(history, queue[..queue.size - 1], lowest, day)
   }
 }
+
+proof fn open_days_grow(history: History, ahead: [Gift], gift: Gift, day: Int, later: Int) {
+  require day <= later
+
+  claim open_days(history, ahead, gift, day) <= open_days(history, ahead, gift, later)
+  decreases later - day
+
+  if day < later { open_days_grow(history, ahead, gift, day, later - 1) }
+}
+
+// A gift has given all its days by its last one, unless no day after that is open to it.
+proof fn stops_only_when_used_up(
+  history: History,
+  ahead: [Gift],
+  gift: Gift,
+  end: Int,
+  later: Int,
+) {
+  require is_last_spent_on(history, ahead, gift, end), end <= later <= days.end_of_calendar
+
+  claim open_days(history, ahead, gift, end) == gift.day_count
+    or open_days(history, ahead, gift, later) == open_days(history, ahead, gift, end)
+  decreases later - end
+
+  if end < later {
+    stops_only_when_used_up(history, ahead, gift, end, later - 1)
+    prove not is_spent_on(history, ahead, gift, later)
+  }
+}

@@ -212,6 +212,77 @@ test "a refund doesn't move an earlier gift, and a later gift doesn't wait for r
   expect on("2026-01-10", [january, gift, refund("jan", "2026-01-10")]) == "basic gift 2026-02-09"
 }
 
+const november = "nov,1,2026-11-01,payment,basic,2026-11-30,,"
+
+// Behind that payment, it's December 1 to 30.
+const november_gift = "g,1,2026-11-05,gift,basic,,1,"
+
+test "a renewal that a gift put off earns 14 days, however often it's retried" {
+  retry = failure(each("2026-12-31", "2027-01-05", "2027-01-14"))
+  rows: List<Str> = [november, november_gift, failure("2026-12-31"), retry]
+  expect on("2026-12-30", rows) == "basic gift 2027-01-13"
+  expect on(each("2026-12-31", "2027-01-06", "2027-01-13"), rows) == "basic grace 2027-01-13"
+  expect on("2027-01-14", rows) == "payment_failed"
+}
+
+test "a failure counts from a gift's last week until its grace would end" {
+  rows: List<Str> = [november, november_gift]
+  expect on("2027-01-06", rows + [failure(each("2026-12-24", "2027-01-13"))])
+    == "basic grace 2027-01-13"
+  expect on("2027-01-06", rows + [failure(each("2026-12-23", "2027-01-14"))]) == "gift_ended"
+}
+
+test "a cancellation since the latest purchase ends a gift's grace" {
+  rows: List<Str> = [november, november_gift, failure("2026-12-31")]
+  expect on("2027-01-06", rows + [cancel("2026-10-31")]) == "basic grace 2027-01-13"
+  expect on("2027-01-06", rows + [cancel(each("2026-11-01", "2026-11-02"))]) == "gift_ended"
+  expect on("2027-01-06", rows + [cancel("2027-01-03")]) == "canceled"
+  expect on("2027-01-06", rows + [cancel("2027-01-10")]) == "basic grace 2027-01-09"
+}
+
+test "a refund costs a gift its grace only by bringing the gift forward" {
+  rows: List<Str> = [november, november_gift, failure("2026-12-31")]
+  expect on("2027-01-06", rows + [refund("nov", "2026-11-20")]) == "basic grace 2027-01-13"
+  expect on("2026-11-05", rows + [refund("nov", "2026-11-05")]) == "basic gift 2026-12-04"
+  expect on("2027-01-06", rows + [refund("nov", "2026-11-05")]) == "gift_ended"
+}
+
+test "a gift earns no grace unless a payment has begun by its last day, and a trial earns none" {
+  failed = failure("2027-01-01")
+  rows: List<Str> = ["g,1,2026-12-01,gift,basic,,1,", failed]
+  expect on("2027-01-06", rows) == "gift_ended"
+  expect on("2027-01-06", rows + ["p,1,2027-01-01,payment,basic,2027-01-01,,"]) == "expired"
+
+  trial: List<Str> = ["t,1,2026-12-01,trial,basic,2026-12-31,,", failed]
+  expect on("2027-01-06", each(trial, trial + [november])) == "trial_ended"
+}
+
+test "grace is in the gift's edition, and follows only the last of its days" {
+  expect on("2026-02-10", [january, february, gift.replace("basic", "pro"), failure("2026-02-10")])
+    == "pro grace 2026-02-23"
+
+  // This gift is spent on February, and on April 1 to 3.
+  split: List<Str> = [january, gift, march, refund("mar", "2026-03-01")]
+  expect on("2026-03-02", split + [failure("2026-03-01")]) == "refunded"
+  expect on("2026-04-04", split + [failure("2026-04-17")]) == "basic grace 2026-04-17"
+}
+
+test "a gift doesn't wait behind another gift's grace" {
+  rows: List<Str> = [november, november_gift, failure("2026-12-31")]
+  expect on("2027-01-06", rows + ["h,1,2027-01-02,gift,basic,,1,"]) == "basic gift 2027-02-01"
+}
+
+test "a gift's grace stops with the calendar" {
+  rows: List<Str> = [january, "g,1,9999-11-25,gift,basic,,1,", failure("9999-12-25")]
+  expect on("9999-12-25", rows) == "basic grace 9999-12-31"
+}
+
+test "a gift that the calendar has no more room for earns grace after the last day it got" {
+  life = "life,1,2026-12-15,payment,basic,9999-12-31,,"
+  rows: List<Str> = [november, november_gift, life, refund("life", "2026-12-15")]
+  expect on("2026-12-15", rows + [failure("2026-12-15")]) == "basic grace 2026-12-28"
+}
+
 test "a payment to the end of the calendar leaves no room for a gift or for grace" {
   rows: List<Str> = ["life,1,2026-01-01,payment,pro,9999-12-31,,", gift, failure("9999-12-31")]
   expect on("2026-01-10", rows) == "pro paid 9999-12-31"

@@ -59,7 +59,8 @@ spec fn rests_on(
   match basis {
     :paid | :upgraded => entitlement.bought_between(earlier, refund, day, day)
     :gift => entitlement.gift_waited(earlier, refund, day)
-    :grace => entitlement.raised_grace(earlier, refund, edition, day)
+    :grace => not entitlement.keeps_payment_grace(earlier, refund, edition, day)
+      and not entitlement.keeps_gift_grace(earlier, refund, edition, day)
     :trial => false
   }
 }
@@ -102,8 +103,14 @@ pub proof fn refund_removes_only_its_purchase(
     :deny(_) => true
   }
 
-  // No refund locks out a customer who's on trial or in grace.
-  claim if was is :allow(_, :trial | :grace, _) { now is not :deny(_) }
+  // No refund locks out a customer who's on trial or in grace, except by moving the gift that
+  // earned it.
+  lowest = Edition.all()[0]
+  claim if was is :allow(_, :trial, _) { now is not :deny(_) }
+  claim if was is :allow(_, :grace, _) and now is :deny(_) {
+    not entitlement.is_in_payment_grace(earlier, lowest, today)
+      and entitlement.moves_gift_end(earlier, refund, today - 1)
+  }
 
   // The expiry never stops just short of a day that the customer has without the charge.
   claim if now is :allow(edition, _, through) {
@@ -113,8 +120,12 @@ pub proof fn refund_removes_only_its_purchase(
   later = Ledger.of(after).history(question.customer)
   one_more_event(before, after, question.customer, :refund(refund))
   refund_leaves_access(earlier, later, refund, today)
-  prove if was is :allow(_, :trial | :grace, _) {
-    stands_without(refund, earlier, Edition.all()[0], today)
+  prove if was is :allow(_, :trial, _) or entitlement.is_in_payment_grace(earlier, lowest, today) {
+    stands_without(refund, earlier, lowest, today)
+  }
+
+  if was is :allow(edition, :grace, _) {
+    entitlement.gift_grace_is_kept(earlier, refund, edition, today)
   }
 
   if now is :allow(_, _, through) { refund_leaves_access(earlier, later, refund, through + 1) }

@@ -42,8 +42,9 @@ fn paid_periods(facts: [Fact], on_day: Int) -> List<Grant> {
   periods
 }
 
-fn mark_gifts(edit calendar: Calendar, facts: [Fact]) {
-  var gifts = List<Gift>()
+// Returns each gift's edition, and the last day that it's spent on.
+fn mark_gifts(edit calendar: Calendar, facts: [Fact]) -> List<(Edition, Int)> {
+  var gifts = List<Gift>(), ends = List<(Edition, Int)>()
   for fact in facts {
     if fact is :gift(gift) { gifts.push_unique(gift) }
   }
@@ -60,6 +61,22 @@ fn mark_gifts(edit calendar: Calendar, facts: [Fact]) {
 
       day += 1
     }
+
+    ends.push((gift.edition, day - 1))
+  }
+
+  ends
+}
+
+fn mark_gift_grace(edit calendar: Calendar, facts: [Fact], edition: Edition, last: Int) {
+  if not facts.any(fact => fact is :failed_payment(day) and last - 6 <= day <= last + 14) { return }
+
+  refunded_or_not = paid_periods(facts, Int.min_value())
+  starts = refunded_or_not.map(period => period.days.first).filter(start => start <= last)
+  latest = starts.max() else return
+  for day in last + 1..=last + 14 {
+    if facts.any(fact => fact is :cancel(date) and latest <= date <= day) { break }
+    calendar[day].push((edition, :grace))
   }
 }
 
@@ -103,7 +120,8 @@ fn calendar_of(facts: [Fact]) -> Calendar {
     for day in trial.days.first..=trial.days.last { calendar[day].push((trial.edition, :trial)) }
   }
 
-  mark_gifts(edit calendar, facts)
+  gift_ends = mark_gifts(edit calendar, facts)
+  for (edition, last) in gift_ends { mark_gift_grace(edit calendar, facts, edition, last) }
   for fact in facts {
     :payment(payment) = fact else continue
     for other in facts {
@@ -220,8 +238,13 @@ pub fn daily_checks(facts: [Fact], edit rng: random.Rng) -> List<Check> {
 
 fn pick(edit rng: random.Rng, choices: [Int]) -> Int { choices[rng.below(choices.size)] }
 
-// Most dates fall near an end of the latest paid period, or near the event before, so that events
-// often touch, tie or just miss each other.
+fn last_gifted_day(facts: [Fact]) -> Int {
+  calendar_of(facts).find_last_where(entries => entries.any(entry => entry.1 is :gift))
+    else panic("there's a gift")
+}
+
+// Most dates fall near an end of the latest paid period or gift, or near the event before, so that
+// events often touch, tie or just miss each other.
 fn random_date(edit rng: random.Rng, period: Span, previous: Int) -> Int {
   match rng.below(8) {
     0 => 30 * rng.below(16) + pick(edit rng, [0, 1, 13, 14, 22, 23])
@@ -255,6 +278,9 @@ pub fn random_facts(edit rng: random.Rng) -> List<Fact> {
     if fact is :payment(_) | :upgrade(_) { charges.push(index) }
     if is_payment { period = days }
     facts.push(fact)
+    if fact is :gift(_) and rng.below(2) == 0 {
+      period = Span { first: date, last: last_gifted_day(facts) }
+    }
   }
 
   facts

@@ -150,26 +150,29 @@ fn unrefunded(bought: [Purchase], refunds: [Refund], as_of: Day) -> List<Grant> 
     .map(purchase => purchase.grant)
 }
 
+// Whether a renewal may be tried on this day, for paid or gifted time whose last day is `end`.
+fn is_renewal_due(end: Day, day: Day) -> Bool { end - early_renewal_days < day <= end + grace_days }
+
 // Whether a payment that failed on this day was an attempt to renew this period.
 fn is_renewal_of(period: Span, failure: Day) -> Bool {
-  failure > period.first and period.last - early_renewal_days < failure <= period.last + grace_days
+  failure > period.first and is_renewal_due(period.last, failure)
 }
 
-// Grace is counted from the end of the paid period and not from a failure, so that retries can't
-// stretch it. It stops on the day that the customer cancels.
-fn grace_after(period: Span, cancels: [Day]) -> Span? {
+// Grace is counted from the end of the paid period or gift and not from a failure, so that retries
+// can't stretch it. It stops at the first cancellation since the customer last bought.
+fn grace_after(end: Day, last_bought: Day, cancels: [Day]) -> Span? {
   claim every day: Int {
     (result is some(span) and span.first <= day <= span.last)
-      == (period.last < day <= min(period.last + 14, days.end_of_calendar)
-        and not any cancel in cancels { period.first <= cancel <= day })
+      == (end < day <= min(end + 14, days.end_of_calendar)
+        and not any cancel in cancels { last_bought <= cancel <= day })
   }
 
-  var last = min(period.last + grace_days, days.end_of_calendar)
+  var last = min(end + grace_days, days.end_of_calendar)
   for cancel in cancels {
-    if cancel >= period.first { last = min(last, cancel - 1) }
+    if cancel >= last_bought { last = min(last, cancel - 1) }
   }
 
-  if period.last < last { Span { first: period.last + 1, last } } else { none }
+  if end < last { Span { first: end + 1, last } } else { none }
 }
 
 // Returns the edition that the period ended in, going by the refunds of its upgrades up to `as_of`.
@@ -188,7 +191,7 @@ fn final_edition(payment: Payment, history: History, as_of: Day) -> Edition {
 
 // A failure earns grace only for a renewal, or a bad card would be a way to get free time. No money
 // bought those days, so no refund takes them. An upgrade undoes the cancellations before it.
-fn grace_for(payment: Payment, history: History) -> Grant? {
+fn grace_for_payment(payment: Payment, history: History) -> Grant? {
   claim every edition: Edition {
     every day: Int {
       (result is some(grant) and grant.gives(edition, day))
@@ -200,17 +203,73 @@ fn grace_for(payment: Payment, history: History) -> Grant? {
   upgrades = history.upgrades.filter(upgrade => raises(upgrade, payment))
   last_bought = upgrades.map(upgrade => upgrade.date).max() else payment.days.first
   Grant {
-    days: try grace_after(Span { first: last_bought, last: payment.days.last }, history.cancels),
+    days: try grace_after(payment.days.last, last_bought, history.cancels),
     edition: final_edition(payment, history, as_of: failure),
     basis: :grace,
   }
 }
 
-fn grace(history: History) -> List<Grant> {
+// The last day that a gift is spent on.
+data GiftEnd { day: Day, edition: Edition }
+
+spec fn are_gift_ends(ends: [GiftEnd], history: History, queue: [Gift]) -> Bool {
+  every edition: Edition {
+    every day: Day {
+      (any end in ends { end.day == day and end.edition.rank >= edition.rank })
+        == entitlement.gift_ends_on(history, queue, edition, day)
+    }
+  }
+}
+
+// A gift puts off a subscriber's renewal. Someone who had bought nothing by its end has none due.
+fn grace_for_gift(end: GiftEnd, history: History, bought: [Purchase]) -> Grant? {
+  claim if are_purchases(bought, history.payments, history.upgrades) {
+    every edition: Edition {
+      every day: Int {
+        (result is some(grant) and grant.gives(edition, day))
+          == (end.edition.rank >= edition.rank and entitlement.gift_earns(history, end.day, day))
+      }
+    }
+  } by {
+    each_is_bought(history, bought)
+  }
+
+  if not history.failures.any(failure => is_renewal_due(end.day, failure)) { return none }
+  starts = bought.map(purchase => purchase.grant.days.first)
+  last_bought = try starts.filter(start => start <= end.day).max()
+  Grant {
+    days: try grace_after(end.day, last_bought, history.cancels),
+    edition: end.edition,
+    basis: :grace,
+  }
+}
+
+fn grace(history: History, bought: [Purchase], gift_ends: [GiftEnd]) -> List<Grant> {
+  proved require are_purchases(bought, history.payments, history.upgrades)
+  proved require are_gift_ends(gift_ends, history, entitlement.gift_queue(history))
+
   claim every grant in result { grant.basis is :grace }
   claim are_exact(result, history, :grace)
 
-  history.payments.filter_map(payment => grace_for(payment, history))
+  after_payments = history.payments.filter_map(payment => grace_for_payment(payment, history))
+  prove every edition: Edition {
+    every day: Int {
+      gives(after_payments, edition, day) == entitlement.is_in_payment_grace(history, edition, day)
+    }
+  }
+
+  after_gifts = gift_ends.filter_map(end => grace_for_gift(end, history, bought))
+  prove every edition: Edition {
+    every day: Int {
+      gives(after_gifts, edition, day) == entitlement.is_in_gift_grace(history, edition, day)
+    }
+  } by {
+    prove gives(after_gifts, edition, day) == any end in gift_ends {
+      end.edition.rank >= edition.rank and entitlement.gift_earns(history, end.day, day)
+    }
+  }
+
+  after_payments + after_gifts
 }
 
 // Returns the days on which the customer would have this gift's edition without it. A refund made
@@ -243,12 +302,13 @@ fn days_taken(
 
 // A gift is spent only on days when the customer would otherwise have less, so it waits behind
 // trials, paid time and other gifts. Higher editions go first, or they'd cover up a lower one's
-// days.
-fn gifted(history: History, bought: [Purchase]) -> List<Grant> {
+// days. Returns the gifted days, and where each gift ends.
+fn gifted(history: History, bought: [Purchase]) -> (List<Grant>, List<GiftEnd>) {
   proved require are_purchases(bought, history.payments, history.upgrades)
 
-  claim every grant in result { grant.basis is :gift }
-  claim are_exact(result, history, :gift)
+  claim every grant in result.0 { grant.basis is :gift }
+  claim are_exact(result.0, history, :gift)
+  claim are_gift_ends(result.1, history, entitlement.gift_queue(history))
 
   trials = trial_grants(history)
   queue = history.gifts.sorted_by(gift => -gift.edition.rank)
@@ -258,8 +318,9 @@ fn gifted(history: History, bought: [Purchase]) -> List<Grant> {
     history.gifts,
     (a, b) => a.edition.rank > b.edition.rank,
   )
-  var placed = List<Grant>()
+  var placed = List<Grant>(), ends = List<GiftEnd>()
   for at, gift in queue {
+    invariant are_gift_ends(ends, history, queue[..at])
     invariant every grant in placed { grant.basis is :gift }
     invariant every edition: Edition {
       every day: Int {
@@ -281,9 +342,15 @@ fn gifted(history: History, bought: [Purchase]) -> List<Grant> {
 
     prove queue[..at + 1][..at] == queue[..at]
     placed.append(free.map(span => Grant { days: span, edition: gift.edition, basis: :gift }))
+    last = days.last_day(free)
+    prove every day: Day {
+      (last == day) == entitlement.is_last_spent_on(history, queue[..at], gift, day)
+    }
+
+    if last is some(day) { ends.push(GiftEnd { day, edition: gift.edition }) }
   }
 
-  placed
+  (placed, ends)
 }
 
 fn trial_grants(history: History) -> List<Grant> {
@@ -309,5 +376,6 @@ pub fn grants(history: History) -> List<Grant> {
   claim match_access(result, history), keep_periods(result, history)
 
   bought = purchases(history.payments, history.upgrades)
-  trial_grants(history) + paid_grants(history, bought) + gifted(history, bought) + grace(history)
+  (gifts, gift_ends) = gifted(history, bought)
+  trial_grants(history) + paid_grants(history, bought) + gifts + grace(history, bought, gift_ends)
 }

@@ -1,6 +1,6 @@
 import random
 import ./days { Span }
-import ./history { Fact, Payment, Refund, Upgrade }
+import ./history { Fact, Gift, Payment, Refund, Upgrade }
 import ./model
 
 fn expect_agreement(facts: [Fact], edit rng: random.Rng) {
@@ -24,6 +24,26 @@ test "an upgrade, a failure, a cancellation and a refund agree with it in every 
     :failed_payment(each(3, 4, 5, 11, 24, 25)),
     :cancel(each(0, 1, 4, 5, 12)),
     :refund(Refund { date: each(4, 5, 6, 12), charge: each("month", "upgrade", "unknown") }),
+  ]
+  var rng = random.new(0)
+  expect_agreement(facts, edit rng)
+}
+
+test "a gift, a later purchase, a failure and a cancellation agree with it in every order" {
+  (basic, pro) = (Edition.all()[0], Edition.all()[1])
+  start = each(8, 20, 21)  // Unless it comes forward, the gift is spent on days 11 to 20.
+  later: Fact = each(
+    :upgrade(Upgrade { date: start, edition: pro, id: "later" }),
+    :payment(Payment { days: Span { first: start, last: 60 }, edition: basic, id: "refunded" }),
+  )
+  facts: List<Fact> = [
+    :payment(Payment { days: Span { first: 1, last: 10 }, edition: basic, id: "month" }),
+    :gift(Gift { date: 5, edition: basic, day_count: 10, id: "gift" }),
+    :refund(Refund { date: each(5, 6), charge: "month" }),
+    later,
+    :refund(Refund { date: 0, charge: "refunded" }),
+    :failed_payment(each(13, 14, 20, 34, 35)),
+    :cancel(each(0, 1, 7, 8, 19, 20, 21, 25)),
   ]
   var rng = random.new(0)
   expect_agreement(facts, edit rng)
