@@ -59,7 +59,8 @@ These hold for any list of events. The proofs begin after the file has been pars
 - A customer is allowed an edition exactly when a payment, an upgrade, a trial, a gift, grace or a paid year gives that one or a higher one. The reason is the first in the table above that applies, and the expiry is exact.
 - A day that an unrefunded payment or its unrefunded upgrade covers is allowed, in at least that edition, whatever was canceled and whatever else was refunded. No other day counts as paid.
 - A paid period's grace is exactly the 14 days after it, if its renewal failed, in the edition that it ended in. It stops when the customer cancels, unless they upgrade afterward. No refund takes a day of it.
-- A gift's grace is exactly the 14 days after the last day that it's spent on, in its edition, if a payment had begun by then and one failed within the dates above. It stops at the first cancellation since the latest purchase that had begun by that last day. There's no other grace.
+- A gift's grace is exactly the 14 days after the last day that it's spent on, in its edition, if a payment had begun by then and one failed within the dates above. It stops at the first cancellation since the latest purchase that had begun by that last day.
+- However often the card fails, no day of grace is more than 14 days past a paid period or a gifted day, and none goes to a customer who has no payment.
 - A gift is spent on the first days, from its date, on which no trial, payment or gift ahead of it gives as much. Gifts never give more days than they're worth, and by the time that they and all trials and payments (even refunded ones) have run out, they've given every one.
 - `paid_year` is given only after 365 paid days, and only for releases up to the latest one. Whoever has earned it is allowed on every later day too, unless a refund undoes those days.
 - The events bear out a denial's reason. For instance, `trial_ended` means that a trial gave the last day that the customer had, `canceled` that no unrefunded payment has begun since a cancellation, and `refunded` that a refunded purchase has begun, that one of its days is no longer paid for in its edition or a higher one, and that the customer has had nothing since its period. `release_too_new` is given exactly when a denied customer owns older releases, and `unknown_customer` exactly when they have no events.

@@ -265,6 +265,18 @@ pub spec fn has_left(history: History, today: Int) -> Bool {
   }
 }
 
+// However often the card fails, grace is within 14 days of a paid period or a gifted day, and goes
+// only to someone who has been charged before.
+pub proof fn failures_give_no_free_ride(history: History, edition: Edition, day: Day) {
+  require is_in_grace(history, edition, day)
+
+  claim any payment in history.payments { payment.days.first < day }
+  claim (any payment in history.payments { day - 14 <= payment.days.last < day })
+    or any gifted in day - 14..day { is_gifted(history, edition, gifted) }
+
+  gift_ends_are_gifted(history, gift_queue(history), edition)
+}
+
 // What a paid year has earned is never lost to time.
 pub proof fn earned_stays_earned(
   history: History,

@@ -134,3 +134,13 @@ proof fn stops_only_when_used_up(
     prove not is_spent_on(history, ahead, gift, later)
   }
 }
+
+proof fn gift_ends_are_gifted(history: History, queue: [Gift], edition: Edition) {
+  claim every end: Day {
+    if gift_ends_on(history, queue, edition, end) { is_gifted_by(history, queue, edition, end) }
+  }
+
+  if not queue.is_empty() {
+    gift_ends_are_gifted(history, queue[..queue.size - 1], edition)
+  }
+}
