@@ -198,6 +198,18 @@ test "the server won't start without a token and a good events file" {
   })
 }
 
+test "the server won't start on a file that's cut off, or that hides rows in a cell" {
+  (rows, logged) = each(
+    ("r12,1,2027-01-20,refund,,,,p1", "cut off, on line 4"),
+    ("\"c,1,2027-01-20,cancel,,,,\nc\",2,2027-01-20,cancel,,,,\n", "inside it, on line 4"),
+  )
+  scenarios.run(main, autostart: false, files: [("events.csv", events + rows)], () => {
+    ran = run_command("TOKEN=0123456789abcdef --listen 127.0.0.1:8090 --events events.csv")
+    expect ran.exit_code == 2
+    expect ran.stderr.contains(logged)
+  })
+}
+
 test "the token that the server was started with is the one that it accepts" {
   token = "x".repeat(each(16, 256))
   scenarios.run(
