@@ -72,7 +72,6 @@ pub fn Span.is_within(self, runs: [Span]) -> Bool {
 
   claim result == every day in @first..=@last { covers(runs, day) }
 
-  prove every run in runs { not covers(runs, run.last + 1) }
   runs.first_where(run => run.has(@first)) is some(run) and @last <= run.last
 }
 

@@ -268,6 +268,7 @@ proof fn gift_end_stays(a: History, b: History, queue: [Gift], edition: Edition,
     ahead = queue[..queue.size - 1]
     gift_end_stays(a, b, ahead, edition, end)
     if is_last_spent_on(a, ahead, gift, end) {
+      // The calendar's last day is open to the gift and isn't spent, so the gift has no days left.
       prove not is_gifted_by(a, queue, gift.edition, days.end_of_calendar)
       stops_only_when_used_up(a, ahead, gift, end, days.end_of_calendar)
       same_spending(a, b, ahead, gift, end)

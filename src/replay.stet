@@ -252,20 +252,10 @@ fn grace(history: History, bought: [Purchase], gift_ends: [GiftEnd]) -> List<Gra
   claim are_exact(result, history, :grace)
 
   after_payments = history.payments.filter_map(payment => grace_for_payment(payment, history))
-  prove every edition: Edition {
-    every day: Int {
-      gives(after_payments, edition, day) == entitlement.is_in_payment_grace(history, edition, day)
-    }
-  }
-
   after_gifts = gift_ends.filter_map(end => grace_for_gift(end, history, bought))
   prove every edition: Edition {
     every day: Int {
       gives(after_gifts, edition, day) == entitlement.is_in_gift_grace(history, edition, day)
-    }
-  } by {
-    prove gives(after_gifts, edition, day) == any end in gift_ends {
-      end.edition.rank >= edition.rank and entitlement.gift_earns(history, end.day, day)
     }
   }
 
