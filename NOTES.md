@@ -1,7 +1,7 @@
 # Notes
 
 ## Open questions
-None.
+- **Should a gift dated before a refund stay put even when it's waiting behind one that comes forward?** Today it follows that one. With `pro` paid for November, a `basic` month given on November 5 and a `pro` month on November 20, a refund dated November 10 brings the `pro` gift forward, and the `basic` one then ends on January 18 and not 29. It keeps all its days, and its grace moves with it. The alternative leaves a gap between the two gifts.
 
 ## Rules that must always hold
 1. A customer gets the same verdict whatever order the events were loaded in.
@@ -35,7 +35,7 @@ None.
 - A refund takes effect as soon as it's loaded, even if it's dated in the future.
 - A refund or an upgrade whose payment isn't in the file does nothing until that arrives. Trials and gifts can't be refunded; delete their rows instead.
 - A refunded payment leaves a gap, and later periods keep their dates. An upgrade of its days goes with them, and they stop counting toward a paid year, even one that was complete.
-- A gift dated before a refund stays where it was. So a month given the day before a year is refunded begins when that year would have ended.
+- A gift dated before a refund still waits behind the refunded days, and stays where it was. So a month given the day before a year is refunded begins when that year would have ended.
 - Events count by their dates. A gift dated on or after a refund never had the refunded days to wait behind, so it comes forward, along with any gifts that were waiting behind it, and keeps all its days. Its grace is counted from where it then ends. That's the only way in which a refund may cost a day of grace.
 - A refunded period still earns grace if its renewal fails. A refunded upgrade doesn't raise that grace, unless its refund is dated after the failure.
 
@@ -51,7 +51,7 @@ None.
 
 ### The file and the datagrams
 - A cell that the row's kind doesn't use has to be empty. Extra columns are ignored. Empty lines, lines of only spaces or tabs, and rows of empty cells are skipped, but count in line numbers.
-- A last cell of only spaces is empty, so it needs no line break. A lone CR inside a quoted cell counts as a line break.
+- A last cell of only spaces is empty, so it needs no line break. A lone CR inside a quoted cell counts as a line break. A file that's cut off inside a character is refused as not UTF-8, with no line named.
 - "Today" is UTC's.
 - Only a caller with the one shared token may ask, since a reply tells what a customer has bought.
 - A datagram gets no reply if it's over 1,024 bytes, or if its first word isn't `check`.

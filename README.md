@@ -75,7 +75,7 @@ These hold for any list of events. The proofs begin after the file has been pars
 - Answering a request sends at most one datagram, which is its reply, to the sender that it came with. No other code replies to anyone. Pairing each request with its sender, and answering it just once, are only tested.
 
 ## What's only tested
-- Reading the events file: its cells, how many days a gift's months have, and refusing bad or contradictory rows.
+- Reading the events file: its cells, how many days a gift's months have, skipping blank lines, and refusing bad, contradictory, cut-off or hidden rows by their line. Drawn files are cut off at every byte, and given stray quotes, line breaks and blank lines anywhere.
 - The wording of a reply after its first word, and which error a malformed check gets.
 - Which reason a denial gives when several are true, and that gifts of one edition are spent in order of date.
 - That the server uses the TOKEN that it was given, the latest good file and UTC's date, that it really sends its replies, and its limits on sizes.
@@ -83,6 +83,6 @@ These hold for any list of events. The proofs begin after the file has been pars
 Drawn histories are compared with a model (src/model.tests) on every day. They're also written out as a file, shuffled, repeated and mixed with other customers', and compared by their reply lines. src/main.tests runs the real server on a simulated network, and the scripts in test/ run the built one.
 
 ## The code
-A request goes through src/main.stet, protocol.stet and ledger.stet. Then history.stet puts the customer's events in order, replay.stet turns them into granted days, and standing.stet gives the verdict.
+A request goes through src/main.stet, protocol.stet and ledger.stet. Then history.stet puts the customer's events in order, replay.stet turns them into granted days, and standing.stet gives the verdict. event_file.stet reads the events, once file_lines.stet has checked that each line is a whole row.
 
 entitlement.stet states, a day at a time, the terms that the proofs hold them to, and `Verdict.is_right` in standing.stet puts those together. ledger_changes.stet has the proofs about one more cancellation or refund, and gift_lemmas.stet those about a gift's total.
