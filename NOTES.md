@@ -1,7 +1,7 @@
 # Notes
 
 ## Open questions
-- **Should a gift dated before a refund stay put even when it's waiting behind one that comes forward?** Today it follows that one. With `pro` paid for November, a `basic` month given on November 5 and a `pro` month on November 20, a refund dated November 10 brings the `pro` gift forward, and the `basic` one then ends on January 18 and not 29. It keeps all its days, and its grace moves with it. The alternative leaves a gap between the two gifts.
+- **Should a journal's only line be removed if it has no line break and isn't the start of the header?** Today that's "another header": startup exits with 2 and keeps every byte, since `--journal` may have named some other file by mistake. The alternative logs and removes it like any unfinished last line.
 
 ## Rules that must always hold
 1. A customer gets the same verdict whatever order the events were loaded in.
@@ -12,6 +12,10 @@
 6. A failed renewal earns a grace period. It never runs more than 14 days past the paid period or gift that earned it, however often the card fails.
 7. A full paid year earns older releases for good, and nothing less does.
 8. A file that's cut off in the middle of a cell, or has rows hidden inside a cell, never changes anyone's verdict.
+9. Once an event is answered `recorded`, every later check counts it, through any reload, crash, power cut or restart.
+10. The verdict is the same whether events were recorded, were in the events file or both, in any order and however often.
+11. Nobody without `RECORD_TOKEN` changes anything or learns anything from `record`.
+12. No request leaves a journal that can't be read back, and the server never writes the events file.
 
 ## Other rules
 ### Editions, trials and gifts
@@ -33,9 +37,9 @@
 
 ### Refunds
 - A refund takes effect as soon as it's loaded, even if it's dated in the future.
-- A refund or an upgrade whose payment isn't in the file does nothing until that arrives. Trials and gifts can't be refunded; delete their rows instead.
+- A refund or an upgrade whose payment is in neither file does nothing until that arrives. Trials and gifts can't be refunded; delete their rows instead.
 - A refunded payment leaves a gap, and later periods keep their dates. An upgrade of its days goes with them, and they stop counting toward a paid year, even one that was complete.
-- A gift dated before a refund still waits behind the refunded days, and stays where it was. So a month given the day before a year is refunded begins when that year would have ended.
+- A gift dated before a refund still waits behind the refunded days, and stays where it was, unless it's waiting behind a gift that comes forward, which it follows. So a month given the day before a year is refunded begins when that year would have ended.
 - Events count by their dates. A gift dated on or after a refund never had the refunded days to wait behind, so it comes forward, along with any gifts that were waiting behind it, and keeps all its days. Its grace is counted from where it then ends. That's the only way in which a refund may cost a day of grace.
 - A refunded period still earns grace if its renewal fails. A refunded upgrade doesn't raise that grace, unless its refund is dated after the failure.
 
@@ -54,4 +58,13 @@
 - A last cell of only spaces is empty, so it needs no line break. A lone CR inside a quoted cell counts as a line break. A file that's cut off inside a character is refused as not UTF-8, with no line named.
 - "Today" is UTC's.
 - Only a caller with the one shared token may ask, since a reply tells what a customer has bought.
-- A datagram gets no reply if it's over 1,024 bytes, or if its first word isn't `check`.
+- A datagram gets no reply if it's over 1,024 bytes, or if its first word isn't `check` or, with `--journal`, `record`.
+
+### Recording
+- A value that isn't printable ASCII is an invalid cell, so it gets its own column's error or reason. `name=` is an empty cell, and still counts if the name is repeated.
+- Two events are the same if their cells mean the same, as `customer=7` and `customer=007` do. Replies and the journal use the plain spelling.
+- `note=unmatched` goes by both files. A refund that names an upgrade is matched even if that upgrade isn't, and an upgrade inside a payment is matched even if it raises nothing.
+- A record is compared with the events file in use, and not with a newer one that's refused or still loading. If that one conflicts with the record, it's refused.
+- An event that the journal already has is `recorded` even while the journal can't be written.
+- The journal's header has to name just the eight columns, in the usual order. Otherwise an edited journal is read like any events file.
+- A start that's refused for what's in either file leaves the journal as it was, unfinished last line included.
