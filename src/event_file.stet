@@ -3,6 +3,7 @@
 import csv
 import error
 import time
+import ./book { Book }
 import ./days { Span }
 import ./edition { Edition }
 import ./file_lines
@@ -31,9 +32,6 @@ data Row {
 }
 
 Row is csv.Csv
-
-// Where an id was first seen, in the file and among the events.
-data Sighting { line: Size, index: Size }
 
 data BadCell { column: Text, message: error.Sentence }
 
@@ -104,9 +102,9 @@ fn read_header(text: Str) -> csv.Reader {
 
 // A row may be repeated. But two different rows of one customer can't share an id, since only their
 // order could say which to believe.
-pub fn parse(text: Str) -> List<Event> {
+pub fn parse(text: Str) -> Book {
   checked = file_lines.checked(text)
-  var reader = read_header(checked), events = List<Event>(), seen = Map<(u64, Text), Sighting>()
+  var reader = read_header(checked), events = Book()
   while reader.next() {
     if reader.row.all(cell => cell.is_blank()) { continue }
     line = reader.line
@@ -115,13 +113,11 @@ pub fn parse(text: Str) -> List<Event> {
       fail csv.RecordError { column: cell.column, line, message: cell.message }
     }
 
-    first = seen.get_or_insert((row.customer, row.id), Sighting { line, index: events.size })
-    events.push(Event { customer: row.customer, fact })
-    if events[first.index].fact != fact {
+    if events.add(row.id, Event { customer: row.customer, fact }, line) is some(first_line) {
       fail csv.RecordError {
         column: "id",
         line,
-        message: "was used for a different event (line {first.line})",
+        message: "was used for a different event (line {first_line})",
       }
     }
   }

@@ -3,6 +3,12 @@ import random
 const header = "id,customer,date,kind,edition,through,months,refunds"
 const header_with_note = "{header},note"
 
+// Returns the file's events, in the order of its rows.
+fn events_in(file: Str) -> List<Event> {
+  parsed = parse(file)
+  parsed.sightings.map((key, sighting) => copy parsed.ledger.events(key.0)[sighting.index])
+}
+
 // Returns the line and the column for which these rows are refused.
 fn fault(rows: Str) -> (Int, Text)? {
   _ = parse("{header}\n{rows}\n") catch csv.RecordError(e) { return (e.line, e.column) }
@@ -40,12 +46,12 @@ test "a bad cell is refused by its line and column" {
 }
 
 test "spaces, blank rows and CR LF are allowed" {
-  expect parse("{header}\r\n\r\n,,,,,,,\r\np , 1, 2027-01-01, payment, pro, 2027-01-01, ,\r\n")
-    == parse("{header}\np,1,2027-01-01,payment,pro,2027-01-01,,")
+  expect events_in("{header}\r\n\r\n,,,,,,,\r\np , 1, 2027-01-01, payment, pro, 2027-01-01, ,\r\n")
+    == events_in("{header}\np,1,2027-01-01,payment,pro,2027-01-01,,")
 }
 
 test "a file needs its header, even if it has no events" {
-  expect parse("{header}\n").is_empty()
+  expect events_in("{header}\n").is_empty()
   expect refusal(header) == cut_off_on(1)
   expect parse(each("", "\n", "p,1,2027-01-01,payment,pro,2027-01-31,,")) fails _
 }
@@ -59,9 +65,9 @@ test "a row may be repeated, but not contradicted" {
 }
 
 test "columns may come in any order, and extra ones are ignored" {
-  expect parse(
+  expect events_in(
     "note,refunds,months,through,edition,kind,date,customer,id\nhi,,2,,pro,gift,2027-01-01,1,g\n"
-  ) == parse("{header}\ng,1,2027-01-01,gift,pro,,2,")
+  ) == events_in("{header}\ng,1,2027-01-01,gift,pro,,2,")
 }
 
 test "a header that names a column twice is refused" {
@@ -69,7 +75,7 @@ test "a header that names a column twice is refused" {
 }
 
 fn gifted_days(date: Str, months: Int) -> Int? {
-  [event] = parse("{header}\ng,1,{date},gift,pro,,{months},")[..] else return none
+  [event] = events_in("{header}\ng,1,{date},gift,pro,,{months},")[..] else return none
   if event.fact is :gift(gift) { gift.day_count } else { none }
 }
 
@@ -131,7 +137,7 @@ fn Sheet.file(self) -> Text { @first_lines(@lines.size) }
 test "a file that's cut off in any cell is refused by that line" (seed: u64) {
   var rng = random.new(seed)
   sheet = random_sheet(edit rng)
-  expect parse(sheet.file()).size == 7
+  expect events_in(sheet.file()).size == 7
   for index, cells in sheet.lines {
     var written = sheet.first_lines(index)
     for cell in cells {
@@ -149,9 +155,9 @@ test "a file that's cut off in any cell is refused by that line" (seed: u64) {
 test "wherever a file is cut off, it gives no event that the whole file doesn't" (seed: u64) {
   var rng = random.new(seed)
   file = random_sheet(edit rng).file()
-  whole = parse(file)
+  whole = events_in(file)
   for size in 0..file.size {
-    events = parse(file[..size]) catch _ { continue }
+    events = events_in(file[..size]) catch _ { continue }
     expect events == whole[..events.size]
   }
 }
@@ -195,7 +201,8 @@ test "a quote or a CR that's misplaced in another way is refused in CSV's own wo
 
 test "a line of only spaces is skipped, before the header, between rows or at the end" {
   (first, second) = ("p,1,2027-01-01,payment,pro,2027-01-31,,", "c,1,2027-01-02,cancel,,,,")
-  expect parse("  \n{header}\n{first}\n  \n{second}\n  ") == parse("{header}\n{first}\n{second}\n")
+  expect events_in("  \n{header}\n{first}\n  \n{second}\n  ")
+    == events_in("{header}\n{first}\n{second}\n")
 }
 
 // Puts blank lines anywhere, and perhaps a byte order mark before them all.
@@ -216,7 +223,7 @@ fn line_with(file: Str, text: Str) -> Int {
 
 test "blank lines change no event, and count in line numbers" (seed: u64) {
   var rng = random.new(seed), sheet = random_sheet(edit rng)
-  expect parse(sheet.padded_file(edit rng)) == parse(sheet.file())
+  expect events_in(sheet.padded_file(edit rng)) == events_in(sheet.file())
 
   sheet.lines[1 + rng.below(7)] = List.filled(each(1, 9), each("wrong", `"wrong`))
   file = sheet.padded_file(edit rng)

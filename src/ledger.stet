@@ -16,10 +16,16 @@ pub fn Ledger.of(events: [Event]) -> Ledger {
   Ledger { by_customer: events.group_by(event => event.customer) }
 }
 
-fn Ledger.facts(self, customer: u64) -> List<Fact> {
-  events = @by_customer.get(customer) else return []
-  events.map(event => event.fact)
+pub fn Ledger.add(edit self, take event: Event) {
+  @by_customer.get_or_insert(event.customer, []).push(event)
 }
+
+pub fn Ledger.events(self, customer: u64) -> [Event] {
+  events = @by_customer.get(customer) else return []
+  events
+}
+
+fn Ledger.facts(self, customer: u64) -> List<Fact> { @events(customer).map(event => event.fact) }
 
 fn Ledger.history(self, customer: u64) -> History {
   claim result.records(@facts(customer))

@@ -11,7 +11,7 @@ fn day(date: Str) -> Day {
 fn on(today: Str, rows: [Str], release: Str = "2025-06-01") -> Text {
   file = "id,customer,date,kind,edition,through,months,refunds\n{rows.join("\n")}\n"
   question = Question { customer: 1, release: day(release) }
-  match Ledger.of(event_file.parse(file)).verdict(question, day(today)) {
+  match event_file.parse(file).ledger.verdict(question, day(today)) {
     :allow(edition, basis, through) => "{edition} {basis} {time.Date.from_day_number(through)}"
     :allow_forever(edition) => "{edition} forever"
     :deny(denial) => "{denial}"

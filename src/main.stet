@@ -51,7 +51,7 @@ fn read_token() -> TokenHash {
 // Parses on another thread, so that checks are still answered during a reload.
 fn load(path: Path) -> Frozen<Ledger> {
   text = io.read_text(path) catch e { fail config.exit_error(2, "{e}") }
-  loaded = cores.compute(() => Frozen.of(Ledger.of(event_file.parse(text)))) catch e {
+  loaded = cores.compute(() => Frozen.of(event_file.parse(text).ledger)) catch e {
     fail config.exit_error(2, "{path.display()}: {e}")
   }
 

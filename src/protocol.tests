@@ -83,7 +83,7 @@ fn expected_reply(customer: Int, release: Int, verdict: Verdict) -> Text {
 test "the reply to a check agrees with the model, whatever else is in the file" (seed: u64) {
   var rng = random.new(seed)
   histories = List.filled_by(3, _ => model.random_facts(edit rng))
-  ledger = Ledger.of(event_file.parse(events_file(histories, edit rng)))
+  ledger = event_file.parse(events_file(histories, edit rng)).ledger
   token_hash = sha256.sha256(token)
   customer = rng.below(3)
   facts = histories[customer].map(fact => in_whole_months(fact))
@@ -99,7 +99,7 @@ const sample: [u8] = embed "../sample.csv"
 
 // Returns the reply on January 6, 2027.
 fn reply_from(file: [u8], question: Str) -> Text? {
-  ledger = Ledger.of(event_file.parse(try file.utf8()))
+  ledger = event_file.parse(try file.utf8()).ledger
   today = (time.Date.parse("2027-01-06") else panic("that's a date")).day_number()
   respond("check {token} {question}", sha256.sha256(token), ledger, today)
 }

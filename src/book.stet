@@ -1,0 +1,30 @@
+// The events of one file, which can be found by customer and id.
+import ./history { Event, Fact }
+import ./ledger { Ledger }
+
+// Where an id was first seen, in the file and among its customer's events.
+pub data Sighting { line: Size, index: Size }
+
+pub type Book {
+  pub readonly ledger: Ledger,
+  pub readonly sightings: Map<(u64, Text), Sighting> = Map(),
+}
+
+pub fn Book.new() -> Book { Book { ledger: Ledger.of([]) } }
+
+pub fn Book.fact_at(self, customer: u64, sighting: Sighting) -> read Fact {
+  @ledger.events(customer)[sighting.index].fact
+}
+
+// Adds the event, unless its customer already has one under this id. Returns that one's line if
+// it's a different event.
+pub fn Book.add(edit self, take id: Text, take event: Event, line: Size) -> Size? {
+  next = Sighting { line, index: @ledger.events(event.customer).size }
+  first = copy @sightings.get_or_insert((event.customer, id), next)
+  if first == next {
+    @ledger.add(event)
+    return none
+  }
+
+  if @fact_at(event.customer, first) == event.fact { none } else { first.line }
+}
