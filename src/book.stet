@@ -12,7 +12,7 @@ pub type Book {
 
 pub fn Book.new() -> Book { Book { ledger: Ledger.of([]) } }
 
-pub fn Book.fact_at(self, customer: u64, sighting: Sighting) -> read Fact {
+fn Book.fact_at(self, customer: u64, sighting: Sighting) -> read Fact {
   @ledger.events(customer)[sighting.index].fact
 }
 
@@ -27,4 +27,14 @@ pub fn Book.add(edit self, take id: Text, take event: Event, line: Size) -> Size
   }
 
   if @fact_at(event.customer, first) == event.fact { none } else { first.line }
+}
+
+// Returns the first line whose id the other book has for a different event, and that one's line.
+pub fn Book.first_conflict(self, other: Book) -> (Size, Size)? {
+  for key, here in @sightings {
+    there = other.sightings.get(key) else continue
+    if @fact_at(key.0, here) != other.fact_at(key.0, there) { return (here.line, there.line) }
+  }
+
+  none
 }

@@ -11,8 +11,9 @@ import sha256
 import tasks
 import time
 import server/config
+import ./book { Book }
+import ./books { Books }
 import ./event_file
-import ./ledger { Ledger }
 import ./protocol { TokenHash }
 
 // Nothing but `answer` replies to anyone, so protocol.stet's proofs cover all that's sent.
@@ -27,14 +28,14 @@ data Options is cli.Cli {
 
 data Datagram { sender: net.Peer, bytes: List<u8> }
 
-// The ledger is only ever replaced whole, so no reply mixes two versions of the file.
-shared port Live = Current { get, set }
+// The filed events are only ever replaced whole, so no reply mixes two versions of the file.
+shared port Live = Current { get, set_filed }
 
-type Current { ledger: Frozen<Ledger> }
+type Current { books: Books }
 
-fn Current.get(self) -> Frozen<Ledger> { @ledger }
+fn Current.get(self) -> Books { @books }
 
-fn Current.set(edit self, take ledger: Frozen<Ledger>) { @ledger = ledger }
+fn Current.set_filed(edit self, take filed: Frozen<Book>) { @books.filed = filed }
 
 // A sender's address can be forged, so guesses can't be slowed by address. The token has to be
 // long.
@@ -49,9 +50,9 @@ fn read_token() -> TokenHash {
 }
 
 // Parses on another thread, so that checks are still answered during a reload.
-fn load(path: Path) -> Frozen<Ledger> {
+fn load(path: Path) -> Frozen<Book> {
   text = io.read_text(path) catch e { fail config.exit_error(2, "{e}") }
-  loaded = cores.compute(() => Frozen.of(event_file.parse(text).ledger)) catch e {
+  loaded = cores.compute(() => Frozen.of(event_file.parse(text))) catch e {
     fail config.exit_error(2, "{path.display()}: {e}")
   }
 
@@ -60,7 +61,7 @@ fn load(path: Path) -> Frozen<Ledger> {
 
 // If a new version of the file is refused, that's logged, and the last good one stays in use.
 fn follow(path: Path) {
-  settings.on_reload([path], reload_interval, _ => load(path), ledger => Live.set(ledger))
+  settings.on_reload([path], reload_interval, _ => load(path), filed => Live.set_filed(filed))
 }
 
 fn receive(socket: net.Socket) -> tasks.Next<Datagram> {
@@ -107,7 +108,7 @@ fn main() {
   Options { listen: address, events } = cli.read<Options>("standing")
   path = events.path()
   token_hash = read_token()
-  with Live = Current { ledger: load(path) } {
+  with Live = Current { books: Books { filed: load(path) } } {
     _serving = serving.begin()
     socket = net.listen_udp(address.host, address.port)
     Console.line("listening on {address}")

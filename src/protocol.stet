@@ -1,8 +1,9 @@
 // The datagrams. A request is `check TOKEN CUSTOMER RELEASE`, and its reply is one line.
 import sha256
 import time
+import ./books { Books }
 import ./days { Day }
-import ./ledger { Ledger, Question }
+import ./ledger { Question }
 import ./standing { Verdict }
 
 pub const max_request_size = 1024
@@ -51,11 +52,11 @@ fn reply_line(question: Question, verdict: Verdict) -> Text {
 
 // Returns none for a datagram that isn't a check. If those were answered, one forged datagram could
 // set two servers trading errors forever.
-pub fn respond(request: [u8], token_hash: TokenHash, ledger: Ledger, today: Day) -> Text? {
+pub fn respond(request: [u8], token_hash: TokenHash, known: Books, today: Day) -> Text? {
   claim never panics
   claim every question: Question {
     if asks(request, token_hash, question) {
-      result == reply_line(question, ledger.verdict(question, today))
+      result == reply_line(question, known.verdict(question, today))
     }
   }
 
@@ -65,7 +66,7 @@ pub fn respond(request: [u8], token_hash: TokenHash, ledger: Ledger, today: Day)
   command = try request.words().first()
   if command != "check" { return none }
   question = parse_check(request, token_hash) catch refusal { return "error {refusal}\n" }
-  reply_line(question, ledger.verdict(question, today))
+  reply_line(question, known.verdict(question, today))
 }
 
 // Without the token, a reply doesn't depend on anyone's events, on the date or on what the token
@@ -73,11 +74,11 @@ pub fn respond(request: [u8], token_hash: TokenHash, ledger: Ledger, today: Day)
 pub proof fn strangers_learn_nothing(
   request: [u8],
   token_hashes: (TokenHash, TokenHash),
-  ledgers: (Ledger, Ledger),
+  known: (Books, Books),
   todays: (Day, Day),
 ) {
   require not has_token(request, token_hashes.0), not has_token(request, token_hashes.1)
 
-  claim respond(request, token_hashes.0, ledgers.0, todays.0)
-    == respond(request, token_hashes.1, ledgers.1, todays.1)
+  claim respond(request, token_hashes.0, known.0, todays.0)
+    == respond(request, token_hashes.1, known.1, todays.1)
 }

@@ -1,5 +1,6 @@
 // Takes drawn histories the whole way: from the text of an events file to the line of a reply.
 import random
+import ./book { Book }
 import ./event_file
 import ./history { Fact, Gift }
 import ./model
@@ -57,15 +58,20 @@ fn row(customer: Int, index: Int, fact: Fact) -> Text {
 }
 
 // Each history is the customer's with its number. They use the same ids, and their rows are mixed
-// up and some are repeated.
-fn events_file(histories: [List<Fact>], edit rng: random.Rng) -> Text {
+// up, some are repeated, and they're split between the events file and the journal.
+fn books_of(histories: [List<Fact>], edit rng: random.Rng) -> Books {
   var rows = List<Text>()
   for customer, facts in histories {
     for index, fact in facts { rows.grow_by(1 + rng.below(2), row(customer, index, fact)) }
   }
 
   rng.shuffle(edit rows)
-  "id,customer,date,kind,edition,through,months,refunds\n{rows.join("\n")}\n"
+  split = rng.below(rows.size + 1)
+  Books { filed: book_of(rows[..split]), recorded: book_of(rows[split..]) }
+}
+
+fn book_of(rows: [Text]) -> Frozen<Book> {
+  Frozen.of(event_file.parse("{header}\n{rows.join("\n")}\n"))
 }
 
 fn expected_reply(customer: Int, release: Int, verdict: Verdict) -> Text {
@@ -80,17 +86,17 @@ fn expected_reply(customer: Int, release: Int, verdict: Verdict) -> Text {
   "{word} {asked} edition={edition} reason={reason} expires={expires}\n"
 }
 
-test "the reply to a check agrees with the model, whatever else is in the file" (seed: u64) {
+test "the reply to a check agrees with the model, whatever else is in either file" (seed: u64) {
   var rng = random.new(seed)
   histories = List.filled_by(3, _ => model.random_facts(edit rng))
-  ledger = event_file.parse(events_file(histories, edit rng)).ledger
+  known = books_of(histories, edit rng)
   token_hash = sha256.sha256(token)
   customer = rng.below(3)
   facts = histories[customer].map(fact => in_whole_months(fact))
   for check in model.daily_checks(facts, edit rng) {
     verdict: Verdict = if facts.is_empty() { :deny(:unknown_customer) } else { check.expected }
     request = "check {token} {customer} {written(check.release)}"
-    expect respond(request, token_hash, ledger, check.today)
+    expect respond(request, token_hash, known, check.today)
       == expected_reply(customer, check.release, verdict)
   }
 }
@@ -99,9 +105,9 @@ const sample: [u8] = embed "../sample.csv"
 
 // Returns the reply on January 6, 2027.
 fn reply_from(file: [u8], question: Str) -> Text? {
-  ledger = event_file.parse(try file.utf8()).ledger
+  known = Books { filed: Frozen.of(event_file.parse(try file.utf8())) }
   today = (time.Date.parse("2027-01-06") else panic("that's a date")).day_number()
-  respond("check {token} {question}", sha256.sha256(token), ledger, today)
+  respond("check {token} {question}", sha256.sha256(token), known, today)
 }
 
 test "sample.csv gives the replies that README.md shows" {
