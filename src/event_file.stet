@@ -33,6 +33,8 @@ data Row {
 
 Row is csv.Csv
 
+pub const usual_header = "id,customer,date,kind,edition,through,months,refunds"
+
 data BadCell { column: Text, message: error.Sentence }
 
 fn missing(column: Str) -> BadCell { BadCell { column, message: "can't be empty" } }
@@ -98,6 +100,13 @@ fn read_header(text: Str) -> csv.Reader {
   }
 
   reader
+}
+
+// Returns the header's line, unless it names just the usual columns, in their usual order.
+pub fn unusual_header_line(text: Str) -> Size? {
+  checked = file_lines.checked(text)
+  reader = read_header(checked)
+  if reader.names.join(",") == usual_header { none } else { reader.line }
 }
 
 // A row may be repeated. But two different rows of one customer can't share an id, since only their

@@ -1,4 +1,5 @@
 // TOKEN=… standing --listen HOST:PORT --events FILE
+// TOKEN=… RECORD_TOKEN=… standing --listen HOST:PORT --events FILE --journal FILE
 //
 // A UDP server that tells an app's backend which edition a customer may use today.
 import cli
@@ -14,6 +15,8 @@ import server/config
 import ./book { Book }
 import ./books { Books }
 import ./event_file
+import ./journal
+import ./live { Current, Live }
 import ./protocol { TokenHash }
 
 // Nothing but `answer` replies to anyone, so protocol.stet's proofs cover all that's sent.
@@ -24,29 +27,30 @@ const reload_interval = 1s
 data Options is cli.Cli {
   listen: net.Address,  // where the backend sends its datagrams
   events: cli.File,     // the CSV file of billing events
+  journal: cli.File?,   // the CSV file in which to record the events that the backend sends
 }
 
 data Datagram { sender: net.Peer, bytes: List<u8> }
 
-// The filed events are only ever replaced whole, so no reply mixes two versions of the file.
-shared port Live = Current { get, set_filed }
-
-type Current { books: Books }
-
-fn Current.get(self) -> Books { @books }
-
-fn Current.set_filed(edit self, take filed: Frozen<Book>) { @books.filed = filed }
-
 // A sender's address can be forged, so guesses can't be slowed by address. The token has to be
 // long.
-fn read_token() -> TokenHash {
-  secret = settings.secret("TOKEN") else fail settings.invalid("TOKEN", "isn't set")
+fn read_token(name: Literal) -> TokenHash {
+  secret = settings.secret(name) else fail settings.invalid(name, "isn't set")
   token = secret.expose()
   if not (16 <= token.size <= 256) or token.bytes.any(byte => byte.is_space()) {
-    fail settings.invalid("TOKEN", "needs 16 to 256 bytes, and no spaces")
+    fail settings.invalid(name, "needs 16 to 256 bytes, and no spaces")
   }
 
   sha256.sha256(token)
+}
+
+fn read_record_token(token_hash: TokenHash) -> TokenHash {
+  record_hash = read_token("RECORD_TOKEN")
+  if record_hash == token_hash {
+    fail settings.invalid("RECORD_TOKEN", "must differ from TOKEN")
+  }
+
+  record_hash
 }
 
 // Parses on another thread, so that checks are still answered during a reload.
@@ -59,9 +63,40 @@ fn load(path: Path) -> Frozen<Book> {
   loaded else fail config.exit_error(1, "loading was interrupted")
 }
 
+// The journal isn't changed unless both files are good.
+fn start_recording(journal_path: Path, events_path: Path) -> Current {
+  filed = load(events_path)
+  is_events_file = io.is_same_file(journal_path, events_path) catch e {
+    fail config.exit_error(2, "{e}")
+  }
+
+  if is_events_file { fail config.exit_error(2, "the journal is the events file") }
+  var (opened, recorded) = journal.open(journal_path) catch e {
+    fail config.exit_error(2, match e {
+      io.Error { reason: :busy, .. } => "{journal_path.display()}: another server is using it"
+      io.Error(failure) => "{failure}"
+      else => "{journal_path.display()}: {e}"
+    })
+  }
+
+  known = Books { filed, recorded: Frozen.of(recorded) }
+  if known.conflict() is some(conflict) {
+    fail config.exit_error(2, "{events_path.display()}: {conflict}")
+  }
+
+  opened.recover() catch e { fail config.exit_error(2, "{e}") }
+  Current(known, opened)
+}
+
+fn reload(path: Path) -> Frozen<Book> {
+  filed = load(path)
+  live.refuse_conflict(filed) catch e { fail config.exit_error(2, "{path.display()}: {e}") }
+  filed
+}
+
 // If a new version of the file is refused, that's logged, and the last good one stays in use.
 fn follow(path: Path) {
-  settings.on_reload([path], reload_interval, _ => load(path), filed => Live.set_filed(filed))
+  settings.on_reload([path], reload_interval, _ => reload(path), filed => Live.set_filed(filed))
 }
 
 fn receive(socket: net.Socket) -> tasks.Next<Datagram> {
@@ -99,16 +134,22 @@ fn serve(socket: net.Socket, token_hash: TokenHash) {
   if not tasks.is_canceled() { fail config.exit_error(1, "the socket failed") }
 }
 
-// The exit code is 2 for a bad option, token or events file, and 1 for any other failure.
+// The exit code is 2 for a bad option, token, events file or journal, and 1 for any other failure.
 fn main() {
   // SIGHUP ends the process until it's first waited for, so that comes before anything slow.
   claim before load(_) { Reload.wait called }
 
   _ = Reload.wait(-1)  // This returns at once.
-  Options { listen: address, events } = cli.read<Options>("standing")
+  Options { listen: address, events, journal: journal_file } = cli.read<Options>("standing")
   path = events.path()
-  token_hash = read_token()
-  with Live = Current { books: Books { filed: load(path) } } {
+  token_hash = read_token("TOKEN")
+  if journal_file is not none { _ = read_record_token(token_hash) }
+  current = match journal_file {
+    some(file) => start_recording(file.path(), path)
+    none => Current(Books { filed: load(path) })
+  }
+
+  with Live = take current {
     _serving = serving.begin()
     socket = net.listen_udp(address.host, address.port)
     Console.line("listening on {address}")

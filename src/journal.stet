@@ -1,0 +1,92 @@
+// The journal on disk: an events file to which the server adds a row for each recorded event.
+import io
+import ./book { Book }
+import ./event_file
+
+// Each case holds the number of the damaged line.
+pub type Damage = not_utf8(Size) | another_header(Size)
+
+pub Damage is Shown {
+  fn text(self) -> Text {
+    match self {
+      :not_utf8(line) => "the text isn't UTF-8, on line {line}"
+      :another_header(line) => "the header isn't {event_file.usual_header}, on line {line}"
+    }
+  }
+}
+
+// The file stays locked for as long as this lives, which keeps other servers out. `end` and
+// `line_count` cover just its whole lines.
+pub type Journal { log: io.Appender, end: Size, line_count: Size }
+
+fn whole_lines(contents: [u8]) -> [u8] {
+  last_break = contents.find_last('\n') else return []
+  contents[..last_break + 1]
+}
+
+// A power cut can leave zeros in place of what wasn't synced.
+fn is_unfinished_header(line: [u8]) -> Bool {
+  event_file.usual_header.bytes.starts_with(line.trim_chars("\u{0}"))
+}
+
+// A last line with no line break was never acknowledged, so it's left out.
+fn parse(contents: [u8]) -> Book {
+  whole = whole_lines(contents)
+  if whole.is_empty() {
+    if not is_unfinished_header(contents) { fail Damage.another_header(1) }
+    return Book()
+  }
+
+  text = whole.utf8() else {
+    index = whole.split('\n').list().find_where(line => line.utf8() is none)
+    fail Damage.not_utf8(1 + (index else panic("no character has a line break inside it")))
+  }
+
+  events = event_file.parse(text)
+  if event_file.unusual_header_line(text) is some(line) { fail Damage.another_header(line) }
+  events
+}
+
+// Locks the journal and returns its events. It's created if it's missing, but no byte is changed.
+pub fn open(path: Path) -> (Journal, Book) {
+  log = io.open_appender(path, wait: 0s)
+  contents = log.file.read_all()
+  line_count = contents.count(byte => byte == '\n')
+  (Journal { log, end: whole_lines(contents).size, line_count }, parse(contents))
+}
+
+// Removes an unfinished last line, and gives an empty journal its header.
+pub fn Journal.recover(edit self) {
+  if @log.size > @end {
+    line = @log.file.read_exact(@end, @log.size - @end) else fail @log.file.error(:changed)
+    Log.line("removing the journal's unfinished line {@line_count + 1}: {line.utf8_lossy()}")
+    @log.cut_to(@end)
+  }
+
+  // The last run may have been killed just before it synced a row. That row counts from now on.
+  @log.sync()
+  if @end == 0 { _ = @append(event_file.usual_header) }
+}
+
+// Returns the line's number, once it would survive a power cut. If this fails, it can be tried
+// again.
+pub fn Journal.append(edit self, line: Str) -> Size {
+  @log.cut_to(@end)
+  @write(line) catch e {
+    @log.cut_to(@end) catch _ {}  // If this fails too, the next call makes the cut.
+    fail e
+  }
+
+  @end = @log.size
+  @line_count += 1
+  @line_count
+}
+
+// A power cut can keep the end of a write and lose its start. So the line break, which says that
+// the line is whole, is only written once the rest is on the disk.
+fn Journal.write(edit self, line: Str) {
+  @log.add(line)
+  @log.sync()
+  @log.add("\n")
+  @log.sync()
+}

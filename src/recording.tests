@@ -1,0 +1,122 @@
+// These tests run the real main with a journal, on a simulated network, disk and clock.
+import time
+import server/scenarios {
+  checkpoint, kill, move_clock, read_file, reload_config, run_command, start, udp_connect_to, wait,
+  write_bytes,
+}
+import ./main
+
+with scenarios
+
+const token = "0123456789abcdef"
+const record_token = "fedcba9876543210"
+const header = "id,customer,date,kind,edition,through,months,refunds\n"
+const events = "{header}p1,1,2027-01-01,payment,basic,2027-01-31,,\n"
+
+// Starts the server, at noon on January 6, 2027.
+fn with_server(journal: Str? = none, scenario: fn()) {
+  var files: List<(Str, [u8])> = [("events.csv", events)]
+  if journal is some(contents) { files.push(("journal.csv", contents)) }
+  command = "{tokens} --listen 127.0.0.1:8090 --events events.csv --journal journal.csv"
+  scenarios.run(main.main, settings: command.words().list(), files: files, () => {
+    noon = time.parse("2027-01-06T12:00:00Z") else panic("that's a time")
+    move_clock(noon - Moment.from_ms(checkpoint().at))
+    udp_connect_to("backend", 8090)
+    scenario()
+  })
+}
+
+const tokens = "TOKEN={token} RECORD_TOKEN={record_token}"
+
+// Returns the log of a server that has to exit with 2 as it starts.
+fn refused_start(variables: Str = tokens, journal: Str = "journal.csv") -> Text {
+  ran = run_command("{variables} --listen 127.0.0.1:8091 --events events.csv --journal {journal}")
+  expect ran.exit_code == 2
+  ran.stderr
+}
+
+fn send(request: [u8], client: Str = "backend") -> Text {
+  write_bytes(client, request, 1s).bytes().utf8_lossy()
+}
+
+// Returns the reply from its edition on.
+fn check(customer: Int, client: Str = "backend") -> Text {
+  reply = send("check {token} {customer} 2027-01-01", client)
+  (reply.cut_text(" customer={customer} release=2027-01-01 edition=").1 else reply).trim()
+}
+
+const unknown = "none reason=unknown_customer expires=none"
+const basic_january = "basic reason=paid expires=2027-01-31"
+const pro_january = "pro reason=paid expires=2027-01-31"
+const row_9 = "p9,9,2027-01-01,payment,pro,2027-01-31,,"
+
+test "a journal that's missing, empty or cut off in its header is created" {
+  with_server(each(none, "", "id,cust", header.trim()), () => {
+    expect read_file("journal.csv") == header
+    expect check(1) == basic_january
+  })
+}
+
+test "customers are judged by both files together" {
+  with_server("{header}{row_9}\nu,1,2027-01-02,upgrade,pro,,,\n", () => {
+    expect check(9) == pro_january
+    expect check(1) == "pro reason=upgraded expires=2027-01-31"
+  })
+}
+
+test "a last line with no line break is logged and removed, even if it looks whole" {
+  with_server(header + row_9, () => {
+    expect scenarios.Checkpoint {}.was_logged(row_9)
+    expect check(9) == unknown
+    expect read_file("journal.csv") == header
+  })
+}
+
+test "the server won't start on a journal that's damaged or in conflict, and keeps every byte" {
+  (journal, logged) = each(
+    ("{header}{row_9.replace("payment", "paymnt")}\n", "on line 2"),
+    ("note,{header}", "on line 1"),
+    ("{header}\np1,1,2027-01-01,cancel,,,,\n", "(line 3 of the journal), on line 2"),
+  )
+  contents = journal + each("", "unfinished")
+  files: [(Str, [u8]); 2] = [("events.csv", events), ("journal.csv", contents)]
+  scenarios.run(main.main, autostart: false, files: files, () => {
+    expect refused_start().contains(logged)
+    expect read_file("journal.csv") == contents
+  })
+}
+
+test "a journal needs a token of its own, and a file of its own" {
+  scenarios.run(main.main, autostart: false, files: [("events.csv", events.trim())], () => {
+    expect refused_start("TOKEN={token}").contains("RECORD_TOKEN")
+    for bad in [token, "x".repeat(15), "'fedcba9876 543210'", "x".repeat(257)] {
+      expect refused_start("TOKEN={token} RECORD_TOKEN={bad}").contains("RECORD_TOKEN")
+    }
+
+    expect read_file("journal.csv") is none
+    expect refused_start(journal: each("events.csv", "./events.csv")).contains("is the events file")
+    expect read_file("events.csv") == events.trim()
+  })
+}
+
+test "a second server can't use a running one's journal" {
+  with_server(() => {
+    expect refused_start().contains("another server")
+    expect check(1) == basic_january
+  })
+}
+
+test "an events file that conflicts with the journal is refused, by its line and the journal's" {
+  with_server("{header}p1,2,2027-01-06,payment,pro,2027-02-05,,\n", () => {
+    since = checkpoint()
+    january = "2027-01-01,payment,basic,2027-01-31,,"
+    reload_config([("events.csv", "{header}p1,4,{january}\np1,2,{january}\n")])
+    wait(3s)
+    expect since.was_logged("(line 2 of the journal), on line 3")
+    expect check(4) == unknown
+    expect check(1) == basic_january
+
+    kill()
+    expect refused_start().contains("(line 2 of the journal), on line 3")
+  })
+}
