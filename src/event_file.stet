@@ -1,5 +1,7 @@
 // Reads the developer's CSV file of billing events. One bad row refuses the whole file, since
 // skipping a row would silently give its customer the wrong verdict.
+part event_entry
+
 import csv
 import error
 import time

@@ -243,3 +243,100 @@ test "any fault in a header is reported on its line, wherever that is" (seed: u6
   file = sheet.padded_file(edit rng)
   expect refused_line(file) == line_with(file, "note")
 }
+
+fn cells_of(values: [Text]) -> Cells {
+  Map.of(Column.all, column => (column, copy values[Int(column)].bytes))
+}
+
+// Returns the column for which the backend's cells are refused. A space stands between each two.
+fn bad_column(values: Str) -> Column? {
+  _ = Entry.of(cells_of(values.split(' ').map(value => "{value}"))) catch e {
+    return match e {
+      :bad_id => :id
+      :bad_customer => :customer
+      :bad_cell(_, _, column) => column
+    }
+  }
+
+  none
+}
+
+test "sent cells are refused by the first that's missing, invalid or unwanted" {
+  bad = each("", "é", "a\u{7f}", "\u{0}")
+  expect bad_column("{bad} x x x x x x é") == :id
+  expect bad_column("p {bad} x x x x x é") == :customer
+  expect bad_column("p 1 {bad} x x x x é") == :date
+  expect bad_column("p 1 2027-01-06 {bad} x x x é") == :kind
+  expect bad_column("p 1 2027-01-06 payment {bad} x x é") == :edition
+  expect bad_column("p 1 2027-01-06 cancel pro x x é") == :edition
+  expect bad_column("p 1 2027-01-06 payment pro {bad} x é") == :through
+  expect bad_column("p 1 2027-01-06 payment pro 2027-01-05 x é") == :through
+  expect bad_column("p 1 2027-01-06 gift pro 2027-01-06 x é") == :through
+  expect bad_column("p 1 2027-01-06 gift pro  {bad} é") == :months
+  expect bad_column("p 1 2027-01-06 gift pro  0 é") == :months
+  expect bad_column("p 1 9999-12-06 gift pro  1 é") == :months
+  expect bad_column("p 1 2027-01-06 refund   1 é") == :months
+  expect bad_column("p 1 2027-01-06 refund    {bad}") == :refunds
+  expect bad_column("p 1 2027-01-06 gift pro  1 p") == :refunds
+  expect bad_column("p 1 2027-01-06 gift pro  1 ") is none
+}
+
+// A good row of any kind, with up to two cells swapped for odd ones.
+fn random_values(edit rng: random.Rng) -> List<Text> {
+  rests = [
+    "trial,pro,2027-01-06,,", "payment,basic,9999-12-31,,", "upgrade,pro,,,", "gift,pro,,2,",
+    "refund,,,,p", "failed_payment,,,,", "cancel,,,,",
+  ]
+  odd = [
+    "",
+    "0",
+    "-0",
+    "-1",
+    "007",
+    "+5",
+    "5.0",
+    "1e2",
+    "18446744073709551615",
+    "18446744073709551616",
+    "0000-01-01",
+    "9999-12-31",
+    "2027-01-05",
+    "2027-1-6",
+    "pro",
+    "Pro",
+    "cancel",
+    "null",
+    `\N`,
+    `\.`,
+    `"`,
+    `""`,
+    `"a"`,
+    ",",
+    `a,"b`,
+    "=1",
+    "'=1",
+    "#",
+  ]
+  var values = "e,1,2027-01-06,{rests[rng.below(rests.size)]}".split(',').map(value => "{value}")
+  for _ in 0..rng.below(3) { values[rng.below(8)] = odd[rng.below(odd.size)] }
+  if rng.below(4) == 0 { values[0].push_char(Char(u8(33 + rng.below(94)))) }
+  values
+}
+
+test "sent cells are accepted just when a file's would be, and their row reads back" (seed: u64) {
+  var rng = random.new(seed)
+  for _ in 0..50 {
+    values = random_values(edit rng)
+    var file = "{header}\n"
+    csv.add_exact_row(edit file, values, ',')
+    entry = Entry.of(cells_of(values)) catch _ {
+      expect parse(file) fails _
+      continue
+    }
+
+    expect events_in(file) == [entry.event]
+    journal = "{header}\n{entry.row}\n"
+    expect events_in(journal) == [entry.event]
+    expect parse(journal).sightings.keys() == [(entry.event.customer, values[0])]
+  }
+}
