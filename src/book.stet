@@ -16,6 +16,10 @@ fn Book.fact_at(self, customer: u64, sighting: Sighting) -> read Fact {
   @ledger.events(customer)[sighting.index].fact
 }
 
+pub fn Book.find(self, customer: u64, id: Str) -> Fact? {
+  @fact_at(customer, try @sightings.get((customer, id)))
+}
+
 // Adds the event, unless its customer already has one under this id. Returns that one's line if
 // it's a different event.
 pub fn Book.add(edit self, take id: Text, take event: Event, line: Size) -> Size? {

@@ -1,6 +1,8 @@
 // The events file and the journal, by which customers are judged as if they were one file.
 import ./book { Book }
 import ./days { Day }
+import ./event_file { Entry }
+import ./history { Event, Fact }
 import ./ledger { Ledger, Question }
 import ./standing { Verdict }
 
@@ -25,4 +27,35 @@ pub fn Books.verdict(self, question: Question, today: Day) -> Verdict {
 pub fn Books.conflict(self) -> Conflict? {
   (recorded_line, filed_line) = try @recorded.first_conflict(@filed)
   Conflict { filed_line, recorded_line }
+}
+
+// Whether `other` is something that this refund or upgrade can apply to.
+fn is_match(fact: Fact, other: Fact) -> Bool {
+  match (fact, other) {
+    (:refund(refund), :payment(payment)) => refund.charge == payment.id
+    (:refund(refund), :upgrade(upgrade)) => refund.charge == upgrade.id
+    (:upgrade(upgrade), :payment(payment)) => payment.days.has(upgrade.date)
+    else => false
+  }
+}
+
+fn has_match(events: Book, event: Event) -> Bool {
+  events.ledger.events(event.customer).any(other => is_match(event.fact, other.fact))
+}
+
+fn Books.is_unmatched(self, event: Event) -> Bool {
+  event.fact is :refund(_) | :upgrade(_)
+    and not has_match(@filed, event)
+    and not has_match(@recorded, event)
+}
+
+pub type Outcome = conflict | not_saved | recorded | recorded_unmatched
+
+// What has become of an event that the backend sent. It's `not_saved` until the journal has it.
+pub fn Books.outcome(self, entry: Entry) -> Outcome {
+  Event { customer, fact } = entry.event
+  if @filed.find(customer, entry.id) is some(filed) and filed != fact { return :conflict }
+  recorded = @recorded.find(customer, entry.id) else return :not_saved
+  if recorded != fact { return :conflict }
+  if @is_unmatched(entry.event) { :recorded_unmatched } else { :recorded }
 }
