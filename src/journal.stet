@@ -71,9 +71,9 @@ pub fn Journal.recover(edit self) {
 // Returns the line's number, once it would survive a power cut. If this fails, it can be tried
 // again.
 pub fn Journal.append(edit self, line: Str) -> Size {
-  @log.cut_to(@end)
+  @undo_write()
   @write(line) catch e {
-    @log.cut_to(@end) catch _ {}  // If this fails too, the next call makes the cut.
+    @undo_write() catch _ {}  // If this fails too, the next call makes the cut.
     fail e
   }
 
@@ -89,4 +89,10 @@ fn Journal.write(edit self, line: Str) {
   @log.sync()
   @log.add("\n")
   @log.sync()
+}
+
+// After a failed sync, an Appender can only go on from its synced size, so that cut comes first.
+fn Journal.undo_write(edit self) {
+  @log.cut_to(@log.synced_size)
+  @log.cut_to(@end)
 }

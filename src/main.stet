@@ -6,6 +6,7 @@ import cli
 import cores
 import io
 import net
+import semaphore
 import serving
 import settings
 import sha256
@@ -16,10 +17,11 @@ import ./book { Book }
 import ./books { Books }
 import ./event_file
 import ./journal
-import ./live { Current, Live }
+import ./live { Current, Live, Turn }
 import ./protocol { TokenHash }
+import ./record_protocol
 
-// Nothing but `answer` replies to anyone, so protocol.stet's proofs cover all that's sent.
+// Nothing but `answer` replies to anyone, so its claims cover all that's sent.
 claim never uses Udp.reply except [answer]
 
 const reload_interval = 1s
@@ -31,6 +33,9 @@ data Options is cli.Cli {
 }
 
 data Datagram { sender: net.Peer, bytes: List<u8> }
+
+// There's no record token unless recording is on.
+data TokenHashes { check: TokenHash, record: TokenHash? }
 
 // A sender's address can be forged, so guesses can't be slowed by address. The token has to be
 // long.
@@ -90,13 +95,20 @@ fn start_recording(journal_path: Path, events_path: Path) -> Current {
 
 fn reload(path: Path) -> Frozen<Book> {
   filed = load(path)
-  live.refuse_conflict(filed) catch e { fail config.exit_error(2, "{path.display()}: {e}") }
+  live.vet(filed) catch e { fail config.exit_error(2, "{path.display()}: {e}") }
   filed
 }
 
 // If a new version of the file is refused, that's logged, and the last good one stays in use.
 fn follow(path: Path) {
-  settings.on_reload([path], reload_interval, _ => reload(path), filed => Live.set_filed(filed))
+  settings.on_reload(
+    [path],
+    reload_interval,
+    _ => reload(path),
+    filed => {
+      live.adopt(filed) catch e { Log.line("{path.display()} was refused after all: {e}") }
+    },
+  )
 }
 
 fn receive(socket: net.Socket) -> tasks.Next<Datagram> {
@@ -108,28 +120,49 @@ fn receive(socket: net.Socket) -> tasks.Next<Datagram> {
   }
 }
 
-fn answer(socket: net.Socket, datagram: Datagram, token_hash: TokenHash) {
+// Returns none if the server is stopping.
+fn record(request: [u8], record_hash: TokenHash) -> Text? {
+  entry = record_protocol.parse(request, record_hash) catch refusal { return refusal.reply_line() }
+  outcome = live.record(entry) catch _ { return none }
+  record_protocol.reply_line(entry, outcome)
+}
+
+fn answer(socket: net.Socket, datagram: Datagram, hashes: TokenHashes) {
   claim Udp.reply.calls.size <= 1, Udp.reply_all never called
   claim before Udp.reply(_, receiver, bytes) {
-    receiver == datagram.sender and any protocol.respond(request, hash, _, _) returned reply {
-      request == datagram.bytes
-        and hash == token_hash
-        and reply is some(line)
-        and bytes == line.bytes
-    }
+    receiver == datagram.sender
+      and ((any protocol.respond(request, hash, _, _) returned reply {
+        request == datagram.bytes
+          and hash == hashes.check
+          and reply is some(line)
+          and bytes == line.bytes
+      })
+        or any record(request, hash) returned reply {
+          request == datagram.bytes
+            and hash == hashes.record
+            and reply is some(line)
+            and bytes == line.bytes
+        })
   }
 
-  today = time.date(Clock.now()).day_number()
-  reply = protocol.respond(datagram.bytes, token_hash, Live.get(), today) else return
-  _ = Udp.reply(socket, datagram.sender, reply)  // If it's lost, the backend asks again.
+  reply = if hashes.record is some(record_hash) and record_protocol.is_record(datagram.bytes) {
+    record(datagram.bytes, record_hash)
+  } else {
+    today = time.date(Clock.now()).day_number()
+    protocol.respond(datagram.bytes, hashes.check, Live.get(), today)
+  }
+
+  line = reply else return
+  _ = Udp.reply(socket, datagram.sender, line)  // If it's lost, the backend asks again.
 }
 
 // Answers until it's canceled. Each datagram has a task, so a panic costs only that reply.
-fn serve(socket: net.Socket, token_hash: TokenHash) {
+fn serve(socket: net.Socket, hashes: TokenHashes) {
   tasks.workers<Datagram>(
+    max_tasks: tasks.unlimited,  // Records that wait for a slow disk mustn't keep checks out.
     limits: tasks.request_limits,
     () => receive(socket),
-    datagram => answer(socket, datagram, token_hash),
+    datagram => answer(socket, datagram, hashes),
   )
   if not tasks.is_canceled() { fail config.exit_error(1, "the socket failed") }
 }
@@ -143,18 +176,22 @@ fn main() {
   Options { listen: address, events, journal: journal_file } = cli.read<Options>("standing")
   path = events.path()
   token_hash = read_token("TOKEN")
-  if journal_file is not none { _ = read_record_token(token_hash) }
+  hashes = TokenHashes {
+    check: token_hash,
+    record: if journal_file is none { none } else { read_record_token(token_hash) },
+  }
+
   current = match journal_file {
     some(file) => start_recording(file.path(), path)
     none => Current(Books { filed: load(path) })
   }
 
-  with Live = take current {
+  with Live = take current, Turn = semaphore.Semaphore.new(1) {
     _serving = serving.begin()
     socket = net.listen_udp(address.host, address.port)
     Console.line("listening on {address}")
     tasks.cancel_when(
-      () => serve(socket, token_hash),
+      () => serve(socket, hashes),
       () => tasks.cancel_when(() => follow(path), () => { _ = Signal.wait_for_term() }),
     )
   }

@@ -95,6 +95,8 @@ test "a datagram that isn't a check gets no reply" {
   with_server(() => {
     expect send("error bad_request\n") == ""
     expect send([0, 255, 1]) == ""
+    expect send("record") == ""
+    expect send("record 0123456789abcdef id=c customer=1 date=2027-01-06 kind=cancel") == ""
     expect ask("1 2026-12-01{" ".repeat(protocol.max_request_size)}") == ""
     expect ask("1 2026-12-01").starts_with("allow ")
   })

@@ -1,8 +1,8 @@
 // These tests run the real main with a journal, on a simulated network, disk and clock.
 import time
 import server/scenarios {
-  checkpoint, kill, move_clock, read_file, reload_config, run_command, start, udp_connect_to, wait,
-  write_bytes,
+  checkpoint, kill, move_clock, power_loss, read_file, reload_config, run_command, set_disk_fault,
+  start, udp_connect_to, wait, write_bytes,
 }
 import ./main
 
@@ -45,6 +45,21 @@ fn check(customer: Int, client: Str = "backend") -> Text {
   (reply.cut_text(" customer={customer} release=2027-01-01 edition=").1 else reply).trim()
 }
 
+fn record(words: Str, client: Str = "backend") -> Text {
+  send("record {record_token} {words}", client)
+}
+
+// Returns the words for a payment for January.
+fn payment(customer: Int, id: Str = "p1", edition: Str = "pro") -> Text {
+  "id={id} customer={customer} date=2027-01-01 kind=payment edition={edition} through=2027-01-31"
+}
+
+fn restart() {
+  kill()
+  start([])
+}
+
+const payment_2 = "id=p1 customer=2 date=2027-01-06 kind=payment edition=pro through=2027-02-05"
 const unknown = "none reason=unknown_customer expires=none"
 const basic_january = "basic reason=paid expires=2027-01-31"
 const pro_january = "pro reason=paid expires=2027-01-31"
@@ -69,6 +84,11 @@ test "a last line with no line break is logged and removed, even if it looks who
     expect scenarios.Checkpoint {}.was_logged(row_9)
     expect check(9) == unknown
     expect read_file("journal.csv") == header
+
+    expect record(payment(9, "p9")) == "recorded customer=9 id=p9\n"
+    expect read_file("journal.csv") == "{header}{row_9}\n"
+    restart()
+    expect check(9) == pro_january
   })
 }
 
@@ -107,7 +127,8 @@ test "a second server can't use a running one's journal" {
 }
 
 test "an events file that conflicts with the journal is refused, by its line and the journal's" {
-  with_server("{header}p1,2,2027-01-06,payment,pro,2027-02-05,,\n", () => {
+  with_server(() => {
+    expect record(payment_2) == "recorded customer=2 id=p1\n"
     since = checkpoint()
     january = "2027-01-01,payment,basic,2027-01-31,,"
     reload_config([("events.csv", "{header}p1,4,{january}\np1,2,{january}\n")])
@@ -116,7 +137,101 @@ test "an events file that conflicts with the journal is refused, by its line and
     expect check(4) == unknown
     expect check(1) == basic_january
 
+    expect record("id=g1 customer=2 date=2027-01-06 kind=gift edition=pro months=1")
+      == "recorded customer=2 id=g1\n"
+    expect check(2) == "pro reason=paid expires=2027-03-08"
+
     kill()
     expect refused_start().contains("(line 2 of the journal), on line 3")
+  })
+}
+
+test "a recorded event counts at once, has one row however often it's sent, and outlasts a kill" {
+  with_server(() => {
+    expect record(payment_2) == "recorded customer=2 id=p1\n"
+    expect check(2) == "pro reason=paid expires=2027-02-05"
+    expect record(payment_2.words().list().reversed().join(" ")) == "recorded customer=2 id=p1\n"
+    restart()
+    expect check(2) == "pro reason=paid expires=2027-02-05"
+    expect record(payment_2) == "recorded customer=2 id=p1\n"
+    expect read_file("journal.csv") == "{header}p1,2,2027-01-06,payment,pro,2027-02-05,,\n"
+  })
+}
+
+test "a refund that comes before its payment is noted, and counts once that arrives" {
+  with_server(() => {
+    id = `a,"b`
+    refund = "id=r1 customer=3 date=2027-01-05 kind=refund refunds={id}"
+    expect record(refund) == "recorded customer=3 id=r1 note=unmatched\n"
+    expect check(3) == "none reason=not_started expires=none"
+    expect record(payment(3, id, "basic")) == "recorded customer=3 id={id}\n"
+    expect check(3) == "none reason=refunded expires=none"
+    restart()
+    expect check(3) == "none reason=refunded expires=none"
+    expect record(refund) == "recorded customer=3 id=r1\n"
+  })
+}
+
+test "neither token does the other's job, and a refused record adds no row" {
+  with_server(() => {
+    for request in ["record", "record {token} {payment_2}", "check {record_token} 1 2027-01-01"] {
+      expect send(request) == "error bad_token\n"
+    }
+
+    expect record("id=x id=x") == "error bad_request\n"
+    expect record("customer=x") == "error bad_id\n"
+    expect record("id=c customer=5 date=2027-01-06 kind=cancel months=1 edition=pro")
+      == "rejected customer=5 id=c reason=bad_edition\n"
+    expect record("id=c customer=5 date=2027-01-06 kind=payment edition=pro through=2027-01-05")
+      == "rejected customer=5 id=c reason=bad_through\n"
+    expect check(5) == unknown
+    expect read_file("journal.csv") == header
+  })
+}
+
+test "a record may have 1,024 bytes, and no more" {
+  with_server(() => {
+    id = `"`.repeat(1024 - "record {record_token} {payment(2, "")}".size)
+    expect record(payment(3, "{id}x")) == ""
+    expect record(payment(2, id)) == "recorded customer=2 id={id}\n"
+    restart()
+    expect (check(2), check(3)) == (pro_january, unknown)
+  })
+}
+
+test "an event that the events file has can't be contradicted, and gets a row of its own" {
+  with_server(() => {
+    expect record(payment(1)) == "rejected customer=1 id=p1 reason=conflict\n"
+    expect record(payment(1, edition: "basic")) == "recorded customer=1 id=p1\n"
+    expect read_file("events.csv") == events
+    reload_config([("events.csv", "{header}{row_9}\n")])
+    wait(3s)
+    expect (check(1), check(9)) == (basic_january, pro_january)
+    reload_config([("events.csv", header)])
+    wait(3s)
+    expect (check(1), check(9)) == (basic_january, unknown)
+  })
+}
+
+test "an event that can't be saved doesn't count, and can be sent again" {
+  with_server("{header}{row_9}\n", () => {
+    set_disk_fault(each(:full, :error, :error_after(1)))
+    for _ in 0..2 {
+      expect record(payment(2)) == "rejected customer=2 id=p1 reason=not_saved\n"
+    }
+
+    expect (check(1), check(2)) == (basic_january, unknown)
+    expect record(payment(1)) == "rejected customer=1 id=p1 reason=conflict\n"
+    expect record(payment(9, "p9")) == "recorded customer=9 id=p9\n"
+
+    set_disk_fault(:ok)
+    expect refused_start().contains("another server")
+    if each(false, true) { restart() }
+    expect check(2) == unknown
+    expect record(payment(2)) == "recorded customer=2 id=p1\n"
+    power_loss()
+    start([])
+    expect check(2) == pro_january
+    expect read_file("journal.csv") == "{header}{row_9}\n{row_9.replace("p9,9", "p1,2")}\n"
   })
 }
