@@ -15,9 +15,13 @@ pub Damage is Shown {
   }
 }
 
-// The file stays locked for as long as this lives, which keeps other servers out. `end` and
-// `line_count` cover just its whole lines.
-pub type Journal { log: io.Appender, end: Size, line_count: Size }
+pub type Journal {
+  path: Path,
+  log: io.Appender?,  // holds the lock that keeps other servers out, unless reopening has failed
+  saved: List<u8>,    // the whole lines
+  line_count: Size,
+  unsaved: Text = "",  // what a failed write may have left after them
+}
 
 fn whole_lines(contents: [u8]) -> [u8] {
   last_break = contents.find_last('\n') else return []
@@ -52,32 +56,35 @@ pub fn open(path: Path) -> (Journal, Book) {
   log = io.open_appender(path, wait: 0s)
   contents = log.file.read_all()
   line_count = contents.count(byte => byte == '\n')
-  (Journal { log, end: whole_lines(contents).size, line_count }, parse(contents))
+  (Journal { path, log, saved: whole_lines(contents), line_count }, parse(contents))
 }
 
 // Removes an unfinished last line, and gives an empty journal its header.
 pub fn Journal.recover(edit self) {
-  if @log.size > @end {
-    line = @log.file.read_exact(@end, @log.size - @end) else fail @log.file.error(:changed)
+  edit log = @log else fail @changed()
+  end = @saved.size
+  if log.size > end {
+    line = log.file.read_exact(end, log.size - end) else fail log.file.error(:changed)
     Log.line("removing the journal's unfinished line {@line_count + 1}: {line.utf8_lossy()}")
-    @log.cut_to(@end)
+    log.cut_to(end)
   }
 
   // The last run may have been killed just before it synced a row. That row counts from now on.
-  @log.sync()
-  if @end == 0 { _ = @append(event_file.usual_header) }
+  log.sync()
+  if end == 0 { _ = @append(event_file.usual_header) }
 }
 
 // Returns the line's number, once it would survive a power cut. If this fails, it can be tried
 // again.
 pub fn Journal.append(edit self, line: Str) -> Size {
-  @undo_write()
+  @cut_unsaved() catch io.Error { reason: :changed, .. } { @reopen() }
+  @unsaved = "{line}\n"
   @write(line) catch e {
-    @undo_write() catch _ {}  // If this fails too, the next call makes the cut.
+    @cut_unsaved() catch _ {}  // If this fails too, the next call makes the cut.
     fail e
   }
 
-  @end = @log.size
+  @saved.extend(replace(edit @unsaved, ""))
   @line_count += 1
   @line_count
 }
@@ -85,14 +92,30 @@ pub fn Journal.append(edit self, line: Str) -> Size {
 // A power cut can keep the end of a write and lose its start. So the line break, which says that
 // the line is whole, is only written once the rest is on the disk.
 fn Journal.write(edit self, line: Str) {
-  @log.add(line)
-  @log.sync()
-  @log.add("\n")
-  @log.sync()
+  edit log = @log else fail @changed()
+  log.add(line)
+  log.sync()
+  log.add("\n")
+  log.sync()
 }
 
 // After a failed sync, an Appender can only go on from its synced size, so that cut comes first.
-fn Journal.undo_write(edit self) {
-  @log.cut_to(@log.synced_size)
-  @log.cut_to(@end)
+fn Journal.cut_unsaved(edit self) {
+  edit log = @log else fail @changed()
+  log.cut_to(log.synced_size)
+  log.cut_to(@saved.size)
 }
+
+// An Appender stops for good once it loses track of its file, as it can on a failing disk. A new
+// one may take over, but only if the file has just what this server wrote.
+fn Journal.reopen(edit self) {
+  @log = none
+  log = io.open_appender(@path, wait: 0s)
+  contents = log.file.read_all()
+  rest = contents.strip_prefix(@saved) else fail @changed()
+  if not @unsaved.bytes.starts_with(rest) { fail @changed() }
+  @log = log
+  @cut_unsaved()
+}
+
+fn Journal.changed(self) -> io.Error { io.Error { path: @path.display(), reason: :changed } }

@@ -1,8 +1,9 @@
 // These tests run the real main with a journal, on a simulated network, disk and clock.
+import tasks
 import time
 import server/scenarios {
-  checkpoint, kill, move_clock, power_loss, read_file, reload_config, run_command, set_disk_fault,
-  start, udp_connect_to, wait, write_bytes,
+  checkpoint, kill, move_clock, power_loss, read_file, reload_config, remove_file, run_command,
+  set_disk_fault, start, udp_connect_to, wait, write_bytes, write_file,
 }
 import ./main
 
@@ -233,5 +234,111 @@ test "an event that can't be saved doesn't count, and can be sent again" {
     start([])
     expect check(2) == pro_january
     expect read_file("journal.csv") == "{header}{row_9}\n{row_9.replace("p9,9", "p1,2")}\n"
+  })
+}
+
+test "whatever fails, a recorded event lasts, and the journal can be read back" {
+  with_server(() => {
+    for i in 0..2 { udp_connect_to("backend-{i}", 8090) }
+    replies = simulate(() => tasks.map_index(2, i => record(payment(2 + i), "backend-{i}")))
+
+    // A later row mustn't be built on bytes that never reached the disk.
+    expect record(payment(4)) == "recorded customer=4 id=p1\n"
+    power_loss()
+    start([])
+    expect check(4) == pro_january
+    for i, reply in replies {
+      if reply.starts_with("recorded ") { expect check(2 + i) == pro_january }
+      if reply.starts_with("rejected ") { expect check(2 + i) == unknown }
+    }
+  })
+}
+
+test "whatever fails, an event that's sent again lasts, in one row" {
+  with_server(() => {
+    _ = simulate(() => record(payment(9, "p9")))
+    expect record(payment(9, "p9")) == "recorded customer=9 id=p9\n"
+    power_loss()
+    start([])
+    expect check(9) == pro_january
+    expect read_file("journal.csv") == "{header}{row_9}\n"
+  })
+}
+
+test "whatever fails while a journal is created or mended, the next start can use it" {
+  with_server(() => {
+    kill()
+    rows = each("", "{row_9}\n")
+    if rows.is_empty() {
+      remove_file("journal.csv")
+    } else {
+      write_file("journal.csv", "{header}{rows}p1,2")
+    }
+
+    simulate(() => start([]))
+    expect record(payment(2)) == "recorded customer=2 id=p1\n"
+    power_loss()
+    expect read_file("journal.csv") == "{header}{rows}{row_9.replace("p9,9", "p1,2")}\n"
+  })
+}
+
+test "of different events sent at once under one id, one is recorded, however often it's sent" {
+  with_server(() => {
+    editions = ["pro", "basic", "pro", "basic"]
+    for i in 0..4 { udp_connect_to("backend-{i}", 8090) }
+    replies = simulate(
+      only: [],
+      () => tasks.map_index(4, i => record(payment(2, edition: editions[i]), "backend-{i}")),
+    )
+    winner = if check(2) == pro_january { "pro" } else { "basic" }
+    expect read_file("journal.csv") == "{header}p1,2,2027-01-01,payment,{winner},2027-01-31,,\n"
+    for i, reply in replies {
+      expect reply
+        == if editions[i] == winner {
+          "recorded customer=2 id=p1\n"
+        } else {
+          "rejected customer=2 id=p1 reason=conflict\n"
+        }
+    }
+  })
+}
+
+test "of a record and a new events file that race and conflict, just one counts" {
+  with_server(() => {
+    wait(3s)
+    file = "{events}{row_9}\n"
+    (_, reply) = simulate(
+      only: [],
+      () => tasks.all(
+        () => reload_config([("events.csv", file)]),
+        () => record(payment(9, "p9", "basic")),
+      ),
+    )
+    wait(5s)
+    expect (reply, check(9))
+      == if read_file("journal.csv") == header {
+        ("rejected customer=9 id=p9 reason=conflict\n", pro_january)
+      } else {
+        ("recorded customer=9 id=p9\n", basic_january)
+      }
+  })
+}
+
+test "a journal that's changed under the server is left alone, and used again once it's put back" {
+  with_server(() => {
+    expect record(payment(9, "p9")) == "recorded customer=9 id=p9\n"
+    saved = "{header}{row_9}\n"
+    edited: Text = each(header, "{saved}c,9,2027-01-02,cancel,,,,\n")
+    write_file("journal.csv", edited)
+    for _ in 0..2 {
+      expect record(payment(2)) == "rejected customer=2 id=p1 reason=not_saved\n"
+    }
+
+    expect read_file("journal.csv") == edited
+    expect check(9) == pro_january
+
+    write_file("journal.csv", saved)
+    expect record(payment(2)) == "recorded customer=2 id=p1\n"
+    expect refused_start().contains("another server")
   })
 }
