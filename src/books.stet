@@ -29,24 +29,19 @@ pub fn Books.conflict(self) -> Conflict? {
   Conflict { filed_line, recorded_line }
 }
 
-// Whether `other` is something that this refund or upgrade can apply to.
-fn is_match(fact: Fact, other: Fact) -> Bool {
-  match (fact, other) {
-    (:refund(refund), :payment(payment)) => refund.charge == payment.id
-    (:refund(refund), :upgrade(upgrade)) => refund.charge == upgrade.id
-    (:upgrade(upgrade), :payment(payment)) => payment.days.has(upgrade.date)
+// Whether this file lacks what the event applies to. Only a refund or an upgrade needs anything.
+fn lacks_match(file: Book, event: Event) -> Bool {
+  match event.fact {
+    :refund(refund) =>
+      file.find(event.customer, refund.charge) is not some(:payment(_) | :upgrade(_))
+    :upgrade(upgrade) => not file.ledger.events(event.customer)
+      .any(other => other.fact is :payment(payment) and payment.days.has(upgrade.date))
     else => false
   }
 }
 
-fn has_match(events: Book, event: Event) -> Bool {
-  events.ledger.events(event.customer).any(other => is_match(event.fact, other.fact))
-}
-
 fn Books.is_unmatched(self, event: Event) -> Bool {
-  event.fact is :refund(_) | :upgrade(_)
-    and not has_match(@filed, event)
-    and not has_match(@recorded, event)
+  lacks_match(@filed, event) and lacks_match(@recorded, event)
 }
 
 pub type Outcome = conflict | not_saved | recorded | recorded_unmatched

@@ -1,52 +1,55 @@
 // The events that the running server answers from, and the changes that are made to them.
 import cores
 import semaphore
+import server/mailbox
 import ./book { Book }
 import ./books { Books, Outcome }
 import ./event_file { Entry }
 import ./journal { Journal }
 
 // The filed events are only ever replaced whole, so no reply mixes two versions of the file.
-pub shared port Live = Current { get, set_filed, add_recorded, borrow_journal, return_journal }
+pub shared port Live = Current { get, outcome, set_filed, add_recorded }
 
 // Records and reloads take turns, so that neither file changes while the other is compared with it.
 // Checks don't need a turn.
 pub shared port Turn = semaphore.Semaphore
 
-pub type Current { books: Books, journal: Journal? }
+// Carries an event to the one task that has the journal, and waits until it has tried to save it.
+pub shared port Saving = mailbox.Mailbox<Entry, ()>
 
-pub fn Current.new(take known: Books, take kept: Journal? = none) -> Current {
-  Current { books: known, journal: kept }
-}
+pub type Current { books: Books }
+
+pub fn Current.new(take known: Books) -> Current { Current { books: known } }
 
 fn Current.get(self) -> Books { @books }
 
+fn Current.outcome(self, entry: Entry) -> Outcome { @books.outcome(entry) }
+
 fn Current.set_filed(edit self, take filed: Frozen<Book>) { @books.filed = filed }
 
+// This copies every recorded event if a task still holds what `get` returned, so none may.
 fn Current.add_recorded(edit self, entry: Entry, line: Size) {
   _ = @books.recorded.edit_value(recorded => recorded.add(entry.id, entry.event, line))
 }
 
-// These methods can't wait for the disk, so the task whose turn it is borrows the journal.
-fn Current.borrow_journal(edit self) -> Journal? { @journal.take() }
-
-fn Current.return_journal(edit self, take borrowed: Journal) { @journal = borrowed }
-
 // Checks count an event only once it's on the disk.
-fn save(entry: Entry) {
-  var borrowed = Live.borrow_journal() else panic("recording is on, and it's this task's turn")
-  Live.add_recorded(entry, borrowed.append(entry.row)) catch e {
+fn save(edit file: Journal, entry: Entry) {
+  line = file.append(entry.row) catch e {
     Log.line("an event of customer {entry.event.customer} wasn't saved: {e}")
+    return
   }
 
-  Live.return_journal(borrowed)
+  Live.add_recorded(entry, line)
 }
+
+// Saves the events that `record` hands over, until it's canceled.
+pub fn keep_journal(edit file: Journal) { mailbox.serve(Saving, entry => save(edit file, entry)) }
 
 // Fails only if the server is stopping.
 pub fn record(entry: Entry) -> Outcome {
   semaphore.with_permit(Turn, () => {
-    if Live.get().outcome(entry) is :not_saved { save(entry) }
-    Live.get().outcome(entry)
+    if Live.outcome(entry) is :not_saved { mailbox.call(Saving, entry) }
+    Live.outcome(entry)
   })
 }
 

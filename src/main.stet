@@ -13,11 +13,12 @@ import sha256
 import tasks
 import time
 import server/config
+import server/mailbox
 import ./book { Book }
 import ./books { Books }
 import ./event_file
-import ./journal
-import ./live { Current, Live, Turn }
+import ./journal { Journal }
+import ./live { Current, Live, Saving, Turn }
 import ./protocol { TokenHash }
 import ./record_protocol
 
@@ -69,7 +70,7 @@ fn load(path: Path) -> Frozen<Book> {
 }
 
 // The journal isn't changed unless both files are good.
-fn start_recording(journal_path: Path, events_path: Path) -> Current {
+fn start_recording(journal_path: Path, events_path: Path) -> (Books, Journal?) {
   filed = load(events_path)
   is_events_file = io.is_same_file(journal_path, events_path) catch e {
     fail config.exit_error(2, "{e}")
@@ -90,7 +91,7 @@ fn start_recording(journal_path: Path, events_path: Path) -> Current {
   }
 
   opened.recover() catch e { fail config.exit_error(2, "{e}") }
-  Current(known, opened)
+  (known, opened)
 }
 
 fn reload(path: Path) -> Frozen<Book> {
@@ -181,17 +182,21 @@ fn main() {
     record: if journal_file is none { none } else { read_record_token(token_hash) },
   }
 
-  current = match journal_file {
+  var (known, opened) = match journal_file {
     some(file) => start_recording(file.path(), path)
-    none => Current(Books { filed: load(path) })
+    none => (Books { filed: load(path) }, none)
   }
 
-  with Live = take current, Turn = semaphore.Semaphore.new(1) {
+  with Live = Current(known), Turn = semaphore.Semaphore.new(1), Saving = mailbox.new() {
     _serving = serving.begin()
     socket = net.listen_udp(address.host, address.port)
     Console.line("listening on {address}")
     tasks.cancel_when(
-      () => serve(socket, hashes),
+      () => if edit opened is some(file) {
+        tasks.cancel_when_with(edit file, () => serve(socket, hashes), live.keep_journal)
+      } else {
+        serve(socket, hashes)
+      },
       () => tasks.cancel_when(() => follow(path), () => { _ = Signal.wait_for_term() }),
     )
   }

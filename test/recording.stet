@@ -1,5 +1,6 @@
 // Runs the built server with a journal. Several senders record a thousand payments while a large
-// events file is replaced again and again, and then the server is killed and started again.
+// events file is replaced again and again, and then the server is killed and started again. Last, a
+// thousand are recorded in a row, into a journal that already has a million.
 import exec
 import io
 import net
@@ -12,9 +13,9 @@ const filed_customers = 200_000
 const token = "0123456789abcdef"
 const record_token = "fedcba9876543210"
 
-fn events_file() -> Text {
+fn events_file(customers: Size) -> Text {
   var file = "id,customer,date,kind,edition,through,months,refunds\n"
-  for index in 0..filed_customers {
+  for index in 0..customers {
     file.add("p,{new_customers + index},2020-01-01,payment,basic,2020-12-31,,\n")
   }
 
@@ -66,20 +67,23 @@ fn check_owns_basic(socket: net.Socket, customer: Int) {
 }
 
 // The payments are for a past year, so that the verdict doesn't depend on today's date.
-fn record_payments(socket: net.Socket, sender: Int) {
+fn record_payment(socket: net.Socket, customer: Int) {
   paid_year = "date=2020-01-01 kind=payment edition=basic through=2020-12-31"
+  request = "record {record_token} id=p customer={customer} {paid_year}"
+  expect_reply(socket, request, "recorded customer={customer} id=p")
+}
+
+fn record_payments(socket: net.Socket, sender: Int) {
   for customer in sender..new_customers by senders {
-    request = "record {record_token} id=p customer={customer} {paid_year}"
-    expect_reply(socket, request, "recorded customer={customer} id=p")
+    record_payment(socket, customer)
     check_owns_basic(socket, customer)
     _ = tasks.sleep(20ms)  // This spreads the records over many reloads.
-    expect_reply(socket, request, "recorded customer={customer} id=p")
+    record_payment(socket, customer)
   }
 }
 
-fn main() {
-  port = settings.port("PORT") else panic("PORT isn't set")
-  events = events_file()
+fn record_during_reloads(port: net.Port) {
+  events = events_file(filed_customers)
   io.save("events.csv", events)
   server = start_server(port)
   tasks.cancel_when(
@@ -104,4 +108,23 @@ fn main() {
   for customer in 0..=new_customers { check_owns_basic(socket, customer) }
   if io.read_text("journal.csv").count("\n") != 1 + new_customers { panic("a row is repeated") }
   if exec.stop(restarted, :term, 10s) is not :exited(0) { panic("the server didn't stop cleanly") }
+}
+
+fn record_into_large_journal(port: net.Port) {
+  io.save("journal.csv", events_file(1_000_000))
+  server = start_server(port)
+  socket = connect(port)
+  began = Clock.monotonic()
+  for customer in 0..new_customers {
+    record_payment(socket, customer)
+    if Clock.monotonic() - began > 1m { panic("only {customer} records were made in a minute") }
+  }
+
+  _ = exec.stop(server, :kill, 10s)
+}
+
+fn main() {
+  port = settings.port("PORT") else panic("PORT isn't set")
+  record_during_reloads(port)
+  record_into_large_journal(port)
 }
