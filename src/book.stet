@@ -9,6 +9,7 @@ pub type Book {
   pub readonly ledger: Ledger,
   pub readonly sightings: Map<(u64, Text), Sighting> = Map(),
 }
+  claim every key, sighting in @sightings { sighting.index < @ledger.events(key.0).size }
 
 pub fn Book.new() -> Book { Book { ledger: Ledger.of([]) } }
 
@@ -17,12 +18,20 @@ fn Book.fact_at(self, customer: u64, sighting: Sighting) -> read Fact {
 }
 
 pub fn Book.find(self, customer: u64, id: Str) -> Fact? {
+  claim if result is some(fact) { @ledger.has(Event { customer, fact }) }
+
   @fact_at(customer, try @sightings.get((customer, id)))
 }
 
 // Adds the event, unless its customer already has one under this id. Returns that one's line if
 // it's a different event.
 pub fn Book.add(edit self, take id: Text, take event: Event, line: Size) -> Size? {
+  claim every other: Event {
+    @ledger.has(other)
+      == ((old self).ledger.has(other)
+        or (other == old event and not (old self).sightings.has((other.customer, old id))))
+  }
+
   next = Sighting { line, index: @ledger.events(event.customer).size }
   first = copy @sightings.get_or_insert((event.customer, id), next)
   if first == next {

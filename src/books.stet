@@ -18,10 +18,32 @@ pub Conflict is Shown {
   }
 }
 
+fn Books.events(self, customer: u64) -> List<Event> {
+  @filed.ledger.events(customer) + @recorded.ledger.events(customer)
+}
+
 pub fn Books.verdict(self, question: Question, today: Day) -> Verdict {
-  customer = question.customer
-  both = Ledger.of(@filed.ledger.events(customer) + @recorded.ledger.events(customer))
-  both.verdict(question, today)
+  Ledger.of(@events(question.customer)).verdict(question, today)
+}
+
+// However the events are split between the files, ordered or repeated, the verdict is the one that
+// a single list of them gives. So all that's proved of a ledger holds for the two files together.
+pub proof fn two_files_are_as_one(known: Books, events: [Event], question: Question, today: Day) {
+  require every event: Event {
+    events.has(event) == (known.filed.ledger.has(event) or known.recorded.ledger.has(event))
+  }
+
+  require known.verdict(question, today) returns _
+  require Ledger.of(events) returns _, Ledger.of(events).verdict(question, today) returns _
+
+  claim known.verdict(question, today) == Ledger.of(events).verdict(question, today)
+
+  ledger.order_and_duplicates_change_nothing(
+    known.events(question.customer),
+    events,
+    question,
+    today,
+  )
 }
 
 pub fn Books.conflict(self) -> Conflict? {
@@ -48,6 +70,8 @@ pub type Outcome = conflict | not_saved | recorded | recorded_unmatched
 
 // What has become of an event that the backend sent. It's `not_saved` until the journal has it.
 pub fn Books.outcome(self, entry: Entry) -> Outcome {
+  claim if result is :recorded | :recorded_unmatched { @recorded.ledger.has(entry.event) }
+
   Event { customer, fact } = entry.event
   if @filed.find(customer, entry.id) is some(filed) and filed != fact { return :conflict }
   recorded = @recorded.find(customer, entry.id) else return :not_saved

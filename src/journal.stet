@@ -74,9 +74,16 @@ pub fn Journal.recover(edit self) {
   if end == 0 { _ = @append(event_file.usual_header) }
 }
 
+// Whether this line and its line break were the last to be written, and the whole file is synced.
+spec fn Journal.has_synced(self, line: Str) -> Bool {
+  @log is some(log) and log.added.ends_with(line.bytes + ['\n']) and log.synced_size == log.size
+}
+
 // Returns the line's number, once it would survive a power cut. If this fails, it can be tried
 // again.
 pub fn Journal.append(edit self, line: Str) -> Size {
+  claim if succeeds { @has_synced(line) }
+
   @cut_unsaved() catch io.Error { reason: :changed, .. } { @reopen() }
   @unsaved = "{line}\n"
   @write(line) catch e {
@@ -92,6 +99,8 @@ pub fn Journal.append(edit self, line: Str) -> Size {
 // A power cut can keep the end of a write and lose its start. So the line break, which says that
 // the line is whole, is only written once the rest is on the disk.
 fn Journal.write(edit self, line: Str) {
+  claim if succeeds { @has_synced(line) }
+
   edit log = @log else fail @changed()
   log.add(line)
   log.sync()

@@ -11,16 +11,29 @@ import ./standing { Verdict }
 pub data Question { customer: u64, release: Day }
 
 pub type Ledger { by_customer: Map<u64, List<Event>> }
+  claim every customer, events in @by_customer {
+    every event in events { event.customer == customer }
+  }
+
+pub spec fn Ledger.has(self, event: Event) -> Bool {
+  @by_customer.get(event.customer) is some(events) and events.has(event)
+}
 
 pub fn Ledger.of(events: [Event]) -> Ledger {
   Ledger { by_customer: events.group_by(event => event.customer) }
 }
 
 pub fn Ledger.add(edit self, take event: Event) {
+  claim every other: Event { @has(other) == ((old self).has(other) or other == old event) }
+
   @by_customer.get_or_insert(event.customer, []).push(event)
 }
 
 pub fn Ledger.events(self, customer: u64) -> [Event] {
+  claim every event: Event {
+    result.has(event) == (event.customer == customer and @has(event))
+  }
+
   events = @by_customer.get(customer) else return []
   events
 }
@@ -51,15 +64,16 @@ pub proof fn facts_are_the_customers(events: [Event], customer: u64) {
   }
 }
 
-// Two lists with the same events, in any order and repeated any number of times, give one verdict.
+// Two lists with the same events for a customer, in any order and repeated any number of times,
+// give them one verdict.
 pub proof fn order_and_duplicates_change_nothing(
   a: [Event],
   b: [Event],
   question: Question,
   today: Day,
 ) {
-  require every event in a { b.has(event) }
-  require every event in b { a.has(event) }
+  require every event in a { event.customer != question.customer or b.has(event) }
+  require every event in b { event.customer != question.customer or a.has(event) }
   require Ledger.of(a) returns _, Ledger.of(a).verdict(question, today) returns _
   require Ledger.of(b) returns _, Ledger.of(b).verdict(question, today) returns _
 

@@ -34,6 +34,8 @@ fn Current.add_recorded(edit self, entry: Entry, line: Size) {
 
 // Checks count an event only once it's on the disk.
 fn save(edit file: Journal, entry: Entry) {
+  claim before Live.add_recorded(added, _) { Journal.append(line: added.row) returned _ }
+
   line = file.append(entry.row) catch e {
     Log.line("an event of customer {entry.event.customer} wasn't saved: {e}")
     return

@@ -25,6 +25,11 @@ import ./record_protocol
 // Nothing but `answer` replies to anyone, so its claims cover all that's sent.
 claim never uses Udp.reply except [answer]
 
+// Only `record`, which checks the token, asks for an event to be saved. And only `save`, which
+// waits for the disk, makes one count.
+claim never uses mailbox.call except [record]
+claim never uses Live.add_recorded except [live.save]
+
 const reload_interval = 1s
 
 data Options is cli.Cli {
@@ -123,6 +128,10 @@ fn receive(socket: net.Socket) -> tasks.Next<Datagram> {
 
 // Returns none if the server is stopping.
 fn record(request: [u8], record_hash: TokenHash) -> Text? {
+  claim if not protocol.has_token(request, record_hash) {
+    result == "error bad_token\n" and live.record never called and mailbox.call never called
+  }
+
   entry = record_protocol.parse(request, record_hash) catch refusal { return refusal.reply_line() }
   outcome = live.record(entry) catch _ { return none }
   record_protocol.reply_line(entry, outcome)
@@ -141,6 +150,7 @@ fn answer(socket: net.Socket, datagram: Datagram, hashes: TokenHashes) {
         or any record(request, hash) returned reply {
           request == datagram.bytes
             and hash == hashes.record
+            and request.word_list().first() == "record"
             and reply is some(line)
             and bytes == line.bytes
         })

@@ -12,7 +12,7 @@ pub type TokenHash = [u8; 32]
 
 type Refusal = bad_request | bad_token | bad_customer | bad_release
 
-spec fn has_token(request: [u8], token_hash: TokenHash) -> Bool {
+pub spec fn has_token(request: [u8], token_hash: TokenHash) -> Bool {
   request.word_list().get(1) is some(word) and sha256.sha256(word) == token_hash
 }
 

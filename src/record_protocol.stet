@@ -23,6 +23,8 @@ fn parse_cells(words: [[u8]]) -> Cells? {
 }
 
 pub fn parse(request: [u8], record_hash: TokenHash) -> Entry fails Refusal {
+  claim (fails :bad_token) == not protocol.has_token(request, record_hash)
+
   words = request.words().list()
   token = words.get(1) else fail :bad_token
   if not sha256.constant_time_eq(sha256.sha256(token), record_hash) { fail :bad_token }
