@@ -14,7 +14,7 @@ Then, from bash:
 Choose a random TOKEN of 16 to 256 bytes, with no spaces. Datagrams aren't encrypted or signed, so listen on loopback or a private network.
 
 ## The protocol
-A request is one datagram, `check TOKEN CUSTOMER RELEASE_DATE`, and its reply is one line. Asking changes nothing, so ask again if no reply comes. On 2027-01-06, sample.csv gives:
+A check is one datagram, `check TOKEN CUSTOMER RELEASE_DATE`, and its reply is one line. Asking changes nothing, so ask again if no reply comes. On 2027-01-06, sample.csv gives:
 
     allow customer=3001 release=2027-01-01 edition=pro reason=upgraded expires=2027-12-31
     allow customer=4500 release=2027-01-01 edition=basic reason=grace expires=2027-01-14
@@ -49,13 +49,38 @@ The file is held to more than CSV, so that damage can't change a verdict:
 - If its very last cell has text in it, that needs a line break after it, or the row may have been cut off. A file that's cut off between rows, or just after a row's last comma, can't be told from a whole one.
 - No cell may have a line break inside it, since two stray quotes would hide the rows between them. Quoted cells on one line are fine.
 
-A million events load in about a second and take about 450 MB during a reload. Checks are answered one at a time, and each replays its customer's whole history, so a huge one holds up the rest. A century of eventful months takes 0.3 s. Overlapping payments cost far more: one customer with a thousand of them, a thousand upgrades and a thousand gifts stalls the server for 10 s at each check, and gets no reply.
+A million events load in about a second and take about 550 MB during a reload. Checks are answered one at a time, and each replays its customer's whole history, so a huge one holds up the rest. A century of eventful months takes 0.3 s. Overlapping payments cost far more: one customer with a thousand of them, a thousand upgrades and a thousand gifts stalls the server for 10 s at each check, and gets no reply.
+
+## Recording events
+With `--journal FILE`, the backend can send events too. That needs a RECORD_TOKEN, which has TOKEN's limits and must differ from it. Neither token does the other's job.
+
+    record RECORD_TOKEN id=p1 customer=2 date=2027-01-06 kind=payment edition=pro through=2027-02-05
+
+The names are the events file's columns, in any order, and its rules for cells apply. A name that's left out is an empty cell. A value is printable ASCII without spaces, and begins after the first `=`. The reply is the first of these that applies:
+
+| Reply | When |
+|-|-|
+| `error bad_token` | The token is missing or wrong |
+| `error bad_request` | A word has no `=`, or a name is unknown or repeated |
+| `error bad_id`, `error bad_customer` | That cell is missing or invalid |
+| `rejected customer=2 id=p1 reason=bad_date` | That cell is missing, invalid or unwanted. Likewise for `kind`, `edition`, `through`, `months` and `refunds`, in that order |
+| `rejected … reason=conflict` | The customer has a different event under that id, in the journal or the events file in use |
+| `rejected … reason=not_saved` | The journal couldn't be written, and the log says why. Send it again |
+| `recorded customer=2 id=p1` | It's on the disk, and every later check counts it |
+
+` note=unmatched` is added for a refund that names none of the customer's payments or upgrades, or an upgrade that's dated in none of their payments. It still counts once its payment arrives. Sending an event again is safe and adds no row, so do that if no reply comes. If a failing disk also refuses to undo a write, a `not_saved` event may count after a restart.
+
+The journal is an events file with the usual header and a row for each recorded event. The server creates it if it's missing or empty, and judges customers by both files together. An events file that conflicts with it is refused like any bad file, and the log names the line in each.
+
+At startup, a last line with no line break is logged and removed. The server exits with 2, and leaves the journal alone, if that has any other damage or another header, is the events file, or is in use by another server. Edit it only while the server is stopped. If it's changed or moved under a running one, new events are `not_saved` until it's put back or the server restarts.
+
+Events are saved one at a time, with two syncs each. A thousand in a row took about a second, with a million in either file or both. A million in both take about 1 GB during a reload.
 
 ## What's proved
-These hold for any list of events. The proofs begin after the file has been parsed, and take today's date as given.
+These hold for any list of events. The proofs begin after the files have been parsed, and take today's date as given.
 
 **The verdict**
-- The same events give the same verdict, reason and expiry, in any order and however often each is repeated. A customer is judged by all of their own events, and by nobody else's.
+- The same events give the same verdict, reason and expiry, in any order and however often each is repeated, and however they're split between the events file and the journal. A customer is judged by all of their own events, and by nobody else's.
 - A customer is allowed an edition exactly when a payment, an upgrade, a trial, a gift, grace or a paid year gives that one or a higher one. The reason is the first in the table above that applies, and the expiry is exact.
 - A day that an unrefunded payment or its unrefunded upgrade covers is allowed, in at least that edition, whatever was canceled and whatever else was refunded. No other day counts as paid.
 - A paid period's grace is exactly the 14 days after it, if its renewal failed, in the edition that it ended in. It stops when the customer cancels, unless they upgrade afterward. No refund takes a day of it.
@@ -70,19 +95,25 @@ These hold for any list of events. The proofs begin after the file has been pars
 - A refund can take away the days that its charge bought, and a paid year if any of them have come. It can reach just two other things: the higher edition that a refunded upgrade gave to grace, if the failure is dated on or after the refund, and where gifted days and their grace fall, if a gift dated on or after the refund had those days to wait behind. On every other day the customer keeps their edition, and the expiry doesn't stop short of one.
 
 **The datagrams**
-- A caller without the token gets `error bad_request`, `error bad_token` or no reply, and which one doesn't depend on anyone's events, the date or the token. "Without the token" means that the request's second word has a different SHA-256 hash. Nothing is proved about how long a reply takes.
+- A check without the token gets `error bad_request`, `error bad_token` or no reply, and which one doesn't depend on anyone's events, the date or the token. "Without the token" means that the request's second word has a different SHA-256 hash. Nothing is proved about how long a reply takes.
 - A well-formed check with the token is answered from that customer's verdict, with a line that starts with `allow` or `deny` to match. Working out a reply never panics, though it could run out of time or memory.
+- A record without the record token gets `error bad_token`, and asks for nothing to be saved. No other kind of request ever asks for that.
+- An event's outcome is `recorded` only if it's among the journal's events, which checks count. While the server runs, it joins those only after its row and line break have been written and synced, and adding one loses no other. That the row is read back at the next start is only tested.
 - Answering a request sends at most one datagram, which is its reply, to the sender that it came with. No other code replies to anyone. Pairing each request with its sender, and answering it just once, are only tested.
 
 ## What's only tested
 - Reading the events file: its cells, how many days a gift's months have, skipping blank lines, and refusing bad, contradictory, cut-off or hidden rows by their line. Drawn files are cut off at every byte, and given stray quotes, line breaks and blank lines anywhere.
-- The wording of a reply after its first word, and which error a malformed check gets.
+- Recording: the wording and order of its replies, that a good event is accepted and gets just one row, that sent cells follow the file's rules and their row reads back, conflicts, and `note=unmatched`.
+- The journal's lock, its recovery at startup, and that recorded events outlast reloads, kills, power cuts and a failing disk. src/recording.tests simulates those, and races records with each other and with a reload.
+- The wording of a check's reply after its first word, and which error a malformed check gets.
 - Which reason a denial gives when several are true, and that gifts of one edition are spent in order of date.
-- That the server uses the TOKEN that it was given, the latest good file and UTC's date, that it really sends its replies, and its limits on sizes.
+- That the server uses the tokens that it was given, the latest good file and UTC's date, that it really sends its replies, and its limits on sizes.
 
-Drawn histories are compared with a model (src/model.tests) on every day. They're also written out as a file, shuffled, repeated and mixed with other customers', and compared by their reply lines. src/main.tests runs the real server on a simulated network, and the scripts in test/ run the built one.
+Drawn histories are compared with a model (src/model.tests) on every day. They're also written out as rows, shuffled, repeated and mixed with other customers', split between the two files, and compared by their reply lines. src/main.tests runs the real server on a simulated network, and the scripts in test/ run the built one.
 
 ## The code
-A request goes through src/main.stet, protocol.stet and ledger.stet. Then history.stet puts the customer's events in order, replay.stet turns them into granted days, and standing.stet gives the verdict. event_file.stet reads the events, once file_lines.stet has checked that each line is a whole row.
+A check goes through src/main.stet, protocol.stet, books.stet (both files) and ledger.stet. Then history.stet puts the customer's events in order, replay.stet turns them into granted days, and standing.stet gives the verdict. event_file.stet reads a file into a book (book.stet), once file_lines.stet has checked that each line is a whole row.
+
+A record is read by record_protocol.stet and event_entry.stet. live.stet has records and reloads take turns, and journal.stet writes the row.
 
 entitlement.stet states, a day at a time, the terms that the proofs hold them to, and `Verdict.is_right` in standing.stet puts those together. ledger_changes.stet has the proofs about one more cancellation or refund, and gift_lemmas.stet those about a gift's total.

@@ -27,7 +27,8 @@ fn Current.outcome(self, entry: Entry) -> Outcome { @books.outcome(entry) }
 
 fn Current.set_filed(edit self, take filed: Frozen<Book>) { @books.filed = filed }
 
-// This copies every recorded event if a task still holds what `get` returned, so none may.
+// This would copy every recorded event if a task still held what `get` returned. So only the task
+// whose turn it is may hold that across a wait.
 fn Current.add_recorded(edit self, entry: Entry, line: Size) {
   _ = @books.recorded.edit_value(recorded => recorded.add(entry.id, entry.event, line))
 }
