@@ -1,7 +1,8 @@
 # Notes
 
 ## Open questions
-- **Should a journal's only line be removed if it has no line break and isn't the start of the header?** Today that's "another header": startup exits with 2 and keeps every byte, since `--journal` may have named some other file by mistake. The alternative logs and removes it like any unfinished last line.
+- **Should a partial refund move a period's grace to its last kept day?** Today it doesn't, since a refund removes only the days that its payment bought. Grace follows the period as it was bought, and a payment that fails near `through` earns none. The alternative gives 14 free days after `through`, as a made-up shorter payment did.
+- **If a purchase has several refunds, when did its refunded days end, for a denial's reason?** Today each day belongs to the earliest refund that undoes it, and each refund's days count as a purchase of their own ("Denials" below). The alternative counts them all as one, by the earliest date. Neither changes who's allowed.
 
 ## Rules that must always hold
 1. A customer gets the same verdict whatever order the events were loaded in.
@@ -16,6 +17,8 @@
 10. The verdict is the same whether events were recorded, were in the events file or both, in any order and however often.
 11. Nobody without `RECORD_TOKEN` changes anything or learns anything from `record`.
 12. No request leaves a journal that can't be read back, and the server never writes the events file.
+13. A refunded day never counts as paid, unless another payment pays for it.
+14. A customer whose refunds have no `through` gets just the replies that they got before refunds could have one.
 
 ## Other rules
 ### Editions, trials and gifts
@@ -36,12 +39,15 @@
 - A gift doesn't wait behind grace, so its days are spent during it.
 
 ### Refunds
+- A refund undoes its charge's days after `through`, or all of them if it has none. `through` may be any date, so it may undo all of them or none. The days that are kept are paid days like any other.
+- Of several refunds of one charge, the one that keeps least decides what's kept. A later one never gives days back.
+- On an upgrade's refunded days, the customer has the payment's edition.
 - A refund takes effect as soon as it's loaded, even if it's dated in the future.
 - A refund or an upgrade whose payment is in neither file does nothing until that arrives. Trials and gifts can't be refunded; delete their rows instead.
-- A refunded payment leaves a gap, and later periods keep their dates. An upgrade of its days goes with them, and they stop counting toward a paid year, even one that was complete.
+- A payment's refunded days leave a gap, and later periods keep their dates. An upgrade of those days goes with them, and they stop counting toward a paid year, even one that was complete.
 - A gift dated before a refund still waits behind the refunded days, and stays where it was, unless it's waiting behind a gift that comes forward, which it follows. So a month given the day before a year is refunded begins when that year would have ended.
 - Events count by their dates. A gift dated on or after a refund never had the refunded days to wait behind, so it comes forward, along with any gifts that were waiting behind it, and keeps all its days. Its grace is counted from where it then ends. That's the only way in which a refund may cost a day of grace.
-- A refunded period still earns grace if its renewal fails. A refunded upgrade doesn't raise that grace, unless its refund is dated after the failure.
+- A period that's refunded, in whole or in part, still earns grace if its renewal fails, counted from the last day that was bought. An upgrade whose own refund undoes that day doesn't raise that grace, unless the refund is dated after the failure.
 
 ### A paid year
 - Any 365 paid days make a year, with or without gaps. A prepaid year is earned on its 365th day, and not on the day of payment.
@@ -49,8 +55,9 @@
 - Paid days of `pro` also count toward a year of `basic`. Trial, gifted and grace days count toward neither, and a day paid for twice counts once.
 
 ### Denials
-- A denial says `release_too_new` if the customer owns older releases. Otherwise it names whatever ended last, or says `not_started` if nothing has. A refunded purchase counts once its first day has come, and ends on its refund's date or the nearest of its own days.
-- A refunded purchase is no reason for a denial if each of its days is still paid for, in its edition or a higher one.
+- A denial says `release_too_new` if the customer owns older releases. Otherwise it names whatever ended last, or says `not_started` if nothing has. The days that a refund undoes of a purchase count once the first of them has come, and end on the refund's date or the nearest of them.
+- They're no reason for a denial if each of them is still paid for, in the purchase's edition or a higher one.
+- A day that several refunds cover is undone by the earliest, or on one date by the one that keeps least. A refund that undoes no day is never the reason.
 - `canceled` takes the place of `expired` and `payment_failed` from the day of a cancellation, until the customer buys again.
 
 ### The file and the datagrams
@@ -62,9 +69,10 @@
 
 ### Recording
 - A value that isn't printable ASCII is an invalid cell, so it gets its own column's error or reason. `name=` is an empty cell, and still counts if the name is repeated.
-- Two events are the same if their cells mean the same, as `customer=7` and `customer=007` do. Replies and the journal use the plain spelling.
+- Two events are the same if their cells mean the same, as `customer=7` and `customer=007` do. Replies and the journal use the plain spelling. Refunds that differ in `through` are different events, even if they undo the same days.
 - `note=unmatched` goes by both files. A refund that names an upgrade is matched even if that upgrade isn't, and an upgrade inside a payment is matched even if it raises nothing.
 - A record is compared with the events file in use, and not with a newer one that's refused or still loading. If that one conflicts with the record, it's refused.
 - An event that the journal already has is `recorded` even while the journal can't be written.
 - The journal's header has to name just the eight columns, in the usual order. Otherwise an edited journal is read like any events file.
+- If the journal's only line has no line break and isn't the start of the header, startup exits with 2 and keeps every byte.
 - A start that's refused for what's in either file leaves the journal as it was, unfinished last line included.
