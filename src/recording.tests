@@ -107,6 +107,15 @@ test "the server won't start on a journal that's damaged or in conflict, and kee
   })
 }
 
+test "the server won't start on an only line that's unfinished and no header, and keeps it" {
+  contents = each("hello", row_9, "{header.trim()},note")
+  files: [(Str, [u8]); 2] = [("events.csv", events), ("journal.csv", contents)]
+  scenarios.run(main.main, autostart: false, files: files, () => {
+    expect refused_start().contains("on line 1")
+    expect read_file("journal.csv") == contents
+  })
+}
+
 test "a journal needs a token of its own, and a file of its own" {
   scenarios.run(main.main, autostart: false, files: [("events.csv", events.trim())], () => {
     expect refused_start("TOKEN={token}").contains("RECORD_TOKEN")
