@@ -2,9 +2,9 @@
 import ./days { Day, Span }
 import ./edition { Edition }
 import ./entitlement
-import ./history { History }
+import ./history { History, Refund }
 import ./perpetual
-import ./replay { Basis, Grant }
+import ./replay { Basis, Grant, Purchase }
 
 // If two things ended on the same day, the reason listed later is given.
 pub type Denial =
@@ -70,7 +70,25 @@ fn paid_runs(grants: [Grant], edition: Edition) -> List<Span> {
   days.merge(replay.days_with(grants.filter(grant => grant.is_paid()), edition))
 }
 
-// A purchase isn't why the customer has nothing today if it hasn't begun, or if its days are all
+// The days that a refund took from a purchase, and the refund's date.
+data Loss { days: Span, date: Day }
+
+// Each refund takes only the days that those before it have left, which may be none.
+fn losses(purchase: Purchase, refunds: [Refund]) -> List<Loss> {
+  period = purchase.grant.days
+  var lost = List<Loss>(), last: Int = period.last
+  for refund in refunds {
+    if not purchase.is_undone_by(refund) or refund.through >= last { continue }
+    first = max(period.first, refund.through + 1)
+    lost.push(Loss { days: Span { first, last }, date: refund.date })
+    if first == period.first { break }
+    last = first - 1
+  }
+
+  lost
+}
+
+// Refunded days aren't why the customer has nothing today if they haven't begun, or if they're all
 // still paid for, as a double charge's are.
 fn refund_endings(history: History, grants: [Grant], today: Day) -> List<Ending> {
   proved require perpetual.match_payments(grants, history)
@@ -83,12 +101,12 @@ fn refund_endings(history: History, grants: [Grant], today: Day) -> List<Ending>
   }
 
   paid_by_rank = Edition.all().map(edition => paid_runs(grants, edition))
-  replay.purchases(history.payments, history.upgrades).filter_map(purchase => {
-    period = purchase.grant.days
-    if period.first > today { return none }
-    refund = try history.refunds.first_where(refund => purchase.is_undone_by(refund))
-    if period.is_within(paid_by_rank[purchase.grant.edition.rank]) { return none }
-    Ending { day: refund.date.clamp(period.first, period.last), reason: :refunded }
+  replay.purchases(history.payments, history.upgrades).flat_map(purchase => {
+    paid = paid_by_rank[purchase.grant.edition.rank]
+    losses(purchase, history.refunds).filter_map(loss => {
+      if loss.days.first > today or loss.days.is_within(paid) { return none }
+      Ending { day: loss.date.clamp(loss.days.first, loss.days.last), reason: :refunded }
+    })
   })
 }
 

@@ -40,8 +40,8 @@ fn row_of(id: Str, customer: u64, cells: Cells) -> Row fails Column {
 
   through = optional<time.Date>(cells, :through)
   var row = Row { id, customer, date, kind, edition, through, months: none, refunds: none }
-  if (through is not none) != kind.has_through { fail :through }
-  if kind.has_through {
+  if through is not none and not kind.has_through { fail :through }
+  if kind is :trial | :payment {
     _ = row.period() catch _ { fail :through }
   }
 

@@ -11,13 +11,13 @@ import ./edition { Edition }
 import ./file_lines
 import ./history { Event, Fact, Gift, Payment, Refund, Trial, Upgrade }
 
-// Which of the optional columns each kind of event has.
+// Which of the optional columns each kind of event has. A refund's `through` may be left empty.
 table Kind       | has_edition: Bool | has_through: Bool {
   trial          | true              | true
   payment        | true              | true
   upgrade        | true              | false
   gift           | true              | false
-  refund         | false             | false
+  refund         | false             | true
   failed_payment | false             | false
   cancel         | false             | false
 }
@@ -69,7 +69,7 @@ fn Row.gifted_days(self) -> Size {
   time.days_between(@date, end)
 }
 
-// A cell that would be ignored is probably a mistake, such as a refund meant to be partial.
+// A cell that would be ignored is probably a mistake, such as an upgrade meant to end early.
 fn Row.refuse_unwanted_cells(self) {
   if @edition is not none and not @kind.has_edition { fail unwanted("edition") }
   if @through is not none and not @kind.has_through { fail unwanted("through") }
@@ -86,7 +86,11 @@ fn Row.fact(self) -> Fact {
     :payment => :payment(Payment { days: @period(), edition: @required_edition(), id: @id })
     :upgrade => :upgrade(Upgrade { date, edition: @required_edition(), id: @id })
     :gift => :gift(Gift { date, edition: @required_edition(), day_count: @gifted_days(), id: @id })
-    :refund => :refund(Refund { date, charge: @refunds else fail missing("refunds") })
+    :refund => :refund(Refund {
+      date,
+      through: @through?.day_number() else history.keeps_nothing,
+      charge: @refunds else fail missing("refunds"),
+    })
     :failed_payment => :failed_payment(date)
     :cancel => :cancel(date)
   }

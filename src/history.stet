@@ -6,7 +6,13 @@ pub data Trial { days: Span, edition: Edition }
 pub data Payment { days: Span, edition: Edition, id: Text }
 pub data Upgrade { date: Day, edition: Edition, id: Text }
 pub data Gift { date: Day, edition: Edition, day_count: Size, id: Text }
-pub data Refund { date: Day, charge: Text }  // `charge` is the id of a payment or an upgrade.
+
+// A whole refund's `through`. It's before every date, so no refund that has a date equals it.
+pub const keeps_nothing = days.start_of_calendar - 1
+
+// `charge` is the id of a payment or an upgrade, and `through` is the last of its days that's kept.
+// Refunds are ordered by date, and then by how much they keep.
+pub data Refund { date: Day, through: Int = keeps_nothing, charge: Text }
 
 Trial is Ordered
 Payment is Ordered

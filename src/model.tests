@@ -19,22 +19,38 @@ fn is_paid_for(entries: [(Edition, Basis)], edition: Edition) -> Bool {
   entries.any(entry => entry.0 >= edition and entry.1 is :paid | :upgraded)
 }
 
-fn was_refunded(facts: [Fact], id: Str, by_day: Int) -> Bool {
-  facts.any(fact => fact is :refund(refund) and refund.charge == id and refund.date <= by_day)
+fn undoes(refund: Refund, id: Str, day: Int) -> Bool {
+  refund.charge == id and day > refund.through
+}
+
+fn was_refunded(facts: [Fact], id: Str, day: Int, by_day: Int) -> Bool {
+  facts.any(fact => fact is :refund(refund) and undoes(refund, id, day) and refund.date <= by_day)
+}
+
+// Drops days from the end for as long as one of these charges had been refunded for them.
+fn kept_days(facts: [Fact], ids: [Str], bought: Span, by_day: Int) -> Span? {
+  for last in reverse bought.first..bought.last + 1 {
+    if not ids.any(id => was_refunded(facts, id, last, by_day)) {
+      return Span { first: bought.first, last }
+    }
+  }
+
+  none
 }
 
 fn paid_periods(facts: [Fact], on_day: Int) -> List<Grant> {
   var periods = List<Grant>()
   for fact in facts {
     :payment(payment) = fact else continue
-    if was_refunded(facts, payment.id, on_day) { continue }
-    periods.push(Grant { days: payment.days, edition: payment.edition, basis: :paid })
+    paid = kept_days(facts, [payment.id], payment.days, on_day) else continue
+    periods.push(Grant { days: paid, edition: payment.edition, basis: :paid })
     for other in facts {
       :upgrade(upgrade) = other else continue
-      if was_refunded(facts, upgrade.id, on_day) or upgrade.edition <= payment.edition { continue }
+      if upgrade.edition <= payment.edition { continue }
       if payment.days.first <= upgrade.date <= payment.days.last {
         rest = Span { first: upgrade.date, last: payment.days.last }
-        periods.push(Grant { days: rest, edition: upgrade.edition, basis: :upgraded })
+        raised = kept_days(facts, [payment.id, upgrade.id], rest, on_day) else continue
+        periods.push(Grant { days: raised, edition: upgrade.edition, basis: :upgraded })
       }
     }
   }
@@ -90,7 +106,8 @@ fn mark_grace(edit calendar: Calendar, facts: [Fact], payment: Payment, failure:
   for fact in facts {
     :upgrade(upgrade) = fact else continue
     if upgrade.edition > payment.edition and first <= upgrade.date <= last {
-      if not was_refunded(facts, upgrade.id, failure) { ended_in = max(ended_in, upgrade.edition) }
+      is_refunded = was_refunded(facts, upgrade.id, last, by_day: failure)
+      if not is_refunded { ended_in = max(ended_in, upgrade.edition) }
       last_bought = max(last_bought, upgrade.date)
     }
   }
@@ -157,9 +174,14 @@ fn allowance(calendar: Calendar, paid: [PaidSoFar], release: Int, today: Int) ->
   none
 }
 
-// The day on which each refunded purchase came to an end, if it has begun and left a day unpaid.
-fn refund_days(facts: [Fact], calendar: Calendar, today: Int) -> List<Int> {
-  var ends = List<Int>()
+// When the days that each refund took from each purchase began and came to an end, if one of them
+// is left unpaid. A day is taken by the earliest refund, and on one date by the one that keeps
+// least.
+fn refund_days(facts: [Fact], calendar: Calendar) -> List<Span> {
+  refunds = facts
+    .filter_map(fact => if fact is :refund(refund) { refund } else { none })
+    .sorted_by(refund => (refund.date, refund.through))
+  var ends = List<Span>()
   for fact in facts {
     :payment(payment) = fact else continue
     Span { first, last } = payment.days
@@ -172,17 +194,18 @@ fn refund_days(facts: [Fact], calendar: Calendar, today: Int) -> List<Int> {
     }
 
     for (id, start, edition) in purchases {
-      dates = facts.filter_map(other => {
-        if other is :refund(it) and (it.charge == id or it.charge == payment.id) {
-          it.date
-        } else {
-          none
-        }
-      })
+      var undone = refunds.map(_ => List<Int>())
+      for day in start..=last {
+        by = refunds.find_where(it => undoes(it, id, day) or undoes(it, payment.id, day))
+        undone[by else continue].push(day)
+      }
 
-      date = dates.min() else continue
-      is_still_paid = calendar[start..last + 1].all(entries => is_paid_for(entries, edition))
-      if start <= today and not is_still_paid { ends.push(min(max(date, start), last)) }
+      for by, lost in undone {
+        if lost.all(day => is_paid_for(calendar[day], edition)) { continue }
+        date = refunds[by].date
+        nearest = lost.min_by(day => (day - date).abs()) else panic("one of them is unpaid")
+        ends.push(Span { first: lost[0], last: nearest })
+      }
     }
   }
 
@@ -201,10 +224,16 @@ fn is_canceled(facts: [Fact], calendar: Calendar, today: Int) -> Bool {
 }
 
 // Looks back for the last thing that ended.
-fn denial(facts: [Fact], calendar: Calendar, paid: [PaidSoFar], today: Int) -> Denial {
+fn denial(
+  facts: [Fact],
+  calendar: Calendar,
+  refunded: [Span],
+  paid: [PaidSoFar],
+  today: Int,
+) -> Denial {
   if paid.any(so_far => so_far.count >= 365) { return :release_too_new }
   last_day = calendar[..today].find_last_where(entries => not entries.is_empty())
-  if refund_days(facts, calendar, today).any(day => day >= (last_day else 0)) { return :refunded }
+  if refunded.any(it => it.first <= today and it.last >= (last_day else 0)) { return :refunded }
 
   bases = calendar[last_day else return :not_started].map(entry => entry.1)
   if bases.all(basis => basis is :trial) { return :trial_ended }
@@ -218,6 +247,7 @@ pub data Check { today: Int, release: Int, expected: Verdict }
 // Returns a check for every day until all has ended. Its release is often near the latest paid day.
 pub fn daily_checks(facts: [Fact], edit rng: random.Rng) -> List<Check> {
   calendar = calendar_of(facts)
+  refunded = refund_days(facts, calendar)
   var paid = Edition.all().map(_ => PaidSoFar {}), checks = List<Check>()
   for today, entries in calendar {
     for edition in Edition.all() {
@@ -228,8 +258,8 @@ pub fn daily_checks(facts: [Fact], edit rng: random.Rng) -> List<Check> {
 
     near_latest = paid[rng.below(paid.size)].latest + rng.below(2)
     release = if rng.below(2) == 0 { near_latest } else { rng.below(today + 10) }
-    expected =
-      allowance(calendar, paid, release, today) else :deny(denial(facts, calendar, paid, today))
+    expected = allowance(calendar, paid, release, today)
+      else :deny(denial(facts, calendar, refunded, paid, today))
     checks.push(Check { today, release, expected })
   }
 
@@ -255,6 +285,15 @@ fn random_date(edit rng: random.Rng, period: Span, previous: Int) -> Int {
   }
 }
 
+// Half of the refunds are whole.
+fn random_through(edit rng: random.Rng, period: Span, date: Int) -> Int {
+  match rng.below(4) {
+    0 => random_date(edit rng, period, previous: date).clamp(0, 900)
+    1 => period.first + rng.below(period.size())
+    else => history.keeps_nothing
+  }
+}
+
 pub fn random_facts(edit rng: random.Rng) -> List<Fact> {
   var facts = List<Fact>(), charges = List<Int>()
   var period = Span { first: 30, last: 30 }, date = 30
@@ -270,7 +309,11 @@ pub fn random_facts(edit rng: random.Rng) -> List<Fact> {
       0 => :trial(Trial { days, edition })
       1..=3 => :upgrade(Upgrade { date, edition, id })
       4 | 5 => :gift(Gift { date, edition, day_count: pick(edit rng, [1, 20, 28, 31, 92]), id })
-      6 | 7 => :refund(Refund { date, charge: "{pick(edit rng, charges + [rng.below(16)])}" })
+      6 | 7 => :refund(Refund {
+        date,
+        through: random_through(edit rng, period, date),
+        charge: "{pick(edit rng, charges + [rng.below(16)])}",
+      })
       8 => :cancel(date)
       else => :failed_payment(date)
     }

@@ -49,7 +49,8 @@ fn row(customer: Int, index: Int, fact: Fact) -> Text {
     :payment(it) => "{written(it.days.first)},payment,{it.edition},{written(it.days.last)},,"
     :upgrade(it) => "{written(it.date)},upgrade,{it.edition},,,"
     :gift(it) => "{written(it.date)},gift,{it.edition},,{months_of(it)},"
-    :refund(it) => "{written(it.date)},refund,,,,{it.charge}"
+    :refund(it) if it.through == history.keeps_nothing => "{written(it.date)},refund,,,,{it.charge}"
+    :refund(it) => "{written(it.date)},refund,,{written(it.through)},,{it.charge}"
     :failed_payment(day) => "{written(day)},failed_payment,,,,"
     :cancel(day) => "{written(day)},cancel,,,,"
   }

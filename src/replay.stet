@@ -122,32 +122,31 @@ pub fn purchases(payments: [Payment], upgrades: [Upgrade]) -> List<Purchase> {
   bought
 }
 
-spec fn Purchase.stands(self, refunds: [Refund], as_of: Int) -> Bool {
-  every refund in refunds { refund.date > as_of or not @is_undone_by(refund) }
-}
-
-fn refunded_charges(refunds: [Refund], as_of: Day) -> Set<Text> {
-  claim every id: Text {
-    result.has(id) == any refund in refunds { refund.date <= as_of and refund.charge == id }
+// Returns the last day that's kept of each charge that had been refunded by the end of `as_of`.
+fn kept_through(refunds: [Refund], as_of: Day) -> Map<Text, Int> {
+  var by_charge = Map<Text, Int>()
+  for refund in refunds {
+    if refund.date > as_of { continue }
+    edit through = by_charge.get_or_insert(refund.charge, refund.through)
+    through = min(through, refund.through)
   }
 
-  Set.of(refunds.filter(refund => refund.date <= as_of).map(refund => refund.charge))
+  by_charge
 }
 
-// Returns the purchases that no refund had undone by the end of this day.
+// Returns the purchase's grant without its refunded days, if any others are left.
+fn Purchase.kept(self, by_charge: Map<Text, Int>) -> Grant? {
+  var last: Int = @grant.days.last
+  if by_charge.get(@charge) is some(through) { last = min(last, through) }
+  if by_charge.get(@payment) is some(through) { last = min(last, through) }
+  if last < @grant.days.first { return none }
+  Grant { ..@grant, days: Span { first: @grant.days.first, last } }
+}
+
+// Returns what the refunds up to the end of this day had left of the purchases.
 fn unrefunded(bought: [Purchase], refunds: [Refund], as_of: Day) -> List<Grant> {
-  claim every purchase in bought {
-    if purchase.stands(refunds, as_of) { result.has(purchase.grant) }
-  }
-
-  claim every grant in result {
-    any purchase in bought { purchase.grant == grant and purchase.stands(refunds, as_of) }
-  }
-
-  refunded = refunded_charges(refunds, as_of)
-  bought
-    .filter(purchase => not refunded.has(purchase.charge) and not refunded.has(purchase.payment))
-    .map(purchase => purchase.grant)
+  by_charge = kept_through(refunds, as_of)
+  bought.filter_map(purchase => purchase.kept(by_charge))
 }
 
 // Whether a renewal may be tried on this day, for paid or gifted time whose last day is `end`.
@@ -182,8 +181,9 @@ fn final_edition(payment: Payment, history: History, as_of: Day) -> Edition {
   }
 
   kept = history.upgrades.filter(upgrade => {
-    raises(upgrade, payment)
-      and not history.refunds.any(refund => refund.date <= as_of and refund.charge == upgrade.id)
+    raises(upgrade, payment) and not history.refunds.any(refund => {
+      refund.date <= as_of and refund.charge == upgrade.id and refund.through < payment.days.last
+    })
   })
 
   kept.map(upgrade => upgrade.edition).max() else payment.edition

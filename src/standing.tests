@@ -1,6 +1,6 @@
 import random
 import ./days { Span }
-import ./history { Fact, Gift, Payment, Refund, Upgrade }
+import ./history { Fact, Gift, Payment, Refund, Trial, Upgrade, keeps_nothing }
 import ./model
 
 fn expect_agreement(facts: [Fact], edit rng: random.Rng) {
@@ -44,6 +44,29 @@ test "a gift, a later purchase, a failure and a cancellation agree with it in ev
     :refund(Refund { date: 0, charge: "refunded" }),
     :failed_payment(each(13, 14, 20, 34, 35)),
     :cancel(each(0, 1, 7, 8, 19, 20, 21, 25)),
+  ]
+  var rng = random.new(0)
+  expect_agreement(facts, edit rng)
+}
+
+test "two refunds of a period or its upgrade agree with it, whatever each keeps" {
+  (basic, pro) = (Edition.all()[0], Edition.all()[1])
+  other: Fact = each(
+    :trial(Trial { days: Span { first: 1, last: each(5, 8) }, edition: basic }),
+    :gift(Gift { date: 4, edition: pro, day_count: 2, id: "gift" }),
+    :payment(Payment { days: Span { first: 7, last: 10 }, edition: basic, id: "again" }),
+    :failed_payment(6),
+  )
+  facts: List<Fact> = [
+    :payment(Payment { days: Span { first: 1, last: 10 }, edition: basic, id: "month" }),
+    :upgrade(Upgrade { date: 3, edition: pro, id: "upgrade" }),
+    :refund(Refund { date: 4, through: each(keeps_nothing, 1, 6, 9, 10), charge: "month" }),
+    :refund(Refund {
+      date: each(2, 4, 7, 12),
+      through: each(keeps_nothing, 0, 2, 3, 9, 10),
+      charge: each("month", "upgrade"),
+    }),
+    other,
   ]
   var rng = random.new(0)
   expect_agreement(facts, edit rng)
