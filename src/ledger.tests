@@ -320,6 +320,106 @@ test "an edition is owned only after a year of it, or of a higher one" {
   expect on("2026-01-01", [year, "up,1,2025-01-01,upgrade,pro,,,"]) == "pro forever"
 }
 
+fn partial(charge: Str, date: Str, through: Str) -> Text {
+  "partial-{charge}-{date},1,{date},refund,,{through},,{charge}"
+}
+
+const pro_year = "p1,1,2026-10-01,payment,pro,2027-09-30,,"
+
+test "a partial refund keeps the days through its `through`" {
+  through = each("2027-01-31", "2027-01-06")
+  expect on("2027-01-06", [pro_year, partial("p1", "2027-01-06", through)]) == "pro paid {through}"
+}
+
+test "a partial refund is the reason once its kept days are over, even after a cancellation" {
+  rows: List<Str> = [pro_year, partial("p1", "2027-01-06", each("2027-01-05", "2026-09-01"))]
+  expect on("2027-01-06", rows) == "refunded"
+  expect on("2027-01-06", rows + [cancel("2027-01-02")]) == "refunded"
+}
+
+test "a refund that undoes no day is never the reason" {
+  december = "p,1,2026-12-01,payment,basic,2026-12-31,,"
+  expect on("2027-01-06", [december, partial("p", "2026-12-20", each("2026-12-31", "2027-06-30"))])
+    == "expired"
+  expect on("2027-01-06", [december, partial("p", "2026-12-20", "2026-12-30")]) == "refunded"
+}
+
+test "an upgrade's refunded days are in the payment's edition, and it goes with the payment's" {
+  (charge, through, verdict) = each(
+    ("u1", "2027-01-10", "pro upgraded 2027-01-10"),
+    ("u1", "2027-01-05", "basic paid 2027-02-28"),
+    ("p1", "2027-01-20", "pro upgraded 2027-01-20"),
+    ("p1", "2026-12-10", "refunded"),
+  )
+  rows: List<Str> = ["p1,1,2026-12-01,payment,basic,2027-02-28,,", "u1,1,2026-12-15,upgrade,pro,,,"]
+  expect on("2027-01-06", rows + [partial(charge, "2027-01-04", through)]) == verdict
+}
+
+test "kept days count toward a paid year, and refunded ones don't" {
+  two_years = "p,1,2025-01-01,payment,pro,2026-12-31,,"
+  one_kept: List<Str> = [two_years, partial("p", "2026-01-10", "2025-12-31")]
+  expect on("2027-01-06", one_kept, release: "2025-12-31") == "pro forever"
+  expect on("2027-01-06", one_kept, release: "2026-01-01") == "release_too_new"
+
+  short: List<Str> = [two_years, partial("p", "2026-01-10", "2025-12-30")]
+  expect on("2027-01-06", short, release: each("2025-12-31", "2026-01-01")) == "refunded"
+}
+
+test "a second refund can take more days, and gives none back" {
+  first = partial("jan", "2026-01-05", "2026-01-20")
+  second = partial("jan", each("2026-01-04", "2026-01-06"), "2026-01-10")
+  expect on("2026-01-10", [january, first, second]) == "basic paid 2026-01-10"
+  expect on("2026-01-11", [january, first, second]) == "refunded"
+}
+
+test "a refund doesn't lend its date to days that another one undid" {
+  trial = "t,1,2026-01-01,trial,basic,2026-01-14,,"
+  early = partial("jan", "2026-01-05", each("2026-01-25", "2026-01-31"))
+  expect on("2026-01-21", [january, trial, early, refund("jan", "2026-01-20")]) == "refunded"
+
+  late = partial("jan", "2026-01-20", "2026-01-15")
+  expect on("2026-01-21", [january, trial, refund("jan", "2026-01-05"), late]) == "trial_ended"
+}
+
+test "refunded days that another payment pays for are still paid, and are no reason" {
+  rest = "rest,1,2026-01-21,payment,basic,2026-01-31,,"
+  rows: List<Str> = [january, rest, partial("jan", "2026-02-01", "2026-01-20")]
+  expect on("2026-01-20", rows) == "basic paid 2026-01-31"
+  expect on("2026-02-02", rows) == "expired"
+}
+
+test "a gift waits behind kept days, and behind refunded ones only if it came before the refund" {
+  expect on("2026-01-21", [january, gift, partial("jan", "2026-01-10", "2026-01-20")])
+    == "basic gift 2026-02-20"
+
+  rows: List<Str> = [january, gift, partial("jan", "2026-01-11", "2026-01-20")]
+  expect on("2026-01-21", rows) == "refunded"
+  expect on("2026-02-01", rows) == "basic gift 2026-03-03"
+}
+
+test "a partial refund leaves grace after the period as it was bought" {
+  rows: List<Str> = [january, partial("jan", "2026-01-05", "2026-01-10")]
+  expect on("2026-01-11", rows + [failure("2026-01-11")]) == "refunded"
+  expect on("2026-02-01", rows + [failure("2026-02-01")]) == "basic grace 2026-02-14"
+}
+
+test "an upgrade raises grace unless its last day had been refunded by the failure" {
+  (date, through, edition) = each(
+    ("2026-02-01", "2026-01-30", "basic"),
+    ("2026-02-01", "2026-01-31", "pro"),
+    ("2026-02-02", "2026-01-30", "pro"),
+  )
+  rows: List<Str> = [january, upgrade, failure("2026-02-01"), partial("up", date, through)]
+  expect on("2026-02-01", rows) == "{edition} grace 2026-02-14"
+}
+
+test "`through` may be at either end of the calendar" {
+  life = "life,1,0000-01-01,payment,pro,9999-12-31,,"
+  through = each("0000-01-01", "9999-12-31")
+  expect on("0000-01-01", [life, partial("life", "2026-01-01", through)]) == "pro paid {through}"
+  expect on("0000-01-01", [life, refund("life", "2026-01-01")]) == "refunded"
+}
+
 test "shuffling and repeating the rows changes no verdict" (seed: u64) {
   rows: List<Str> = [
     january,
