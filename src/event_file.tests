@@ -43,6 +43,8 @@ test "a bad cell is refused by its line and column" {
   expect fault("r,1,2027-01-01,refund,,,,") == (2, "refunds")
   expect fault("c,1,2027-01-01,cancel,,,,p") == (2, "refunds")
   expect fault("c,1,2027-01-01,cancel,pro,,,") == (2, "edition")
+  expect fault("r,1,2027-01-01,refund,,{each("soon", "2027-02-30")},,p") == (2, "through")
+  expect fault("c,1,2027-01-01,cancel,,2027-01-31,,") == (2, "through")
 }
 
 test "spaces, blank rows and CR LF are allowed" {
@@ -62,6 +64,13 @@ test "a row may be repeated, but not contradicted" {
   expect fault(basic + basic) is none
   expect fault(each(basic + pro, pro + basic)) == (3, "id")
   expect fault(basic + pro.replace(",1,", ",2,")) is none
+}
+
+test "refunds that differ in `through` are different events" {
+  whole = "r,1,2027-01-06,refund,,,,p\n"
+  partial = "r,1,2027-01-06,refund,,{each("0000-01-01", "2027-01-31", "9999-12-31")},,p\n"
+  expect fault(partial + partial) is none
+  expect fault(partial + each(whole, "r,1,2027-01-06,refund,,2027-01-30,,p")) == (3, "id")
 }
 
 test "columns may come in any order, and extra ones are ignored" {
@@ -272,6 +281,8 @@ test "sent cells are refused by the first that's missing, invalid or unwanted" {
   expect bad_column("p 1 2027-01-06 payment pro {bad} x é") == :through
   expect bad_column("p 1 2027-01-06 payment pro 2027-01-05 x é") == :through
   expect bad_column("p 1 2027-01-06 gift pro 2027-01-06 x é") == :through
+  expect bad_column("p 1 2027-01-06 refund  soon x é") == :through
+  expect bad_column("p 1 2027-01-06 refund  2027-01-05  p") is none
   expect bad_column("p 1 2027-01-06 gift pro  {bad} é") == :months
   expect bad_column("p 1 2027-01-06 gift pro  0 é") == :months
   expect bad_column("p 1 9999-12-06 gift pro  1 é") == :months
@@ -285,7 +296,7 @@ test "sent cells are refused by the first that's missing, invalid or unwanted" {
 fn random_values(edit rng: random.Rng) -> List<Text> {
   rests = [
     "trial,pro,2027-01-06,,", "payment,basic,9999-12-31,,", "upgrade,pro,,,", "gift,pro,,2,",
-    "refund,,,,p", "failed_payment,,,,", "cancel,,,,",
+    "refund,,,,p", "refund,,2027-01-31,,p", "failed_payment,,,,", "cancel,,,,",
   ]
   odd = [
     "",

@@ -212,6 +212,16 @@ test "the server won't start on a file that's cut off, or that hides rows in a c
   })
 }
 
+test "the server won't start on a `through` that isn't a date, or is a cancellation's" {
+  row = each("r1,2,2027-01-06,refund,,soon,,p1", "c1,2,2027-01-06,cancel,,2027-01-31,,")
+  file = "{events.lines()[..2].join("\n")}\n{row}\n"
+  scenarios.run(main, autostart: false, files: [("events.csv", file)], () => {
+    ran = run_command("TOKEN=0123456789abcdef --listen 127.0.0.1:8090 --events events.csv")
+    expect ran.exit_code == 2
+    expect ran.stderr.contains("line 3")
+  })
+}
+
 test "the token that the server was started with is the one that it accepts" {
   token = "x".repeat(each(16, 256))
   scenarios.run(

@@ -182,6 +182,22 @@ test "a refund that comes before its payment is noted, and counts once that arri
   })
 }
 
+test "a partial refund is recorded with its `through`, which can't be changed afterward" {
+  with_server(() => {
+    whole = "id=r1 customer=2 date=2027-01-06 kind=refund refunds=p1"
+    expect record("{whole} through=2027-01-31") == "recorded customer=2 id=r1 note=unmatched\n"
+    expect read_file("journal.csv") == "{header}r1,2,2027-01-06,refund,,2027-01-31,,p1\n"
+    expect record("id=p1 customer=2 date=2026-10-01 kind=payment edition=pro through=2027-09-30")
+      == "recorded customer=2 id=p1\n"
+    expect check(2) == pro_january
+    restart()
+    expect check(2) == pro_january
+    expect record("{whole} through=2027-01-31") == "recorded customer=2 id=r1\n"
+    expect record(whole) == "rejected customer=2 id=r1 reason=conflict\n"
+    expect record("{whole} through=2027-02-30") == "rejected customer=2 id=r1 reason=bad_through\n"
+  })
+}
+
 test "neither token does the other's job, and a refused record adds no row" {
   with_server(() => {
     for request in ["record", "record {token} {payment_2}", "check {record_token} 1 2027-01-01"] {
