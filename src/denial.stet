@@ -75,6 +75,14 @@ data Loss { days: Span, date: Day }
 
 // Each refund takes only the days that those before it have left, which may be none.
 fn losses(purchase: Purchase, refunds: [Refund]) -> List<Loss> {
+  claim every loss in result {
+    purchase.grant.days.first <= loss.days.first
+      and loss.days.last <= purchase.grant.days.last
+      and any refund in refunds {
+        purchase.is_undone_by(refund) and refund.through < loss.days.first
+      }
+  }
+
   period = purchase.grant.days
   var lost = List<Loss>(), last: Int = period.last
   for refund in refunds {
@@ -89,7 +97,33 @@ fn losses(purchase: Purchase, refunds: [Refund]) -> List<Loss> {
 }
 
 // Refunded days aren't why the customer has nothing today if they haven't begun, or if they're all
-// still paid for, as a double charge's are.
+// still `paid` for, as a double charge's are.
+fn purchase_endings(
+  purchase: Purchase,
+  history: History,
+  paid: [Span],
+  today: Day,
+) -> List<Ending> {
+  spec period = purchase.grant.days
+  spec edition = purchase.grant.edition
+  proved require days.are_apart(paid)
+  proved require every day: Int {
+    days.covers(paid, day) == entitlement.has_paid_for(history, edition, day)
+  }
+
+  claim every ending in result {
+    ending.reason is :refunded and ending.day <= period.last and any refund in history.refunds {
+      purchase.is_undone_by(refund)
+        and entitlement.leaves_unpaid(history, refund, edition, period.first, period.last, today)
+    }
+  }
+
+  losses(purchase, history.refunds).filter_map(loss => {
+    if loss.days.first > today or loss.days.is_within(paid) { return none }
+    Ending { day: loss.date.clamp(loss.days.first, loss.days.last), reason: :refunded }
+  })
+}
+
 fn refund_endings(history: History, grants: [Grant], today: Day) -> List<Ending> {
   proved require perpetual.match_payments(grants, history)
 
@@ -102,11 +136,7 @@ fn refund_endings(history: History, grants: [Grant], today: Day) -> List<Ending>
 
   paid_by_rank = Edition.all().map(edition => paid_runs(grants, edition))
   replay.purchases(history.payments, history.upgrades).flat_map(purchase => {
-    paid = paid_by_rank[purchase.grant.edition.rank]
-    losses(purchase, history.refunds).filter_map(loss => {
-      if loss.days.first > today or loss.days.is_within(paid) { return none }
-      Ending { day: loss.date.clamp(loss.days.first, loss.days.last), reason: :refunded }
-    })
+    purchase_endings(purchase, history, paid_by_rank[purchase.grant.edition.rank], today)
   })
 }
 

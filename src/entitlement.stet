@@ -2,16 +2,19 @@
 // claims hold the replay to these, so they must share none of its code or its constants.
 part entitlement_changes, gift_lemmas
 
-import ./days { Day }
+import ./days { Day, Span }
 import ./edition { Edition }
 import ./history { Gift, History, Payment, Refund, Upgrade }
 
-pub spec fn is_refunded(history: History, id: Text) -> Bool {
-  any refund in history.refunds { refund.charge == id }
+// Whether a refund of this charge covers the day.
+pub spec fn is_refunded(history: History, id: Text, day: Int) -> Bool {
+  any refund in history.refunds { refund.charge == id and refund.through < day }
 }
 
-pub spec fn was_refunded_by(history: History, id: Text, day: Int) -> Bool {
-  any refund in history.refunds { refund.charge == id and refund.date <= day }
+pub spec fn was_refunded_by(history: History, id: Text, day: Int, as_of: Int) -> Bool {
+  any refund in history.refunds {
+    refund.charge == id and refund.through < day and refund.date <= as_of
+  }
 }
 
 pub spec fn raises(upgrade: Upgrade, payment: Payment) -> Bool {
@@ -24,11 +27,11 @@ pub spec fn raises(upgrade: Upgrade, payment: Payment) -> Bool {
 pub spec fn has_paid_for(history: History, edition: Edition, day: Int) -> Bool {
   any payment in history.payments {
     payment.days.first <= day <= payment.days.last
-      and not is_refunded(history, payment.id)
+      and not is_refunded(history, payment.id, day)
       and (payment.edition.rank >= edition.rank or any upgrade in history.upgrades {
         payment.days.first <= upgrade.date <= day
           and upgrade.edition.rank >= edition.rank
-          and not is_refunded(history, upgrade.id)
+          and not is_refunded(history, upgrade.id, day)
       })
   }
 }
@@ -38,7 +41,7 @@ pub spec fn is_subscribed(history: History, edition: Edition, day: Int) -> Bool 
   any payment in history.payments {
     payment.days.first <= day <= payment.days.last
       and payment.edition.rank >= edition.rank
-      and not is_refunded(history, payment.id)
+      and not is_refunded(history, payment.id, day)
   }
 }
 
@@ -48,8 +51,8 @@ pub spec fn is_upgraded(history: History, edition: Edition, day: Int) -> Bool {
       raises(upgrade, payment)
         and upgrade.date <= day <= payment.days.last
         and upgrade.edition.rank >= edition.rank
-        and not is_refunded(history, payment.id)
-        and not is_refunded(history, upgrade.id)
+        and not is_refunded(history, payment.id, day)
+        and not is_refunded(history, upgrade.id, day)
     }
   }
 }
@@ -78,11 +81,11 @@ pub spec fn is_on_trial(history: History, edition: Edition, day: Int) -> Bool {
 pub spec fn had_paid_for(history: History, edition: Edition, day: Int, as_of: Int) -> Bool {
   any payment in history.payments {
     payment.days.first <= day <= payment.days.last
-      and not was_refunded_by(history, payment.id, as_of)
+      and not was_refunded_by(history, payment.id, day, as_of)
       and (payment.edition.rank >= edition.rank or any upgrade in history.upgrades {
         payment.days.first <= upgrade.date <= day
           and upgrade.edition.rank >= edition.rank
-          and not was_refunded_by(history, upgrade.id, as_of)
+          and not was_refunded_by(history, upgrade.id, day, as_of)
       })
   }
 }
@@ -145,7 +148,7 @@ pub spec fn ended_in(history: History, payment: Payment, edition: Edition, as_of
   payment.edition.rank >= edition.rank or any upgrade in history.upgrades {
     payment.days.first <= upgrade.date <= payment.days.last
       and upgrade.edition.rank >= edition.rank
-      and not was_refunded_by(history, upgrade.id, as_of)
+      and not was_refunded_by(history, upgrade.id, payment.days.last, as_of)
   }
 }
 
@@ -239,28 +242,43 @@ pub spec fn has_unpaid_day(history: History, edition: Edition, first: Int, last:
   any day in first..=last { not has_paid_for(history, edition, day) }
 }
 
-// A refunded purchase has begun, one of its days is no longer paid for in its edition, and the
+// Of a purchase from `first` through `last`, the refund covers a day that has come, and a day
+// that's no longer paid for in the purchase's edition.
+pub spec fn leaves_unpaid(
+  history: History,
+  refund: Refund,
+  edition: Edition,
+  first: Int,
+  last: Int,
+  today: Int,
+) -> Bool {
+  first_refunded = max(first, refund.through + 1)
+  first_refunded <= today and has_unpaid_day(history, edition, first_refunded, last)
+}
+
+// A purchase's refunded days have begun, one of them is no longer paid for in its edition, and the
 // customer has had nothing since its period.
 pub spec fn lost_to_refund(history: History, today: Int) -> Bool {
   any payment in history.payments {
-    has_nothing(history, payment.days.last + 1, today)
-      and ((is_refunded(history, payment.id)
-          and payment.days.first <= today
-          and has_unpaid_day(history, payment.edition, payment.days.first, payment.days.last))
+    Span { first, last } = payment.days
+    has_nothing(history, last + 1, today) and any refund in history.refunds {
+      (refund.charge == payment.id
+          and leaves_unpaid(history, refund, payment.edition, first, last, today))
         or any upgrade in history.upgrades {
           raises(upgrade, payment)
-            and (is_refunded(history, upgrade.id) or is_refunded(history, payment.id))
-            and upgrade.date <= today
-            and has_unpaid_day(history, upgrade.edition, upgrade.date, payment.days.last)
-        })
+            and (refund.charge == upgrade.id or refund.charge == payment.id)
+            and leaves_unpaid(history, refund, upgrade.edition, upgrade.date, last, today)
+        }
+    }
   }
 }
 
-// The customer has canceled, and no payment that still stands has begun since.
+// The customer has canceled, and no payment that keeps any days has begun since.
 pub spec fn has_left(history: History, today: Int) -> Bool {
   any cancel in history.cancels {
     cancel <= today and every payment in history.payments {
-      is_refunded(history, payment.id) or not (cancel < payment.days.first <= today)
+      is_refunded(history, payment.id, payment.days.first)
+        or not (cancel < payment.days.first <= today)
     }
   }
 }

@@ -64,10 +64,11 @@ spec fn is_charged_for(history: History, charge: Text, payment: Payment, day: In
   }
 }
 
-// The refunded charge bought one of the days from `first` through `last`.
+// The refunded charge bought one of the days from `first` through `last`, and that day isn't kept.
 pub spec fn bought_between(history: History, refund: Refund, first: Int, last: Int) -> Bool {
   any payment in history.payments {
     max(first, payment.days.first) <= min(last, payment.days.last)
+      and refund.through < min(last, payment.days.last)
       and is_charged_for(history, refund.charge, payment, min(last, payment.days.last))
   }
 }
@@ -104,11 +105,12 @@ pub proof fn gift_grace_is_kept(history: History, refund: Refund, edition: Editi
 }
 
 // The day is one of the 14 after a period in a lower edition, which the refunded charge upgraded.
-// Its renewal failed on or after the refund.
+// The period's last day isn't kept, and its renewal failed on or after the refund.
 pub spec fn raised_grace(history: History, refund: Refund, edition: Edition, day: Int) -> Bool {
   any payment in history.payments {
     payment.days.last < day <= payment.days.last + 14
       and payment.edition.rank < edition.rank
+      and refund.through < payment.days.last
       and (any failure in history.failures {
         failure >= refund.date and is_failed_renewal(payment, failure)
       })

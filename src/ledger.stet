@@ -87,7 +87,8 @@ pub proof fn order_and_duplicates_change_nothing(
   history.same_facts_same_history(from_a, from_b)
 }
 
-// Whatever else is in the file, only a payment's own refund can keep its customer from its days.
+// Whatever else is in the file, only a payment's own refund can keep its customer from its days,
+// and only from those after its `through`.
 pub proof fn paid_days_are_safe(events: [Event], payment: Payment, question: Question, today: Day) {
   require events.has(Event { customer: question.customer, fact: :payment(payment) })
   require payment.days.first <= today <= payment.days.last
@@ -95,6 +96,7 @@ pub proof fn paid_days_are_safe(events: [Event], payment: Payment, question: Que
     event.customer == question.customer
       and event.fact is :refund(refund)
       and refund.charge == payment.id
+      and refund.through < today
   }
 
   require Ledger.of(events) returns _, Ledger.of(events).verdict(question, today) returns _
@@ -104,5 +106,5 @@ pub proof fn paid_days_are_safe(events: [Event], payment: Payment, question: Que
   facts_are_the_customers(events, question.customer)
   facts = Ledger.of(events).facts(question.customer)
 
-  prove not entitlement.is_refunded(History.of(facts), payment.id)
+  prove not entitlement.is_refunded(History.of(facts), payment.id, today)
 }

@@ -56,11 +56,16 @@ pub spec fn match_access(granted: [Grant], history: History) -> Bool {
   }
 }
 
-// Each payment that stands has a grant of its own, which shows when its period began.
+// Each payment that keeps any days has a grant of its own, which shows when its period began.
 pub spec fn keep_periods(granted: [Grant], history: History) -> Bool {
   every payment in history.payments {
-    entitlement.is_refunded(history, payment.id)
-      or granted.has(Grant { days: payment.days, edition: payment.edition, basis: :paid })
+    entitlement.is_refunded(history, payment.id, payment.days.first) or any grant in granted {
+      grant.basis is :paid
+        and grant.edition == payment.edition
+        and grant.days.first == payment.days.first
+        and (grant.days.last == payment.days.last
+          or entitlement.is_refunded(history, payment.id, grant.days.last + 1))
+    }
   }
 }
 
@@ -122,8 +127,37 @@ pub fn purchases(payments: [Payment], upgrades: [Upgrade]) -> List<Purchase> {
   bought
 }
 
+// Whether the refunds up to `as_of` leave this day of the purchase alone.
+spec fn Purchase.stands(self, refunds: [Refund], day: Int, as_of: Int) -> Bool {
+  every refund in refunds {
+    refund.date > as_of or not @is_undone_by(refund) or day <= refund.through
+  }
+}
+
+// Whether the grant is the purchase's own, up to the last of its days that stands.
+spec fn Grant.is_left_of(self, purchase: Purchase, refunds: [Refund], as_of: Int) -> Bool {
+  whole = purchase.grant
+  (@basis, @edition, @days.first) == (whole.basis, whole.edition, whole.days.first)
+    and @days.last <= whole.days.last
+    and purchase.stands(refunds, @days.last, as_of)
+    and (@days.last == whole.days.last or not purchase.stands(refunds, @days.last + 1, as_of))
+}
+
+spec fn are_last_kept(by_charge: Map<Text, Int>, refunds: [Refund], as_of: Int) -> Bool {
+  (every refund in refunds {
+    refund.date > as_of or (by_charge.get(refund.charge) is some(last) and last <= refund.through)
+  })
+    and every id, last in by_charge {
+      any refund in refunds {
+        refund.date <= as_of and refund.charge == id and refund.through == last
+      }
+    }
+}
+
 // Returns the last day that's kept of each charge that had been refunded by the end of `as_of`.
 fn kept_through(refunds: [Refund], as_of: Day) -> Map<Text, Int> {
+  claim are_last_kept(result, refunds, as_of)
+
   var by_charge = Map<Text, Int>()
   for refund in refunds {
     if refund.date > as_of { continue }
@@ -145,6 +179,16 @@ fn Purchase.kept(self, by_charge: Map<Text, Int>) -> Grant? {
 
 // Returns what the refunds up to the end of this day had left of the purchases.
 fn unrefunded(bought: [Purchase], refunds: [Refund], as_of: Day) -> List<Grant> {
+  claim every purchase in bought {
+    if purchase.stands(refunds, purchase.grant.days.first, as_of) {
+      any grant in result { grant.is_left_of(purchase, refunds, as_of) }
+    }
+  }
+
+  claim every grant in result {
+    any purchase in bought { grant.is_left_of(purchase, refunds, as_of) }
+  }
+
   by_charge = kept_through(refunds, as_of)
   bought.filter_map(purchase => purchase.kept(by_charge))
 }
