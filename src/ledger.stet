@@ -4,7 +4,7 @@ part ledger_changes
 import ./days { Day }
 import ./edition { Edition }
 import ./entitlement
-import ./history { Event, Fact, History, Payment, Refund }
+import ./history { Event, Fact, History, Payment, Refund, Upgrade }
 import ./replay { Basis }
 import ./standing { Verdict }
 
@@ -107,4 +107,56 @@ pub proof fn paid_days_are_safe(events: [Event], payment: Payment, question: Que
   facts = Ledger.of(events).facts(question.customer)
 
   prove not entitlement.is_refunded(History.of(facts), payment.id, today)
+}
+
+// Whether the events have this payment for this day, and no refund of it that covers the day.
+spec fn still_pays(events: [Event], customer: u64, payment: Payment, day: Int) -> Bool {
+  events.has(Event { customer, fact: :payment(payment) })
+    and payment.days.first <= day <= payment.days.last
+    and not was_given_back(events, customer, payment.id, day)
+}
+
+spec fn was_given_back(events: [Event], customer: u64, charge: Text, day: Int) -> Bool {
+  any refund: Refund {
+    events.has(Event { customer, fact: :refund(refund) })
+      and refund.charge == charge
+      and refund.through < day
+  }
+}
+
+// Nobody keeps both the money and the day: whoever is let in as paying has a charge to show for it.
+pub proof fn refunded_days_are_not_paid(events: [Event], question: Question, today: Day) {
+  require Ledger.of(events) returns _, Ledger.of(events).verdict(question, today) returns _
+
+  customer = question.customer
+  verdict = Ledger.of(events).verdict(question, today)
+  claim match verdict {
+    :allow(edition, :paid, _) => any payment: Payment {
+      still_pays(events, customer, payment, today) and payment.edition.rank >= edition.rank
+    }
+    :allow(_, :upgraded, _) => any payment: Payment {
+      still_pays(events, customer, payment, today) and any upgrade: Upgrade {
+        events.has(Event { customer, fact: :upgrade(upgrade) })
+          and payment.days.first <= upgrade.date <= today
+          and not was_given_back(events, customer, upgrade.id, today)
+      }
+    }
+    :allow_forever(_) => any payment: Payment {
+      any day in question.release..=today { still_pays(events, customer, payment, day) }
+    }
+    else => true
+  }
+
+  facts_are_the_customers(events, customer)
+  known = Ledger.of(events).history(customer)
+  prove every charge: Text {
+    every day: Int {
+      was_given_back(events, customer, charge, day) == entitlement.is_refunded(known, charge, day)
+    }
+  }
+
+  prove every it in known.payments { events.has(Event { customer, fact: :payment(it) }) }
+  prove every it in known.upgrades { events.has(Event { customer, fact: :upgrade(it) }) }
+  prove verdict.is_right(known, question.release, today)
+  prove if verdict is :allow(edition, basis, _) { basis.is_founded(known, edition, today) }
 }

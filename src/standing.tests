@@ -71,3 +71,23 @@ test "two refunds of a period or its upgrade agree with it, whatever each keeps"
   var rng = random.new(0)
   expect_agreement(facts, edit rng)
 }
+
+fn expect_same_verdicts(facts: [Fact], others: [Fact], edit rng: random.Rng) {
+  (one, other) = (History.of(facts), History.of(others))
+  for today in 0..1000 {
+    release = rng.below(today + 10)
+    expect decide(one, release, today) == decide(other, release, today)
+  }
+}
+
+test "keeping all of a payment is no refund, and keeping none of it is a whole one" (seed: u64) {
+  var rng = random.new(seed)
+  facts = model.random_facts(edit rng)
+  payments = facts.filter_map(fact => if fact is :payment(payment) { payment } else { none })
+  payment = rng.choice(payments) else return
+  whole = Refund { date: rng.below(500), charge: payment.id }
+  keeps_all = Refund { ..whole, through: payment.days.last }
+  keeps_none = Refund { ..whole, through: payment.days.first - 1 }
+  expect_same_verdicts(facts + [:refund(keeps_all)], facts, edit rng)
+  expect_same_verdicts(facts + [:refund(keeps_none)], facts + [:refund(whole)], edit rng)
+}
