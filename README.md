@@ -37,11 +37,18 @@ It's a CSV with the header of [sample.csv](sample.csv). Every row has an `id`, a
 | `payment` | `edition`, `through` | The same, as paid days. `date` is the first day paid for, even if the card was charged earlier |
 | `upgrade` | `edition` | Raises the rest of the paid period that `date` falls in |
 | `gift` | `edition`, `months` | Gives as many days as those months have from `date`. They're spent only on days when no trial, payment or other gift gives that much |
-| `refund` | `refunds` | Undoes the whole of that customer's payment or upgrade with this id |
+| `refund` | `refunds`, and perhaps `through` | Undoes that customer's payment or upgrade with this id: its days after `through`, or all of it if that's empty |
 | `failed_payment` | | Gives the 14 days after a paid period or a gift, if it's dated in those or in the 7 before them. A gift earns them only if a payment has begun by its last day |
 | `cancel` | | Ends grace from `date` on, for the paid periods that have begun by then, and for any gift unless the customer buys again by its last day |
 
 Once 365 paid days of an edition have come, the customer keeps it for good for every release dated up to their latest paid day of it.
+
+In sample.csv, customer 5120 leaves four months into a year, and gets the other eight back:
+
+    p5,5120,2026-10-01,payment,pro,2027-09-30,,
+    r5,5120,2027-01-06,refund,,2027-01-31,,p5
+
+They get `edition=pro reason=paid expires=2027-01-31` through that day, and are then denied for `refunded`. A refund's `through` is the last day that's kept, and may be before, on or after its `date`. If it's before the charge's first day, all of it is refunded, and if it's on or after the last, nothing is. An upgrade of a payment's refunded days goes with them. On an upgrade's refunded days, the customer has the payment's edition.
 
 The server takes up changes to the file within a few seconds, or on SIGHUP. Rename a new file over the old one: a file that's written in place is read only once it has been still for a second, and may then be half written. A bad row, or two different events of one customer under one id, refuses the whole file, and the log names the line. At startup that exits with 2, and later the last good file stays in use.
 
@@ -82,17 +89,17 @@ These hold for any list of events. The proofs begin after the files have been pa
 **The verdict**
 - The same events give the same verdict, reason and expiry, in any order and however often each is repeated, and however they're split between the events file and the journal. A customer is judged by all of their own events, and by nobody else's.
 - A customer is allowed an edition exactly when a payment, an upgrade, a trial, a gift, grace or a paid year gives that one or a higher one. The reason is the first in the table above that applies, and the expiry is exact.
-- A day that an unrefunded payment or its unrefunded upgrade covers is allowed, in at least that edition, whatever was canceled and whatever else was refunded. No other day counts as paid.
+- A payment's day is allowed in at least its edition, unless a refund of that payment covers the day. So is an upgrade's, unless a refund of it or of its payment does. That holds whatever was canceled and whatever else was refunded. No other day counts as paid, so a refunded day does only if another charge pays for it.
 - A paid period's grace is exactly the 14 days after it, if its renewal failed, in the edition that it ended in. It stops when the customer cancels, unless they upgrade afterward. No refund takes a day of it.
 - A gift's grace is exactly the 14 days after the last day that it's spent on, in its edition, if a payment had begun by then and one failed within the dates above. It stops at the first cancellation since the latest purchase that had begun by that last day.
 - However often the card fails, no day of grace is more than 14 days past a paid period or a gifted day, and none goes to a customer who has no payment.
 - A gift is spent on the first days, from its date, on which no trial, payment or gift ahead of it gives as much. Gifts never give more days than they're worth, and by the time that they and all trials and payments (even refunded ones) have run out, they've given every one.
 - `paid_year` is given only after 365 paid days, and only for releases up to the latest one. Whoever has earned it is allowed on every later day too, unless a refund undoes those days.
-- The events bear out a denial's reason. For instance, `trial_ended` means that a trial gave the last day that the customer had, `canceled` that no unrefunded payment has begun since a cancellation, and `refunded` that a refunded purchase has begun, that one of its days is no longer paid for in its edition or a higher one, and that the customer has had nothing since its period. `release_too_new` is given exactly when a denied customer owns older releases, and `unknown_customer` exactly when they have no events.
+- The events bear out a denial's reason. For instance, `trial_ended` means that a trial gave the last day that the customer had, `canceled` that no payment that keeps any days has begun since a cancellation, and `refunded` that a purchase's refunded days have begun, that one of them is no longer paid for in its edition or a higher one, and that the customer has had nothing since its period. `release_too_new` is given exactly when a denied customer owns older releases, and `unknown_customer` exactly when they have no events.
 
 **When one more event is loaded**
 - A cancellation gives nothing, and takes away nothing but grace, from its own date on. Any other verdict that allows keeps its edition and its reason, and its expiry moves only to stop before a day of grace.
-- A refund can take away the days that its charge bought, and a paid year if any of them have come. It can reach just two other things: the higher edition that a refunded upgrade gave to grace, if the failure is dated on or after the refund, and where gifted days and their grace fall, if a gift dated on or after the refund had those days to wait behind. On every other day the customer keeps their edition, and the expiry doesn't stop short of one.
+- A refund can take away the days that its charge bought, apart from those that its `through` keeps, and a paid year if any of them have come. It can reach just two other things: the higher edition that a refunded upgrade gave to grace, if the period's last day is refunded and the failure is dated on or after the refund, and where gifted days and their grace fall, if a gift dated on or after the refund had those days to wait behind. On every other day the customer keeps their edition, and the expiry doesn't stop short of one.
 
 **The datagrams**
 - A check without the token gets `error bad_request`, `error bad_token` or no reply, and which one doesn't depend on anyone's events, the date or the token. "Without the token" means that the request's second word has a different SHA-256 hash. Nothing is proved about how long a reply takes.
@@ -106,7 +113,7 @@ These hold for any list of events. The proofs begin after the files have been pa
 - Recording: the wording and order of its replies, that a good event is accepted and gets just one row, that sent cells follow the file's rules and their row reads back, conflicts, and `note=unmatched`.
 - The journal's lock, its recovery at startup, and that recorded events outlast reloads, kills, power cuts and a failing disk. src/recording.tests simulates those, and races records with each other and with a reload.
 - The wording of a check's reply after its first word, and which error a malformed check gets.
-- Which reason a denial gives when several are true, and that gifts of one edition are spent in order of date.
+- Which reason a denial gives when several are true, that a refund that undoes no day doesn't sway that choice, and that gifts of one edition are spent in order of date.
 - That the server uses the tokens that it was given, the latest good file and UTC's date, that it really sends its replies, and its limits on sizes.
 
 Drawn histories are compared with a model (src/model.tests) on every day. They're also written out as rows, shuffled, repeated and mixed with other customers', split between the two files, and compared by their reply lines. src/main.tests runs the real server on a simulated network, and the scripts in test/ run the built one.

@@ -10,3 +10,5 @@ u3,3001,2027-01-02,upgrade,pro,,,
 g3,3001,2027-01-03,gift,pro,,1,
 p4,4500,2026-12-01,payment,basic,2026-12-31,,
 f4,4500,2027-01-01,failed_payment,,,,
+p5,5120,2026-10-01,payment,pro,2027-09-30,,
+r5,5120,2027-01-06,refund,,2027-01-31,,p5

@@ -120,6 +120,8 @@ test "sample.csv gives the replies that README.md shows" {
     == "allow customer=4500 release=2027-01-01 edition=basic reason=grace expires=2027-01-14\n"
   expect reply_from(sample, "1042 2027-01-01")
     == "deny customer=1042 release=2027-01-01 edition=none reason=release_too_new expires=none\n"
+  expect reply_from(sample, "5120 2027-01-01")
+    == "allow customer=5120 release=2027-01-01 edition=pro reason=paid expires=2027-01-31\n"
 }
 
 const header = "id,customer,date,kind,edition,through,months,refunds"
