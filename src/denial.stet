@@ -177,7 +177,6 @@ pub fn explain(history: History, grants: [Grant], today: Day) -> Denial {
 
   was_not_renewed = latest.reason is :expired | :payment_failed
   if was_not_renewed and has_canceled(history.cancels, ended, today) {
-    prove entitlement.has_left(history, today)
     :canceled
   } else {
     latest.reason

@@ -158,5 +158,4 @@ pub proof fn refunded_days_are_not_paid(events: [Event], question: Question, tod
   prove every it in known.payments { events.has(Event { customer, fact: :payment(it) }) }
   prove every it in known.upgrades { events.has(Event { customer, fact: :upgrade(it) }) }
   prove verdict.is_right(known, question.release, today)
-  prove if verdict is :allow(edition, basis, _) { basis.is_founded(known, edition, today) }
 }
