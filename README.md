@@ -86,35 +86,45 @@ Events are saved one at a time, with two syncs each. A thousand in a row took ab
 ## What's proved
 These hold for any list of events. The proofs begin after the files have been parsed, and take today's date as given.
 
+Below, a purchase is a payment or an upgrade that raises one. A period is all the days that a payment bought, even if some or all of them were refunded.
+
 **The verdict**
 - The same events give the same verdict, reason and expiry, in any order and however often each is repeated, and however they're split between the events file and the journal. A customer is judged by all of their own events, and by nobody else's.
 - A customer is allowed an edition exactly when a payment, an upgrade, a trial, a gift, grace or a paid year gives that one or a higher one. The reason is the first in the table above that applies, and the expiry is exact.
-- A payment's day is allowed in at least its edition, unless a refund of that payment covers the day. So is an upgrade's, unless a refund of it or of its payment does. That holds whatever was canceled and whatever else was refunded. No other day counts as paid, so a refunded day does only if another charge pays for it.
-- A paid period's grace is exactly the 14 days after it, if its renewal failed, in the edition that it ended in. It stops when the customer cancels, unless they upgrade afterward. No refund takes a day of it.
+- A paid day is allowed in at least the edition that was paid for, whatever was canceled. It stops being paid only if a refund undoes that day of the payment, or of the upgrade for that edition. A refunded day never counts as paid, unless another purchase pays for it.
+- If a period's renewal fails, its grace is exactly the 14 days after it, in the edition that it ended in. Grace stops when the customer cancels, unless they upgrade afterward. A refund neither shortens it nor moves it to the days after `through`.
 - A gift's grace is exactly the 14 days after the last day that it's spent on, in its edition, if a payment had begun by then and one failed within the dates above. It stops at the first cancellation since the latest purchase that had begun by that last day.
-- However often the card fails, no day of grace is more than 14 days past a paid period or a gifted day, and none goes to a customer who has no payment.
-- A gift is spent on the first days, from its date, on which no trial, payment or gift ahead of it gives as much. Gifts never give more days than they're worth, and by the time that they and all trials and payments (even refunded ones) have run out, they've given every one.
-- `paid_year` is given only after 365 paid days, and only for releases up to the latest one. Whoever has earned it is allowed on every later day too, unless a refund undoes those days.
-- The events bear out a denial's reason. For instance, `trial_ended` means that a trial gave the last day that the customer had, `canceled` that no payment that keeps any days has begun since a cancellation, and `refunded` that a purchase's refunded days have begun, that one of them is no longer paid for in its edition or a higher one, and that the customer has had nothing since its period. `release_too_new` is given exactly when a denied customer owns older releases, and `unknown_customer` exactly when they have no events.
+- However often the card fails, no day of grace is more than 14 days past a period or a gifted day, and none goes to a customer who was never charged.
+- A gift is spent on the first days, from its date, on which no trial, purchase or gift ahead of it gives as much. It still waits behind refunded days if the refund is dated after the gift.
+- Gifts never give more days than they're worth. They've given every one by the time that all trials, periods and gifts have run out.
+- `paid_year` is given only after 365 paid days, and only for releases up to the latest one. Whoever has earned it keeps those releases for good, unless a refund undoes the days that earned them.
+- The events bear out a denial's reason. For instance:
+  - `trial_ended`: a trial gave the last day that the customer had.
+  - `canceled`: they've canceled, and any payment that has begun since is wholly refunded.
+  - `refunded`: a purchase's refunded days have begun, at least one of them is no longer paid for in that edition or a higher one, and the customer has had nothing since that period ended.
+- A denial says `release_too_new` exactly when the customer owns older releases, and `unknown_customer` exactly when they have no events.
 
 **When one more event is loaded**
 - A cancellation gives nothing, and takes away nothing but grace, from its own date on. Any other verdict that allows keeps its edition and its reason, and its expiry moves only to stop before a day of grace.
-- A refund can take away the days that its charge bought, apart from those that its `through` keeps, and a paid year if any of them have come. It can reach just two other things: the higher edition that a refunded upgrade gave to grace, if the period's last day is refunded and the failure is dated on or after the refund, and where gifted days and their grace fall, if a gift dated on or after the refund had those days to wait behind. On every other day the customer keeps their edition, and the expiry doesn't stop short of one.
+- A refund can take away only these three things. Every other day keeps its edition, and the expiry never stops just before one.
+  - The days that it undoes, and a paid year if any of them have come.
+  - The higher edition that an upgrade gave to grace, if the refund undoes that upgrade's last day and is dated on or before the failure.
+  - The old dates of gifted days and their grace, if a gift dated on or after the refund was waiting behind the refunded days and so comes forward.
 
 **The datagrams**
 - A check without the token gets `error bad_request`, `error bad_token` or no reply, and which one doesn't depend on anyone's events, the date or the token. "Without the token" means that the request's second word has a different SHA-256 hash. Nothing is proved about how long a reply takes.
-- A well-formed check with the token is answered from that customer's verdict, with a line that starts with `allow` or `deny` to match. Working out a reply never panics, though it could run out of time or memory.
-- A record without the record token gets `error bad_token`, and asks for nothing to be saved. No other kind of request ever asks for that.
-- An event's outcome is `recorded` only if it's among the journal's events, which checks count. While the server runs, it joins those only after its row and line break have been written and synced, and adding one loses no other. That the row is read back at the next start is only tested.
+- A well-formed check with the token is answered from that customer's verdict, with a line that starts with `allow` or `deny` to match. Working out a check's reply never panics, though it could run out of time or memory.
+- A record without the record token gets `error bad_token`, and nothing is saved for it.
+- The server counts a sent event only after its row and line break have been written and synced, and adding one loses no other. That `recorded` is sent only for such an event, and that its row is read back at the next start, are only tested.
 - Answering a request sends at most one datagram, which is its reply, to the sender that it came with. No other code replies to anyone. Pairing each request with its sender, and answering it just once, are only tested.
 
 ## What's only tested
 - Reading the events file: its cells, how many days a gift's months have, skipping blank lines, and refusing bad, contradictory, cut-off or hidden rows by their line. Drawn files are cut off at every byte, and given stray quotes, line breaks and blank lines anywhere.
 - Recording: the wording and order of its replies, that a good event is accepted and gets just one row, that sent cells follow the file's rules and their row reads back, conflicts, and `note=unmatched`.
 - The journal's lock, its recovery at startup, and that recorded events outlast reloads, kills, power cuts and a failing disk. src/recording.tests simulates those, and races records with each other and with a reload.
-- The wording of a check's reply after its first word, and which error a malformed check gets.
+- That a check's reply prints the verdict's edition, reason and expiry, and which error a malformed check gets.
 - Which reason a denial gives when several are true, that a refund that undoes no day doesn't sway that choice, and that gifts of one edition are spent in order of date.
-- That the server uses the tokens that it was given, the latest good file and UTC's date, that it really sends its replies, and its limits on sizes.
+- That the server uses the tokens that it was given, the latest good file, the journal's events and UTC's date, that it really sends its replies, and its limits on sizes.
 
 Drawn histories are compared with a model (src/model.tests) on every day. They're also written out as rows, shuffled, repeated and mixed with other customers', split between the two files, and compared by their reply lines. src/main.tests runs the real server on a simulated network, and the scripts in test/ run the built one.
 
