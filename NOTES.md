@@ -1,8 +1,7 @@
 # Notes
 
 ## Open questions
-- **Should a partial refund move a period's grace to its last kept day?** Today it doesn't, since a refund removes only the days that its payment bought. Grace follows the period as it was bought, and a payment that fails near `through` earns none. The alternative gives 14 free days after `through`, as a made-up shorter payment did.
-- **If a purchase has several refunds, when did its refunded days end, for a denial's reason?** Today each day belongs to the earliest refund that undoes it, and each refund's days count as a purchase of their own ("Denials" below). The alternative counts them all as one, by the earliest date. Neither changes who's allowed.
+None.
 
 ## Rules that must always hold
 1. A customer gets the same verdict whatever order the events were loaded in.
@@ -47,7 +46,7 @@
 - A payment's refunded days leave a gap, and later periods keep their dates. An upgrade of those days goes with them, and they stop counting toward a paid year, even one that was complete.
 - A gift dated before a refund still waits behind the refunded days, and stays where it was, unless it's waiting behind a gift that comes forward, which it follows. So a month given the day before a year is refunded begins when that year would have ended.
 - Events count by their dates. A gift dated on or after a refund never had the refunded days to wait behind, so it comes forward, along with any gifts that were waiting behind it, and keeps all its days. Its grace is counted from where it then ends. That's the only way in which a refund may cost a day of grace.
-- A period that's refunded, in whole or in part, still earns grace if its renewal fails, counted from the last day that was bought. An upgrade whose own refund undoes that day doesn't raise that grace, unless the refund is dated after the failure.
+- A period that's refunded, in whole or in part, still earns grace if its renewal fails, counted from the last day that was bought. A payment that fails near `through` earns none. An upgrade whose own refund undoes that day doesn't raise that grace, unless the refund is dated after the failure.
 
 ### A paid year
 - Any 365 paid days make a year, with or without gaps. A prepaid year is earned on its 365th day, and not on the day of payment.
@@ -57,7 +56,7 @@
 ### Denials
 - A denial says `release_too_new` if the customer owns older releases. Otherwise it names whatever ended last, or says `not_started` if nothing has. The days that a refund undoes of a purchase count once the first of them has come, and end on the refund's date or the nearest of them.
 - They're no reason for a denial if each of them is still paid for, in the purchase's edition or a higher one.
-- A day that several refunds cover is undone by the earliest, or on one date by the one that keeps least. A refund that undoes no day is never the reason.
+- A day that several refunds cover is undone by the earliest, or on one date by the one that keeps least. Each refund's days count as a purchase of their own. A refund that undoes no day is never the reason.
 - `canceled` takes the place of `expired` and `payment_failed` from the day of a cancellation, until the customer buys again.
 
 ### The file and the datagrams
