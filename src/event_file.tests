@@ -108,6 +108,15 @@ test "a last cell with text in it needs a line break, and an empty one doesn't" 
   expect refusal("{payments}{each("", " ", `""`)}") is none
 }
 
+test "a refund's empty `through` needs a line break, if it's the last cell" {
+  payment = "id,customer,date,kind,edition,months,refunds,through\n"
+    + "p1,1,2026-10-01,payment,pro,,,2027-09-30\n"
+  refund = "r1,1,2027-01-06,refund,,,p1,"
+  expect refusal("{payment}{refund}{each("", " ", `""`)}") == cut_off_on(3)
+  expect refusal("{payment}{refund}{each("2027-01-31\n", "\n", "\r\n", "\n ")}") is none
+  expect refusal("{payment}{refund}\nc1,1,2027-01-06,cancel,,,,") is none
+}
+
 // A good file, as the cells that are written on each of its lines.
 data Sheet { lines: List<List<Text>>, line_break: Text }
 

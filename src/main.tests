@@ -156,6 +156,32 @@ test "a refund that's cut off is logged, and doesn't undo another payment" {
   })
 }
 
+const through_last = """
+  id,customer,date,kind,edition,months,refunds,through
+  p1,1,2026-10-01,payment,pro,,,2027-09-30
+
+  """
+
+test "a partial refund that's cut off before its `through` isn't taken for a whole one" {
+  cut_off = "{through_last}r1,1,2027-01-06,refund,,,p1,"
+  with_server(() => {
+    reload_config([("events.csv", "{through_last}c1,1,2027-01-06,cancel,,,,")])
+    expect ask("1 2027-01-01").ends_with("=pro reason=paid expires=2027-09-30\n")
+
+    since = checkpoint()
+    reload_config([("events.csv", cut_off)])
+    expect ask("1 2027-01-01").ends_with("=pro reason=paid expires=2027-09-30\n")
+    expect since.was_logged("line 3 (if it's whole, end it with a line break)")
+    ran = run_command("TOKEN=0123456789abcdef --listen 127.0.0.1:8091 --events events.csv")
+    expect ran.exit_code == 2 and ran.stderr.contains("line 3")
+
+    reload_config([("events.csv", "{cut_off}2027-01-31\n")])
+    expect ask("1 2027-01-01").ends_with("=pro reason=paid expires=2027-01-31\n")
+    reload_config([("events.csv", "{cut_off}\n")])
+    expect ask("1 2027-01-01").contains(" reason=refunded ")
+  })
+}
+
 test "checks that race with a reload see the old file or the new one" {
   with_server(() => {
     for i in 0..3 { udp_connect_to("backend-{i}", 8090) }
