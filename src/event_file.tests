@@ -128,6 +128,7 @@ fn random_sheet(edit rng: random.Rng) -> Sheet {
     "u1,10,2026-11-10,upgrade,pro,,,,",
     "g1,21,2026-11-15,gift,basic,,12,,a prize",
     "r1,10,2026-11-20,refund,,,,p12,",
+    "r2,10,2026-11-21,refund,,2026-11-25,,u1,in part",
     "f1,21,2026-12-01,failed_payment,,,,,declined",
     "c1,21,2026-12-02,cancel,,,,,",
   ]
@@ -155,7 +156,7 @@ fn Sheet.file(self) -> Text { @first_lines(@lines.size) }
 test "a file that's cut off in any cell is refused by that line" (seed: u64) {
   var rng = random.new(seed)
   sheet = random_sheet(edit rng)
-  expect events_in(sheet.file()).size == 7
+  expect events_in(sheet.file()).size == 8
   for index, cells in sheet.lines {
     var written = sheet.first_lines(index)
     for cell in cells {
@@ -243,7 +244,7 @@ test "blank lines change no event, and count in line numbers" (seed: u64) {
   var rng = random.new(seed), sheet = random_sheet(edit rng)
   expect events_in(sheet.padded_file(edit rng)) == events_in(sheet.file())
 
-  sheet.lines[1 + rng.below(7)] = List.filled(each(1, 9), each("wrong", `"wrong`))
+  sheet.lines[1 + rng.below(8)] = List.filled(each(1, 9), each("wrong", `"wrong`))
   file = sheet.padded_file(edit rng)
   expect refused_line(file) == line_with(file, "wrong")
 }
@@ -341,6 +342,22 @@ fn random_values(edit rng: random.Rng) -> List<Text> {
   for _ in 0..rng.below(3) { values[rng.below(8)] = odd[rng.below(odd.size)] }
   if rng.below(4) == 0 { values[0].push_char(Char(u8(33 + rng.below(94)))) }
   values
+}
+
+test "no good row means something else once it's cut off, whichever column is last" (seed: u64) {
+  var rng = random.new(seed), columns = Column.all.map(column => column)
+  rng.shuffle(edit columns)
+  for _ in 0..20 {
+    values = random_values(edit rng)
+    var file = "{columns.map(column => column.name).join(",")}\n"
+    row_start = file.size
+    csv.add_exact_row(edit file, columns.map(column => values[Int(column)]), ',')
+    whole = events_in(file) catch _ { continue }
+    for size in row_start..file.size {
+      events = events_in(file[..size]) catch _ { continue }
+      expect events.is_empty() or events == whole
+    }
+  }
 }
 
 test "sent cells are accepted just when a file's would be, and their row reads back" (seed: u64) {
