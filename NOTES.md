@@ -18,6 +18,7 @@ None.
 12. No request leaves a journal that can't be read back, and the server never writes the events file.
 13. A refunded day never counts as paid, unless another payment pays for it.
 14. A customer whose refunds have no `through` gets just the replies that they got before refunds could have one.
+15. A file that's cut off inside a row never makes that row mean something else.
 
 ## Other rules
 ### Editions, trials and gifts
@@ -61,7 +62,7 @@ None.
 
 ### The file and the datagrams
 - A cell that the row's kind doesn't use has to be empty. Extra columns are ignored. Empty lines, lines of only spaces or tabs, and rows of empty cells are skipped, but count in line numbers.
-- A last cell of only spaces is empty, so it needs no line break. A lone CR inside a quoted cell counts as a line break. A file that's cut off inside a character is refused as not UTF-8, with no line named.
+- A last cell of only spaces, or of `""`, is empty, so it needs a line break only if it's a refund's `through`. A lone CR inside a quoted cell counts as a line break. A file that's cut off inside a character is refused as not UTF-8, with no line named.
 - "Today" is UTC's.
 - Only a caller with the one shared token may ask, since a reply tells what a customer has bought.
 - A datagram gets no reply if it's over 1,024 bytes, or if its first word isn't `check` or, with `--journal`, `record`.

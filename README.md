@@ -53,7 +53,7 @@ They get `edition=pro reason=paid expires=2027-01-31` through that day, and are 
 The server takes up changes to the file within a few seconds, or on SIGHUP. Rename a new file over the old one: a file that's written in place is read only once it has been still for a second, and may then be half written. A bad row, or two different events of one customer under one id, refuses the whole file, and the log names the line. At startup that exits with 2, and later the last good file stays in use.
 
 The file is held to more than CSV, so that damage can't change a verdict:
-- If its very last cell has text in it, that needs a line break after it, or the row may have been cut off. A file that's cut off between rows, or just after a row's last comma, can't be told from a whole one.
+- If its very last cell has text in it, or is a refund's empty `through`, that needs a line break after it, or the row may have been cut off. A file that's cut off between rows can't be told from a whole one.
 - No cell may have a line break inside it, since two stray quotes would hide the rows between them. Quoted cells on one line are fine.
 
 A million events load in about a second and take about 550 MB during a reload. Checks are answered one at a time, and each replays its customer's whole history, so a huge one holds up the rest. A century of eventful months takes 0.3 s. Overlapping payments cost far more: one customer with a thousand of them, a thousand upgrades and a thousand gifts stalls the server for 10 s at each check, and gets no reply.

@@ -96,6 +96,11 @@ fn Row.fact(self) -> Fact {
   }
 }
 
+// Whether the row would still be good, and mean something else, with text in this empty cell.
+fn Row.may_have_lost(self, column: Str) -> Bool {
+  column == "through" and @kind is :refund and @through is none
+}
+
 fn read_header(text: Str) -> csv.Reader {
   var reader = csv.named_reader(text, ',')
   reader.rename_columns(name => name.trim())
@@ -119,6 +124,7 @@ pub fn unusual_header_line(text: Str) -> Size? {
 // order could say which to believe.
 pub fn parse(text: Str) -> Book {
   checked = file_lines.checked(text)
+  unfinished_line = file_lines.unfinished_line(text)
   var reader = read_header(checked), events = Book()
   while reader.next() {
     if reader.row.all(cell => cell.is_blank()) { continue }
@@ -126,6 +132,10 @@ pub fn parse(text: Str) -> Book {
     row = reader.decode<Row>(csv.RecordOptions { trim_cells: true })
     fact = row.fact() catch cell {
       fail csv.RecordError { column: cell.column, line, message: cell.message }
+    }
+
+    if line == unfinished_line and reader.names.last() is some(last) and row.may_have_lost(last) {
+      fail file_lines.Damage.cut_off(line)
     }
 
     if events.add(row.id, Event { customer: row.customer, fact }, line) is some(first_line) {

@@ -20,8 +20,13 @@ pub Damage is Shown {
 
 fn has_unpaired_quote(line: Str) -> Bool { line.count(`"`) % 2 == 1 }
 
-// Only a line break shows that the last cell is whole. An empty cell needs none, since a row is
-// refused anyway if it lacks a cell that its kind uses.
+// Returns the number of the last line, if it has no line break.
+pub fn unfinished_line(text: Str) -> Size? {
+  if text.ends_with("\n") { none } else { text.count("\n") + 1 }
+}
+
+// Only a line break shows that the last cell is whole. Whether an empty one needs it depends on the
+// row's kind, so event_file decides that.
 fn needs_line_break(line: Str) -> Bool {
   last_cell = (line.cut_last(',').1 else line).trim()
   has_unpaired_quote(line) or not (last_cell.is_empty() or last_cell == `""`)
@@ -41,11 +46,10 @@ fn refuse_line_break_in_cell(line: Str, number: Size) {
 // Fails at the first damaged line. Lines of only spaces or tabs come back empty, so that a CSV
 // reader skips them and still counts them.
 pub fn checked(text: Str) -> Text {
-  lines = text.lines()
+  unfinished = unfinished_line(text)
   var kept = ""
-  for index, line in lines {
-    has_line_break = index + 1 < lines.size or text.ends_with("\n")
-    if not has_line_break and needs_line_break(line) { fail Damage.cut_off(index + 1) }
+  for index, line in text.lines() {
+    if index + 1 == unfinished and needs_line_break(line) { fail Damage.cut_off(index + 1) }
     refuse_line_break_in_cell(line, index + 1)
     if not line.trim_chars(spaces).is_empty() { kept.add(line) }
     kept.push('\n')
