@@ -1,0 +1,138 @@
+// These tests change the events file under the real main, on a simulated network, disk and clock.
+import io
+import server/scenarios {
+  checkpoint, reload_config, remove_file, udp_connect_to, wait, write_bytes_until, write_file,
+}
+import ./main
+
+with scenarios
+
+const header = "id,customer,date,kind,edition,through,months,refunds\n"
+const bad_row = "p1,0,soon,payment,pro,2027-09-30,,\n"
+const allowed = "pro reason=paid expires=2027-09-30"
+const unknown = "none reason=unknown_customer expires=none"
+
+fn year(customer: Int) -> Text { "p1,{customer},2026-10-01,payment,pro,2027-09-30,,\n" }
+
+// Returns a file with a year for each customer from 1 to `last`.
+fn years(last: Int) -> Text {
+  header + List.filled_by(last, index => year(index + 1)).join("")
+}
+
+fn with_server(events: Str, scenario: fn()) {
+  scenarios.run(
+    main.main,
+    settings: ["TOKEN=0123456789abcdef", "--listen", "127.0.0.1:8090", "--events", "events.csv"],
+    files: [("events.csv", events)],
+    () => {
+      udp_connect_to("backend", 8090)
+      scenario()
+    },
+  )
+}
+
+// Returns the reply from its edition on.
+fn check(customer: Int) -> Text {
+  request = "check 0123456789abcdef {customer} 2027-01-01"
+  reply = write_bytes_until("backend", request, 1s, got => got.bytes().has('\n')).bytes()
+  (reply.cut_bytes(" edition=").1 else reply).trim().utf8_lossy()
+}
+
+fn rename_over(events: Str) {
+  write_file("events.new", events)
+  io.rename("events.new", "events.csv", durable: false)
+}
+
+fn append(text: Str) { io.open_to_write("events.csv", durable: false).add(text) }
+
+fn refusal(reason: Str) -> Text { "reload: failed, so the last good value is kept: {reason}" }
+
+test "an unchanged file is read again only on SIGHUP" {
+  with_server(years(1), () => {
+    since = checkpoint()
+    wait(5s)
+    expect since.log_lines().is_empty()
+    reload_config([])
+    wait(5s)
+    expect since.log_lines() == ["reload: done"]
+  })
+}
+
+test "SIGHUP reads a changed file at once" {
+  with_server(years(1), () => {
+    reload_config([("events.csv", years(2))])
+    wait(10ms)
+    expect check(2) == allowed
+  })
+}
+
+test "a file that's bad, empty or missing is logged, and the last good one stays in use" {
+  (events, reason): (Text?, Str) = each(
+    ("{header}x\n", "a row has a different number of cells than the header, on line 2"),
+    ("", `"events.csv" is empty (if that's intended, put a blank line in it)`),
+    (none, `config: "events.csv": no such file or folder`),
+  )
+  with_server(years(1), () => {
+    wait(3s)
+    since = checkpoint()
+    if events is some(contents) {
+      write_file("events.csv", contents)
+    } else {
+      remove_file("events.csv")
+    }
+
+    wait(3s)
+    expect since.log_lines().first() is some(line)
+      and line.starts_with(refusal(""))
+      and line.contains(reason)
+    expect (check(1), check(2)) == (allowed, unknown)
+
+    write_file("events.csv", years(2))
+    wait(3s)
+    expect check(2) == allowed
+  })
+}
+
+test "a refused file is tried again less and less often, down to once a minute" {
+  with_server(years(1), () => {
+    wait(3s)
+    since = checkpoint()
+    rename_over(header + bad_row)
+    wait(40s)
+    expect since.log_lines().size == 6
+    wait(230s)
+    later = checkpoint()
+    wait(2m)
+    expect later.log_lines().size == 2
+  })
+}
+
+test "a file that has lost over half its size is used, with a warning" {
+  with_server(years(8), () => {
+    wait(3s)
+    since = checkpoint()
+    for last in [4, 0] {
+      rename_over(years(last))
+      wait(3s)
+    }
+
+    warning = "reload: WARNING: events.csv had 217 bytes and now has 53. Was it truncated?"
+    expect since.log_lines() == ["reload: done", "reload: done", warning]
+    expect check(1) == unknown
+  })
+}
+
+test "a file that keeps changing is logged once" {
+  with_server(years(1), () => {
+    wait(3s)
+    since = checkpoint()
+    for customer in 2..=40 {
+      append(year(customer))
+      wait(300ms)
+    }
+
+    wait(3s)
+    reason = "a file keeps changing, so it won't be read until it stays the same between two checks"
+    expect since.log_lines() == [refusal("{reason}, or a SIGHUP arrives"), "reload: done"]
+  })
+}
