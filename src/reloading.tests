@@ -136,3 +136,37 @@ test "a file that keeps changing is logged once" {
     expect since.log_lines() == [refusal("{reason}, or a SIGHUP arrives"), "reload: done"]
   })
 }
+
+type Clearing = move_aside | remove | overwrite
+
+// Leaves an empty file at the path, as a shell does before it runs an exporter.
+fn clear(how: Clearing) {
+  match how {
+    :move_aside => io.rename("events.csv", "events.bak", durable: false)
+    :remove => remove_file("events.csv")
+    :overwrite => {}
+  }
+
+  write_file("events.csv", "")
+}
+
+test "an export changes no verdict until it's finished" {
+  rows = header
+    + year(2)
+    + List.filled_by(28, index => year(100 + index)).join("")
+    + year(1)
+    + "r1,2,2026-10-02,refund,,,,p1\n"
+  with_server(rows, () => {
+    wait(each(0s, 2.5s))
+    clear(each(Clearing.all))
+    for row in (rows + year(3)).lines() {
+      append("{row}\n")
+      wait(100ms)
+      expect (check(1), check(2)) == (allowed, "none reason=refunded expires=none")
+    }
+
+    expect check(3) == unknown
+    wait(2s)
+    expect (check(1), check(3)) == (allowed, allowed)
+  })
+}
