@@ -1,5 +1,6 @@
 // These tests change the events file under the real main, on a simulated network, disk and clock.
 import io
+import random
 import server/scenarios {
   checkpoint, reload_config, remove_file, udp_connect_to, wait, write_bytes_until, write_file,
 }
@@ -137,7 +138,7 @@ test "a file that keeps changing is logged once" {
   })
 }
 
-type Clearing = move_aside | remove | overwrite
+type Clearing = move_aside | remove | overwrite | rename_over
 
 // Leaves an empty file at the path, as a shell does before it runs an exporter.
 fn clear(how: Clearing) {
@@ -145,6 +146,7 @@ fn clear(how: Clearing) {
     :move_aside => io.rename("events.csv", "events.bak", durable: false)
     :remove => remove_file("events.csv")
     :overwrite => {}
+    :rename_over => rename_over("")
   }
 
   write_file("events.csv", "")
@@ -168,5 +170,39 @@ test "an export changes no verdict until it's finished" {
     expect check(3) == unknown
     wait(2s)
     expect (check(1), check(3)) == (allowed, allowed)
+  })
+}
+
+// Lets time pass, and expects the same reply all along.
+fn expect_throughout(time: Duration, customer: Int, reply: Str) {
+  end = Clock.monotonic() + time
+  while Clock.monotonic() < end {
+    expect check(customer) == reply
+    wait(min(end - Clock.monotonic(), 50ms))
+  }
+}
+
+// Customer 0's row comes last, so they're allowed only by a whole file.
+test "however exports begin, pause or are given up, only a finished one counts" (seed: u64) {
+  var rng = random.new(seed)
+  with_server(header + year(0), () => {
+    for export in 1..=4 {
+      rows = (years(export) + year(0)).lines().map(row => "{row}\n")
+      written = if rng.below(2) == 0 { rows.size } else { rng.below(rows.size) }
+      expect_throughout(10ms * rng.below(5), 0, allowed)
+      clear(Clearing.all[rng.below(Clearing.all.size)])
+      for row in rows[..written] {
+        expect_throughout(100ms + 10ms * rng.below(85), 0, allowed)
+        append(row)
+      }
+
+      expect check(export) == unknown
+      if written == rows.size {
+        expect_throughout(2.5s, 0, allowed)
+        expect check(export) == allowed
+      } else {
+        expect_throughout(10ms * rng.below(90), 0, allowed)
+      }
+    }
   })
 }
