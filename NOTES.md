@@ -19,6 +19,7 @@ None.
 13. A refunded day never counts as paid, unless another payment pays for it.
 14. A customer whose refunds have no `through` gets just the replies that they got before refunds could have one.
 15. A file that's cut off inside a row never makes that row mean something else.
+16. A file that's still being written, with no pause of a second, changes nobody's verdict, except at startup or on SIGHUP.
 
 ## Other rules
 ### Editions, trials and gifts
@@ -63,6 +64,8 @@ None.
 ### The file and the datagrams
 - A cell that the row's kind doesn't use has to be empty. Extra columns are ignored. Empty lines, lines of only spaces or tabs, and rows of empty cells are skipped, but count in line numbers.
 - A last cell of only spaces, or of `""`, is empty, so it needs a line break only if it's a refund's `through`. A lone CR inside a quoted cell counts as a line break. A file that's cut off inside a character is refused as not UTF-8, with no line named.
+- A refused file is tried and logged again after 1, 2, 4… seconds, and at least once a minute. A pipe is read only at startup.
+- The log says so if the file has been changing for 4 seconds with no version fit to read, or has lost over half its size.
 - "Today" is UTC's.
 - Only a caller with the one shared token may ask, since a reply tells what a customer has bought.
 - A datagram gets no reply if it's over 1,024 bytes, or if its first word isn't `check` or, with `--journal`, `record`.

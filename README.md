@@ -50,7 +50,9 @@ In sample.csv, customer 5120 leaves four months into a year, and gets the other 
 
 They get `edition=pro reason=paid expires=2027-01-31` through that day, and are then denied for `refunded`. A refund's `through` is the last day that's kept, and may be before, on or after its `date`. If it's before the charge's first day, all of it is refunded, and if it's on or after the last, nothing is. An upgrade of a payment's refunded days goes with them. On an upgrade's refunded days, the customer has the payment's edition.
 
-The server takes up changes to the file within a few seconds, or on SIGHUP. Rename a new file over the old one: a file that's written in place is read only once it has been still for a second, and may then be half written. A bad row, or two different events of one customer under one id, refuses the whole file, and the log names the line. At startup that exits with 2, and later the last good file stays in use.
+The server takes up a changed file once it has been still for a second, however it came to that path. Startup and SIGHUP read it at once. It's safest to rename a finished file over the old one, since a writer that dies or pauses for a second leaves a half-written file to be used. A change in place that keeps the size and the modification time needs a SIGHUP.
+
+A bad row, or two different events of one customer under one id, refuses the whole file, and the log names the line. At startup that exits with 2, and later the last good file stays in use.
 
 The file is held to more than CSV, so that damage can't change a verdict:
 - If its very last cell has text in it, or is a refund's empty `through`, that needs a line break after it, or the row may have been cut off. A file that's cut off between rows can't be told from a whole one.
@@ -129,7 +131,7 @@ Below, a purchase is a payment or an upgrade that raises one. A period is all th
 Drawn histories are compared with a model (src/model.tests) on every day. They're also written out as rows, shuffled, repeated and mixed with other customers', split between the two files, and compared by their reply lines. src/main.tests runs the real server on a simulated network, and the scripts in test/ run the built one.
 
 ## The code
-A check goes through src/main.stet, protocol.stet, books.stet (both files) and ledger.stet. Then history.stet puts the customer's events in order, replay.stet turns them into granted days, and standing.stet gives the verdict. event_file.stet reads a file into a book (book.stet), once file_lines.stet has checked that each line is a whole row.
+A check goes through src/main.stet, protocol.stet, books.stet (both files) and ledger.stet. Then history.stet puts the customer's events in order, replay.stet turns them into granted days, and standing.stet gives the verdict. event_file.stet reads a file into a book (book.stet), once file_lines.stet has checked that each line is a whole row, and reloading.stet decides when to read it again.
 
 A record is read by record_protocol.stet and event_entry.stet. live.stet has records and reloads take turns, and journal.stet writes the row.
 

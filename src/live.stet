@@ -56,20 +56,13 @@ pub fn record(entry: Entry) -> Outcome {
   })
 }
 
-// Compares on another thread, so that checks are still answered.
-fn refuse_conflict(filed: Frozen<Book>) {
-  proposed = Books { filed, recorded: Live.get().recorded }
-  found = cores.compute(() => proposed.conflict()) else fail NoAnswer {}
-  if found is some(conflict) { fail conflict }
-}
-
-// Fails if this version of the events file conflicts with the journal.
-pub fn vet(filed: Frozen<Book>) { semaphore.with_permit(Turn, () => refuse_conflict(filed)) }
-
-// Puts this version in use. It's vetted again, since events may have been recorded meanwhile.
+// Puts this version of the events file in use, unless it conflicts with the journal. They're
+// compared on another thread, so that checks are still answered.
 pub fn adopt(filed: Frozen<Book>) {
   semaphore.with_permit(Turn, () => {
-    refuse_conflict(filed)
+    proposed = Books { filed, recorded: Live.get().recorded }
+    found = cores.compute(() => proposed.conflict()) else fail NoAnswer {}
+    if found is some(conflict) { fail conflict }
     Live.set_filed(filed)
   })
 }

@@ -3,7 +3,6 @@
 //
 // A UDP server that tells an app's backend which edition a customer may use today.
 import cli
-import cores
 import io
 import net
 import semaphore
@@ -16,11 +15,11 @@ import server/config
 import server/mailbox
 import ./book { Book }
 import ./books { Books }
-import ./event_file
 import ./journal { Journal }
 import ./live { Current, Live, Saving, Turn }
 import ./protocol { TokenHash }
 import ./record_protocol
+import ./reloading { Watch }
 
 // Nothing but `answer` replies to anyone, so its claims cover all that's sent.
 claim never uses Udp.reply except [answer]
@@ -29,8 +28,6 @@ claim never uses Udp.reply except [answer]
 // waits for the disk, makes one count.
 claim never uses mailbox.call except [record]
 claim never uses Live.add_recorded except [live.save]
-
-const reload_interval = 1s
 
 data Options is cli.Cli {
   listen: net.Address,  // where the backend sends its datagrams
@@ -64,14 +61,9 @@ fn read_record_token(token_hash: TokenHash) -> TokenHash {
   record_hash
 }
 
-// Parses on another thread, so that checks are still answered during a reload.
 fn load(path: Path) -> Frozen<Book> {
   text = io.read_text(path) catch e { fail config.exit_error(2, "{e}") }
-  loaded = cores.compute(() => Frozen.of(event_file.parse(text))) catch e {
-    fail config.exit_error(2, "{path.display()}: {e}")
-  }
-
-  loaded else fail config.exit_error(1, "loading was interrupted")
+  reloading.parse(path, text)
 }
 
 // The journal isn't changed unless both files are good.
@@ -97,24 +89,6 @@ fn start_recording(journal_path: Path, events_path: Path) -> (Books, Journal?) {
 
   opened.recover() catch e { fail config.exit_error(2, "{e}") }
   (known, opened)
-}
-
-fn reload(path: Path) -> Frozen<Book> {
-  filed = load(path)
-  live.vet(filed) catch e { fail config.exit_error(2, "{path.display()}: {e}") }
-  filed
-}
-
-// If a new version of the file is refused, that's logged, and the last good one stays in use.
-fn follow(path: Path) {
-  settings.on_reload(
-    [path],
-    reload_interval,
-    _ => reload(path),
-    filed => {
-      live.adopt(filed) catch e { Log.line("{path.display()} was refused after all: {e}") }
-    },
-  )
 }
 
 fn receive(socket: net.Socket) -> tasks.Next<Datagram> {
@@ -192,6 +166,7 @@ fn main() {
     record: if journal_file is none { none } else { read_record_token(token_hash) },
   }
 
+  var watch = Watch(path)
   var (known, opened) = match journal_file {
     some(file) => start_recording(file.path(), path)
     none => (Books { filed: load(path) }, none)
@@ -201,13 +176,17 @@ fn main() {
     _serving = serving.begin()
     socket = net.listen_udp(address.host, address.port)
     Console.line("listening on {address}")
-    tasks.cancel_when(
-      () => if edit opened is some(file) {
-        tasks.cancel_when_with(edit file, () => serve(socket, hashes), live.keep_journal)
-      } else {
-        serve(socket, hashes)
-      },
-      () => tasks.cancel_when(() => follow(path), () => { _ = Signal.wait_for_term() }),
+    tasks.cancel_when_with(
+      edit watch,
+      () => tasks.cancel_when(
+        () => if edit opened is some(file) {
+          tasks.cancel_when_with(edit file, () => serve(socket, hashes), live.keep_journal)
+        } else {
+          serve(socket, hashes)
+        },
+        () => { _ = Signal.wait_for_term() },
+      ),
+      Watch.follow,
     )
   }
 }

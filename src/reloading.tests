@@ -69,7 +69,7 @@ test "SIGHUP reads a changed file at once" {
 
 test "a file that's bad, empty or missing is logged, and the last good one stays in use" {
   (events, reason): (Text?, Str) = each(
-    ("{header}x\n", "a row has a different number of cells than the header, on line 2"),
+    ("x\n", `config: "events.csv": "id: is missing from the header, on line 1"`),
     ("", `"events.csv" is empty (if that's intended, put a blank line in it)`),
     (none, `config: "events.csv": no such file or folder`),
   )
@@ -83,9 +83,7 @@ test "a file that's bad, empty or missing is logged, and the last good one stays
     }
 
     wait(3s)
-    expect since.log_lines().first() is some(line)
-      and line.starts_with(refusal(""))
-      and line.contains(reason)
+    expect since.log_lines().first() == refusal(reason)
     expect (check(1), check(2)) == (allowed, unknown)
 
     write_file("events.csv", years(2))
