@@ -204,3 +204,27 @@ test "however exports begin, pause or are given up, only a finished one counts" 
     }
   })
 }
+
+// Returns the last customer who's allowed, given that those up to `known` have been.
+fn last_allowed(known: Int) -> Int {
+  if known > 0 { expect check(known) == allowed }
+  var last = known
+  while check(last + 1) == allowed { last += 1 }
+  last
+}
+
+test "a file that's renamed over several times a second is taken up all along" {
+  per_second = each(2, 4, 10)
+  with_server(header, () => {
+    var in_use = 0
+    for customer in 1..=8 * per_second {
+      rename_over(years(customer))
+      wait(1s / per_second)
+      in_use = last_allowed(in_use)
+      expect in_use > customer - 4 * per_second
+    }
+
+    wait(3s)
+    expect last_allowed(in_use) == 8 * per_second
+  })
+}
