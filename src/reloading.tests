@@ -228,3 +228,29 @@ test "a file that's renamed over several times a second is taken up all along" {
     expect last_allowed(in_use) == 8 * per_second
   })
 }
+
+// Each version has one more customer than the last, so the replies show which is in use.
+test "however versions are renamed in, each good one or a later one is soon in use" (seed: u64) {
+  var rng = random.new(seed)
+  usual_gap = [60ms, 250ms, 500ms, 1s, 1.2s][rng.below(5)]
+  bad_percent = [0, 50, 90][rng.below(3)]
+  with_server(header, () => {
+    var good: List<(Int, MonotonicTime)> = [(0, Clock.monotonic())], in_use = 0
+    for version in 1..=30 {
+      is_good = rng.below(100) >= bad_percent
+      rename_over(years(version) + if is_good { "" } else { bad_row })
+      if is_good { good.push((version, Clock.monotonic())) }
+      if rng.below(10) == 0 { reload_config([]) }
+      wait(if rng.below(8) == 0 { 60ms + 10ms * rng.below(300) } else { usual_gap })
+
+      in_use = last_allowed(in_use)
+      expect good.any(((number, _)) => number == in_use)
+      expect good.all(
+        ((number, renamed_at)) => number <= in_use or Clock.monotonic() - renamed_at < 4s
+      )
+    }
+
+    wait(4s)
+    expect last_allowed(in_use) == good.last()?.0
+  })
+}
