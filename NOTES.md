@@ -20,6 +20,7 @@ None.
 14. A customer whose refunds have no `through` gets just the replies that they got before refunds could have one.
 15. A file that's cut off inside a row never makes that row mean something else.
 16. A file that's still being written, with no pause of a second, changes nobody's verdict, except at startup or on SIGHUP.
+17. An older version of the events file never follows a newer one.
 
 ## Other rules
 ### Editions, trials and gifts
@@ -64,6 +65,8 @@ None.
 ### The file and the datagrams
 - A cell that the row's kind doesn't use has to be empty. Extra columns are ignored. Empty lines, lines of only spaces or tabs, and rows of empty cells are skipped, but count in line numbers.
 - A last cell of only spaces, or of `""`, is empty, so it needs a line break only if it's a refund's `through`. A lone CR inside a quoted cell counts as a line break. A file that's cut off inside a character is refused as not UTF-8, with no line named.
+- A version that's renamed over before it's read is used if the next is refused or isn't still yet. But one that was seen to change at the path has to be still for its second there, since it may have been given up halfway.
+- Of the versions that are waiting, the newest is read first, and only the latest 64 are kept. At most one a second is put in use, apart from SIGHUPs.
 - A refused file is tried and logged again after 1, 2, 4… seconds, and at least once a minute. A pipe is read only at startup.
 - The log says so if the file has been changing for 4 seconds with no version fit to read, or has lost over half its size.
 - "Today" is UTC's.

@@ -50,7 +50,7 @@ In sample.csv, customer 5120 leaves four months into a year, and gets the other 
 
 They get `edition=pro reason=paid expires=2027-01-31` through that day, and are then denied for `refunded`. A refund's `through` is the last day that's kept, and may be before, on or after its `date`. If it's before the charge's first day, all of it is refunded, and if it's on or after the last, nothing is. An upgrade of a payment's refunded days goes with them. On an upgrade's refunded days, the customer has the payment's edition.
 
-The server takes up a changed file once it has been still for a second, however it came to that path. Startup and SIGHUP read it at once. It's safest to rename a finished file over the old one, since a writer that dies or pauses for a second leaves a half-written file to be used. A change in place that keeps the size and the modification time needs a SIGHUP.
+The server takes up a changed file once it has been still for a second, however it came to that path. Startup and SIGHUP read it at once. It's safest to rename a finished file over the old one, since a writer that dies or pauses for a second leaves a half-written file to be used. However often it's renamed over, each good version or a later one is in use within about three seconds, plus the time that loading takes, and an older one never follows a newer. The server looks 20 times a second, so it may miss a version that's there for under 50 ms. A change in place that keeps the size and the modification time needs a SIGHUP.
 
 A bad row, or two different events of one customer under one id, refuses the whole file, and the log names the line. At startup that exits with 2, and later the last good file stays in use.
 

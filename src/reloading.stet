@@ -1,5 +1,6 @@
 // Follows the events file, and puts a version of it in use once that has been still for a second.
-// settings.on_reload won't do, since it reads a new file at once, even one that's half written.
+// settings.on_reload won't do: it reads a new file at once, even one that's half written, and it
+// gives up on a version as soon as another is renamed over it.
 import cores
 import io
 import tasks
@@ -12,6 +13,13 @@ const still_time = 1s
 const look_interval = 50ms
 const first_retry_delay = 1s
 const longest_retry_delay = 1m
+
+// Records wait during part of each reload, so frequent renames mustn't make reloads frequent.
+const reload_interval = 1s
+
+// This bounds the open files, if bad versions come faster than they can be read. It has to be more
+// than the looks in `still_time` and `reload_interval` together.
+const max_replaced = 64
 
 // A file that has been changing for this long is logged.
 const restless_time = 4s
@@ -42,7 +50,8 @@ pub fn parse(path: Path, text: Str) -> Frozen<Book> {
   parsed else fail config.exit_error(1, "loading was interrupted")
 }
 
-// A file as it was at one moment. While it's open, no other file can be given its inode.
+// A file as it was at one moment. While it's open, it can be read even if another has been renamed
+// over it, and no other can be given its inode.
 type Version { file: io.File, stat: io.Stat, seen_at: MonotonicTime }
 
 fn Version.open(path: Path) -> Version {
@@ -60,7 +69,11 @@ fn Version.put_in_use(self, path: Path) {
   live.adopt(filed) catch e { fail config.exit_error(2, "{path.display()}: {e}") }
 }
 
-// Whether the file has changed since a version of it was last read.
+// A version that another took the place of before it was read. It's due along with that one, which
+// is tried first.
+type Replaced { version: Version, due: MonotonicTime }
+
+// Whether the file has been changing with no version that's fit to read.
 type Unrest = calm | since(MonotonicTime) | logged
 
 pub type Watch {
@@ -68,6 +81,11 @@ pub type Watch {
   latest: Version?,            // what's at the path, unless that can't be opened
   due: MonotonicTime? = none,  // when to read it, unless it's in use
   retry_delay: Duration = first_retry_delay,
+  // Whether `latest` is unread and has never been seen to change. One that was written at the path
+  // and then replaced may have been given up halfway, and would be still for that reason alone.
+  is_worth_keeping: Bool = false,
+  replaced: List<Replaced> = [],  // oldest first, and all newer than the version in use
+  rests_until: MonotonicTime,
   unrest: Unrest = :calm,
   size_in_use: Int,
 }
@@ -75,7 +93,15 @@ pub type Watch {
 // Call this before the file is first read, so that no change is missed.
 pub fn Watch.new(path: Path) -> Watch {
   latest: Version? = Version.open(path) catch _ { none }  // Reading it will say what's wrong.
-  Watch { path, size_in_use: latest?.stat.size else 0, latest }
+  Watch { path, rests_until: Clock.monotonic(), size_in_use: latest?.stat.size else 0, latest }
+}
+
+fn Watch.note_unrest(edit self, now: MonotonicTime) {
+  if @unrest is :calm { @unrest = :since(now) }
+  if @unrest is :since(began) and now - began >= restless_time {
+    log_refusal(Refusal.keeps_changing.text())
+    @unrest = :logged
+  }
 }
 
 // Notes any change at the path, and starts the wait for a still second again.
@@ -84,21 +110,35 @@ fn Watch.look(edit self) {
   if found?.stat == @latest?.stat { return }
 
   now = Clock.monotonic()
-  if @unrest is :calm { @unrest = :since(now) }
-  if @unrest is :since(began) and now - began >= restless_time {
-    log_refusal("{Refusal.keeps_changing}")
-    @unrest = :logged
+  is_another_file =
+    found is some(new) and not (@latest is some(last) and last.stat.is_same_file(new.stat))
+  if is_another_file and @is_worth_keeping and @latest.take() is some(version) {
+    @replaced.push(Replaced { version, due: now + still_time })
+    if @replaced.size > max_replaced { _ = @replaced.remove(0) }
+    @unrest = :calm
+  } else {
+    @note_unrest(now)
   }
 
-  (@latest, @due, @retry_delay) = (found, now + still_time, first_retry_delay)
+  (@latest, @is_worth_keeping) = (found, is_another_file)
+  (@due, @retry_delay) = (now + still_time, first_retry_delay)
 }
 
+fn Watch.keep_looking(edit self) {
+  while tasks.sleep(look_interval) is :woke { @look() }
+}
+
+// Versions may come and go while a large one loads, so the looks go on meanwhile.
 fn Watch.take_up(edit self, version: Version) {
-  version.put_in_use(@path)
+  (path, began) = (copy @path, Clock.monotonic())
+  tasks.cancel_when_with(edit self, () => version.put_in_use(path), Watch.keep_looking)
+  @replaced.retain(other => other.version.seen_at > version.seen_at)
+  @rests_until = began + reload_interval
+
   Log.line("reload: done")
   if version.stat.size * 2 < @size_in_use {
     sizes: LogLine = "had {@size_in_use} bytes and now has {version.stat.size}"
-    Log.line("reload: WARNING: {@path.display()} {sizes}. Was it truncated?")
+    Log.line("reload: WARNING: {path.display()} {sizes}. Was it truncated?")
   }
 
   @size_in_use = version.stat.size
@@ -106,32 +146,57 @@ fn Watch.take_up(edit self, version: Version) {
 
 // If the file is refused, that's logged, and it's tried again later.
 fn Watch.reload_latest(edit self, is_hangup: Bool) {
-  @unrest = :calm
+  (@due, @unrest) = (none, :calm)
+  if is_hangup { @retry_delay = first_retry_delay }
   {
     version = Version.open(@path)
-    if not is_hangup and version.stat != @latest?.stat { return }
+    if not is_hangup and version.stat != @latest?.stat {  // It has changed since the last look.
+      @due = version.seen_at + still_time
+      return
+    }
+
+    @is_worth_keeping = false
     @take_up(version)
-    @due = none
   } catch e {
     log_refusal(if e is Refusal(_) { "{e}" } else { "config: {e}" })
-    if is_hangup { @retry_delay = first_retry_delay }
-    @due = if e is Refusal(:pipe(_)) { none } else { Clock.monotonic() + @retry_delay }
-    @retry_delay = min(@retry_delay * 2, longest_retry_delay)
+    if @due is none and e is not Refusal(:pipe(_)) {
+      @due = Clock.monotonic() + @retry_delay
+      @retry_delay = min(@retry_delay * 2, longest_retry_delay)
+    }
   }
+}
+
+// Tries the newest version that's due, and returns false if there's none.
+fn Watch.reload_if_due(edit self) -> Bool {
+  now = Clock.monotonic()
+  if now < @rests_until { return false }
+  if @due is some(time) and time <= now {
+    @reload_latest(is_hangup: false)
+    return true
+  }
+
+  index = @replaced.find_last_where(other => other.due <= now) else return false
+  @take_up(@replaced.remove(index).version) catch e {
+    log_refusal(if e is Refusal(_) { "{e}" } else { "config: {e}" })
+  }
+
+  true
 }
 
 // Takes up changes until it's canceled. SIGHUP reads the file at once, whether or not it's still.
 pub fn Watch.follow(edit self) {
-  var hangups = 0
+  var hangups = 0, pause = look_interval
   loop {
-    total = match tasks.limit_waits(look_interval, () => Reload.wait(hangups)) {
+    total = match tasks.limit_waits(pause, () => Reload.wait(hangups)) {
       :again(count) => count
       :timed_out => hangups
       :canceled | :malformed => return
     }
 
-    is_hangup = replace(edit hangups, total) < total
     @look()
-    if is_hangup or (@due is some(time) and time <= Clock.monotonic()) { @reload_latest(is_hangup) }
+    if replace(edit hangups, total) < total { @reload_latest(is_hangup: true) }
+
+    // If a version is refused, an older one may be due at once.
+    pause = if @reload_if_due() { 1ms } else { look_interval }
   }
 }

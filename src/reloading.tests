@@ -254,3 +254,39 @@ test "however versions are renamed in, each good one or a later one is soon in u
     expect last_allowed(in_use) == good.last()?.0
   })
 }
+
+test "a half-written file doesn't count if a whole one is renamed over it within a second" {
+  with_server(years(1), () => {
+    clear(each(Clearing.all))
+    append(header)
+    wait(each(100ms, 900ms))
+    rename_over(years(2))
+    expect_throughout(3s, 1, allowed)
+    expect check(2) == allowed
+  })
+}
+
+test "a file that's still being written doesn't count after it has been replaced" {
+  with_server(years(1), () => {
+    rename_over(header)
+    exporter = io.open_to_write("events.csv", durable: false)
+    wait(200ms)
+    rename_over(header + bad_row)
+    for customer in 2..8 {
+      expect_throughout(600ms, 1, allowed)
+      exporter.add(year(customer))
+    }
+  })
+}
+
+test "frequent renames cause one reload a second, and no warning" {
+  with_server(header, () => {
+    (since, end) = (checkpoint(), Clock.monotonic() + 5.9s)
+    while Clock.monotonic() < end {
+      rename_over(years(1))
+      wait(20ms)
+    }
+
+    expect since.log_lines() == List.filled(5, "reload: done")
+  })
+}
