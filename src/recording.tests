@@ -15,8 +15,8 @@ const header = "id,customer,date,kind,edition,through,months,refunds\n"
 const events = "{header}p1,1,2027-01-01,payment,basic,2027-01-31,,\n"
 
 // Starts the server, at noon on January 6, 2027.
-fn with_server(journal: Str? = none, scenario: fn()) {
-  var files: List<(Str, [u8])> = [("events.csv", events)]
+fn with_server(journal: Str? = none, filed: Str = events, scenario: fn()) {
+  var files: List<(Str, [u8])> = [("events.csv", filed)]
   if journal is some(contents) { files.push(("journal.csv", contents)) }
   command = "{tokens} --listen 127.0.0.1:8090 --events events.csv --journal journal.csv"
   scenarios.run(main.main, settings: command.words().list(), files: files, () => {
@@ -365,5 +365,40 @@ test "a journal that's changed under the server is left alone, and used again on
     write_file("journal.csv", saved)
     expect record(payment(2)) == "recorded customer=2 id=p1\n"
     expect refused_start().contains("another server")
+  })
+}
+
+fn year(customer: Int) -> Text { "p1,{customer},2026-10-01,payment,pro,2027-09-30,,\n" }
+
+fn record_year(customer: Int) -> Text {
+  record("id=p1 customer={customer} date=2026-10-01 kind=payment edition=pro through=2027-09-30")
+}
+
+fn recorded(customer: Int) -> Text { "recorded customer={customer} id=p1\n" }
+
+fn not_saved(customer: Int) -> Text { "rejected customer={customer} id=p1 reason=not_saved\n" }
+
+const pro_year = "pro reason=paid expires=2027-09-30"
+
+// Starts the server with a year for customer 1 in the journal, and no rows in the events file.
+fn with_journal(scenario: fn()) { with_server(header + year(1), filed: header, scenario) }
+
+test "an edit that keeps the journal's length is noticed, and can be undone" {
+  with_journal(() => {
+    expect record_year(2) == recorded(2)
+    wait(1s)
+    since = checkpoint()
+    edited = header + year(1).replace("2027-09-30", "2026-10-30") + year(2)
+    write_file("journal.csv", edited)
+    expect record_year(3) == not_saved(3)
+    expect since.was_logged("it has changed since it was read")
+    expect read_file("journal.csv") == edited
+    expect (check(1), check(3)) == (pro_year, unknown)
+    expect refused_start().contains("another server")
+
+    write_file("journal.csv", header + year(1) + year(2))
+    expect record_year(3) == recorded(3)
+    restart()
+    expect [1, 2, 3].all(customer => check(customer) == pro_year)
   })
 }
