@@ -1,4 +1,7 @@
 // These tests run the real main with a journal, on a simulated network, disk and clock.
+import file_details
+import io
+import random
 import tasks
 import time
 import server/scenarios {
@@ -400,5 +403,58 @@ test "an edit that keeps the journal's length is noticed, and can be undone" {
     expect record_year(3) == recorded(3)
     restart()
     expect [1, 2, 3].all(customer => check(customer) == pro_year)
+  })
+}
+
+// The ways in which a file can come to be at the journal's path.
+type Placing = in_place | in_place_with_old_time | renamed_over | moved_and_copied
+
+fn place(contents: Str, how: Placing) {
+  before = io.stat("journal.csv")
+  if how is :moved_and_copied and before is not none { io.rename("journal.csv", "journal.bak") }
+  write_file(if how is :renamed_over { "journal.new" } else { "journal.csv" }, contents)
+  if how is :renamed_over { io.rename("journal.new", "journal.csv", durable: false) }
+  if how is :in_place_with_old_time and before is some(stat) {
+    file_details.set_times("journal.csv", stat.modified, stat.modified)
+  }
+}
+
+fn random_placing(edit rng: random.Rng) -> Placing { Placing.all[rng.below(Placing.all.size)] }
+
+// Changes, adds or removes some bytes of the journal, or removes it. Returns what's left.
+fn tamper(journal: Str, edit rng: random.Rng) -> Text? {
+  at = rng.below(journal.size)
+  edited = match rng.below(6) {
+    0 | 1 => "{journal[..at]}#{journal[at + 1..]}"
+    2 => "{journal[..at]}#{journal[at..]}"
+    3 => journal + year(9)[..1 + rng.below(year(9).size)]
+    4 => "{journal[..at]}"
+    else => {
+      remove_file("journal.csv")
+      return none
+    }
+  }
+
+  place(edited, random_placing(edit rng))
+  edited
+}
+
+test "nothing is written to a journal that has any bytes but those the server left" (seed: u64) {
+  var rng = random.new(seed), journal = header + year(1)
+  with_journal(() => {
+    for customer in 2..2 + rng.below(3) {
+      expect record_year(customer) == recorded(customer)
+      journal.add(year(customer))
+    }
+
+    edited = tamper(journal, edit rng)
+    for _ in 0..2 {
+      since = checkpoint()
+      expect record_year(9) == not_saved(9)
+      expect since.was_logged("it has changed since it was read")
+      expect read_file("journal.csv") == edited
+    }
+
+    expect (check(1), check(9)) == (pro_year, unknown)
   })
 }
