@@ -2,11 +2,12 @@
 import file_details
 import io
 import random
+import system
 import tasks
 import time
 import server/scenarios {
   checkpoint, kill, move_clock, power_loss, read_file, reload_config, remove_file, run_command,
-  set_disk_fault, start, udp_connect_to, wait, write_bytes, write_file,
+  set_disk_fault, start, start_command, udp_connect_to, wait, write_bytes, write_file,
 }
 import ./main
 
@@ -456,5 +457,58 @@ test "nothing is written to a journal that has any bytes but those the server le
     }
 
     expect (check(1), check(9)) == (pro_year, unknown)
+  })
+}
+
+test "recording goes on once a copy of the journal is put back" {
+  saved = header + year(1) + year(2)
+  is_moved_away = each(false, true)
+  with_journal(() => {
+    expect record_year(2) == recorded(2)
+    if is_moved_away {
+      io.rename("journal.csv", "away.csv")
+    } else {
+      write_file("journal.csv", saved + year(9))
+    }
+
+    expect record_year(3) == not_saved(3)
+    place(saved, if is_moved_away { :in_place } else { :renamed_over })
+    expect record_year(3) == recorded(3)
+    expect read_file("journal.csv") == saved + year(3)
+    expect refused_start().contains("another server")
+
+    restart()
+    expect [1, 2, 3].all(customer => check(customer) == pro_year)
+    expect check(9) == unknown
+  })
+}
+
+test "a journal may be touched before the first record" {
+  with_journal(() => {
+    now = system.FileTime.of(Clock.now() + 1h)
+    file_details.set_times("journal.csv", now, now)
+    expect record_year(2) == recorded(2)
+  })
+}
+
+test "a copy of the journal isn't written while a second server has it" {
+  saved = header + year(1) + year(2)
+  is_used = each(false, true)
+  with_journal(() => {
+    expect record_year(2) == recorded(2)
+    place(saved, :renamed_over)
+    second =
+      start_command("{tokens} --listen 127.0.0.1:8091 --events events.csv --journal journal.csv")
+    wait(1s)
+    since = checkpoint()
+    expect record_year(3) == not_saved(3)
+    expect read_file("journal.csv") == saved
+    expect since.was_logged("another server is using it")
+
+    udp_connect_to("second", 8091)
+    if is_used { expect record(payment(4), "second") == recorded(4) }
+    second.signal(:term)
+    expect second.wait_for_exit(10s) == 0
+    expect record_year(3) == if is_used { not_saved(3) } else { recorded(3) }
   })
 }
