@@ -512,3 +512,55 @@ test "a copy of the journal isn't written while a second server has it" {
     expect record_year(3) == if is_used { not_saved(3) } else { recorded(3) }
   })
 }
+
+test "whatever has happened to the journal, recording goes on once it has its bytes" (seed: u64) {
+  var rng = random.new(seed), journal = header + year(1)
+  with_journal(() => {
+    for customer in 2..=5 {
+      if rng.below(3) == 0 {  // What's added by hand mustn't pass for the remains of this row.
+        set_disk_fault(if rng.below(2) == 0 { :full } else { :error })
+        expect record_year(9) == not_saved(9)
+        set_disk_fault(:ok)
+      }
+
+      for _ in 0..rng.below(3) {
+        edited = tamper(journal, edit rng)
+        if rng.below(3) > 0 { expect record_year(9) == not_saved(9) }
+        expect read_file("journal.csv") == edited
+      }
+
+      place(journal, random_placing(edit rng))
+      expect record_year(customer) == recorded(customer)
+      journal.add(year(customer))
+      expect read_file("journal.csv") == journal
+      expect refused_start().contains("another server")
+    }
+
+    power_loss()
+    start([])
+    expect read_file("journal.csv") == journal
+    expect (check(5), check(9)) == (pro_year, unknown)
+  })
+}
+
+test "whatever fails as a copy of the journal is taken over, every recorded event lasts" {
+  saved = header + year(1) + year(2)
+  with_journal(() => {
+    expect record_year(2) == recorded(2)
+    io.save("journal.csv", saved)
+    _ = simulate(() => record_year(3))
+    expect record_year(3) == recorded(3)
+    power_loss()
+    start([])
+    expect read_file("journal.csv") == saved + year(3)
+  })
+}
+
+test "the events file isn't taken for the journal, even if it has the same bytes" {
+  with_server(header, filed: header, () => {
+    remove_file("journal.csv")
+    file_details.make_hard_link("events.csv", "journal.csv")
+    expect record_year(2) == not_saved(2)
+    expect read_file("events.csv") == header
+  })
+}
