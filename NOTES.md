@@ -21,6 +21,7 @@ None.
 15. A file that's cut off inside a row never makes that row mean something else.
 16. A file that's still being written, with no pause of a second, changes nobody's verdict, except at startup or on SIGHUP.
 17. An older version of the events file never follows a newer one.
+18. Two servers never both write to one journal.
 
 ## Other rules
 ### Editions, trials and gifts
@@ -79,6 +80,8 @@ None.
 - `note=unmatched` goes by both files. A refund that names an upgrade is matched even if that upgrade isn't, and an upgrade inside a payment is matched even if it raises nothing.
 - A record is compared with the events file in use, and not with a newer one that's refused or still loading. If that one conflicts with the record, it's refused.
 - An event that the journal already has is `recorded` even while the journal can't be written.
+- A file that's put at the journal's path isn't taken over if it's the events file, even with the right bytes. A missing journal is created only at startup.
+- After a failed save, a whole row that it may have left is removed only from a file that the server has kept locked. Anywhere else it counts as a change, since a second server may have recorded it.
 - The journal's header has to name just the eight columns, in the usual order. Otherwise an edited journal is read like any events file.
 - If the journal's only line has no line break and isn't the start of the header, startup exits with 2 and keeps every byte.
 - A start that's refused for what's in either file leaves the journal as it was, unfinished last line included.

@@ -81,7 +81,11 @@ The names are the events file's columns, in any order, and its rules for cells a
 
 The journal is an events file with the usual header and a row for each recorded event. The server creates it if it's missing or empty, and judges customers by both files together. An events file that conflicts with it is refused like any bad file, and the log names the line in each.
 
-At startup, a last line with no line break is logged and removed. The server exits with 2, and leaves the journal alone, if that has any other damage or another header, is the events file, or is in use by another server. Edit it only while the server is stopped. If it's changed or moved under a running one, new events are `not_saved` until it's put back or the server restarts.
+At startup, a last line with no line break is logged and removed. The server exits with 2, and leaves the journal alone, if that has any other damage or another header, is the events file, or is in use by another server.
+
+Edit the journal only while the server is stopped. If it's changed or moved under a running one, new events are `not_saved`, the log says why, and the file is left alone. Recording goes on once the file at that path has just the bytes that the server left and no other server is using it, or after a restart. A copy that's put there is locked at the next new event, so a second server can take it until then.
+
+The server compares the bytes only if the file's identity, size or times have changed. So it may miss an edit that keeps the length and comes during a save, or that keeps the modification time too, as one within a tick of the disk's clock does.
 
 Events are saved one at a time, with two syncs each. A thousand in a row took about a second, with a million in either file or both. A million in both take about 1 GB during a reload.
 

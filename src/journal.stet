@@ -1,5 +1,8 @@
 // The journal on disk: an events file to which the server adds a row for each recorded event.
+import file_details
 import io
+import system
+import unix
 import ./book { Book }
 import ./event_file
 
@@ -15,12 +18,46 @@ pub Damage is Shown {
   }
 }
 
+// Why a file with just the journal's bytes can't be taken over.
+type Obstacle = in_use | events_file
+
+Obstacle is Shown {
+  fn text(self) -> LogLine {
+    match self {
+      :in_use => "the journal is locked, so another server is using it"
+      :events_file => "the journal is the events file"
+    }
+  }
+}
+
+// While this stays the same, so do a file's bytes, and they needn't be read. `changed` shows even
+// an edit that puts the modification time back.
+data Stamp {
+  device: Int,
+  inode: Int,
+  size: Int,
+  modified: system.FileTime,
+  changed: system.FileTime,
+}
+
+fn Stamp.of(file: unix.Metadata) -> Stamp {
+  Stamp {
+    device: file.device,
+    inode: file.inode,
+    size: file.size,
+    modified: file.modified,
+    changed: file.changed,
+  }
+}
+
 pub type Journal {
   path: Path,
+  events_path: Path,
   log: io.Appender?,  // holds the lock that keeps other servers out, unless reopening has failed
   saved: List<u8>,    // the whole lines
   line_count: Size,
   unsaved: Text = "",  // what a failed write may have left after them
+  stamp: Stamp?,       // the file as this server left it, or none if that's in doubt
 }
 
 fn whole_lines(contents: [u8]) -> [u8] {
@@ -52,11 +89,13 @@ fn parse(contents: [u8]) -> Book {
 }
 
 // Locks the journal and returns its events. It's created if it's missing, but no byte is changed.
-pub fn open(path: Path) -> (Journal, Book) {
+pub fn open(path: Path, events_path: Path) -> (Journal, Book) {
   log = io.open_appender(path, wait: 0s)
+  stamp = Stamp.of(file_details.metadata_of(log.file))
   contents = log.file.read_all()
   line_count = contents.count(byte => byte == '\n')
-  (Journal { path, log, saved: whole_lines(contents), line_count }, parse(contents))
+  saved = whole_lines(contents)
+  (Journal { path, events_path, log, saved, line_count, stamp }, parse(contents))
 }
 
 // Removes an unfinished last line, and gives an empty journal its header.
@@ -84,16 +123,30 @@ spec fn Journal.has_synced(self, line: Str) -> Bool {
 pub fn Journal.append(edit self, line: Str) -> Size {
   claim if succeeds { @has_synced(line) }
 
-  @cut_unsaved() catch io.Error { reason: :changed, .. } { @reopen() }
-  @unsaved = "{line}\n"
+  found = file_details.metadata(@path, follow: true) else fail @changed()
+  if Stamp.of(found) != @stamp { @reopen(found) }
+  @cut_unsaved() catch io.Error { reason: :changed, .. } { @reopen(found) }
+  (@unsaved, @stamp) = ("{line}\n", none)
   @write(line) catch e {
     @cut_unsaved() catch _ {}  // If this fails too, the next call makes the cut.
+    if e.reason is not :changed { @note_what_is_left() }
     fail e
   }
 
   @saved.extend(replace(edit @unsaved, ""))
   @line_count += 1
+  @note_what_is_left()
   @line_count
+}
+
+// Notes how a write left the file, so that nothing that's added by hand passes for its remains.
+// Unless that's just the whole lines there's no stamp, and the next call compares the bytes.
+fn Journal.note_what_is_left(edit self) {
+  log = @log else return
+  file = file_details.metadata_of(log.file) catch _ { return }
+  extra = Size.of(file.size - @saved.size) else return
+  @unsaved = @unsaved.first_bytes(extra)
+  if extra == 0 { @stamp = Stamp.of(file) }
 }
 
 // A power cut can keep the end of a write and lose its start. So the line break, which says that
@@ -115,14 +168,33 @@ fn Journal.cut_unsaved(edit self) {
   log.cut_to(@saved.size)
 }
 
-// An Appender stops for good once it loses track of its file, as it can on a failing disk. A new
-// one may take over, but only if the file has just what this server wrote.
-fn Journal.reopen(edit self) {
-  @log = none
-  log = io.open_appender(@path, wait: 0s)
-  contents = log.file.read_all()
+// Returns what may be cut off after the whole lines of this file. Unless this server has kept it
+// locked, that can't include a line break, since another may have recorded the very same row.
+fn Journal.own_remains(self, file: unix.Metadata) -> Text {
+  is_locked = @log is some(log) and file_details.metadata_of(log.file).is_same_file(file)
+  if is_locked { @unsaved } else { @unsaved.trim_suffix("\n") }
+}
+
+fn Journal.refuse_other_bytes(self, contents: [u8], remains: Str) {
   rest = contents.strip_prefix(@saved) else fail @changed()
-  if not @unsaved.bytes.starts_with(rest) { fail @changed() }
+  if not remains.bytes.starts_with(rest) { fail @changed() }
+}
+
+// An Appender stops for good once its file is replaced, or it loses track of it on a failing disk.
+// A new one may take over the file at the path, but only if that has just what this server wrote.
+fn Journal.reopen(edit self, found: unix.Metadata) {
+  // The lock is kept through these, so that no other server gets a journal that's being edited.
+  remains = @own_remains(found)
+  if not (0 <= found.size - @saved.size <= remains.size) { fail @changed() }
+  @refuse_other_bytes(io.read(@path), remains)
+  if io.is_same_file(@path, @events_path) { fail Obstacle.events_file }
+
+  (@log, @stamp) = (none, none)
+  log = io.open_appender(@path, wait: 0s) catch io.Error { reason: :busy, .. } {
+    fail Obstacle.in_use
+  }
+
+  @refuse_other_bytes(log.file.read_all(), remains)  // It wasn't locked for a moment.
   @log = log
   @cut_unsaved()
 }

@@ -74,7 +74,7 @@ fn start_recording(journal_path: Path, events_path: Path) -> (Books, Journal?) {
   }
 
   if is_events_file { fail config.exit_error(2, "the journal is the events file") }
-  var (opened, recorded) = journal.open(journal_path) catch e {
+  var (opened, recorded) = journal.open(journal_path, events_path) catch e {
     fail config.exit_error(2, match e {
       io.Error { reason: :busy, .. } => "{journal_path.display()}: another server is using it"
       io.Error(failure) => "{failure}"

@@ -543,6 +543,34 @@ test "whatever has happened to the journal, recording goes on once it has its by
   })
 }
 
+test "a row that couldn't be saved, and is then added by hand, is left alone" {
+  with_journal(() => {
+    set_disk_fault(each(:full, :error, :error_after(1)))
+    expect record_year(2) == not_saved(2)
+    set_disk_fault(:ok)
+    write_file("journal.csv", header + year(1) + year(2))
+    expect record_year(3) == not_saved(3)
+    expect read_file("journal.csv") == header + year(1) + year(2)
+  })
+}
+
+test "a row that a second server has recorded isn't taken for a failed write's remains" {
+  with_journal(() => {
+    set_disk_fault(:slow(400ms))
+    (reply, _) = tasks.all(
+      () => record_year(2),
+      () => {
+        wait(each(200ms, 600ms))
+        place(header + year(1), :renamed_over)
+      },
+    )
+    set_disk_fault(:ok)
+    write_file("journal.csv", header + year(1) + year(2))  // as a second server would leave it
+    expect (reply, record_year(3)) == (not_saved(2), not_saved(3))
+    expect read_file("journal.csv") == header + year(1) + year(2)
+  })
+}
+
 test "whatever fails as a copy of the journal is taken over, every recorded event lasts" {
   saved = header + year(1) + year(2)
   with_journal(() => {
