@@ -58,7 +58,7 @@ The file is held to more than CSV, so that damage can't change a verdict:
 - If its very last cell has text in it, or is a refund's empty `through`, that needs a line break after it, or the row may have been cut off. A file that's cut off between rows can't be told from a whole one.
 - No cell may have a line break inside it, since two stray quotes would hide the rows between them. Quoted cells on one line are fine.
 
-A million events load in about a second and take about 550 MB during a reload. Checks are answered one at a time, and each replays its customer's whole history, so a huge one holds up the rest. A century of eventful months takes 0.3 s. Overlapping payments cost far more: one customer with a thousand of them, a thousand upgrades and a thousand gifts stalls the server for 10 s at each check, and gets no reply.
+A million events load in a second or two and take up to 700 MB during a reload. Checks are answered one at a time, and each replays its customer's whole history, so a huge one holds up the rest. A century of eventful months takes 0.3 s. Overlapping payments cost far more: one customer with a thousand of them, a thousand upgrades and a thousand gifts stalls the server for 10 s at each check, and gets no reply.
 
 ## Recording events
 With `--journal FILE`, the backend can send events too. That needs a RECORD_TOKEN, which has TOKEN's limits and must differ from it. Neither token does the other's job.
@@ -87,7 +87,7 @@ Edit the journal only while the server is stopped. If it's changed or moved unde
 
 The server compares the bytes only if the file's identity, size or times have changed. So it may miss an edit that keeps the length and comes during a save, or that keeps the modification time too, as one within a tick of the disk's clock does.
 
-Events are saved one at a time, with two syncs each. A thousand in a row took about a second, with a million in either file or both. A million in both take about 1 GB during a reload.
+Events are saved one at a time, with two syncs each. A thousand in a row took about a second, with a million in either file or both. A million in both take about 1 GB during a reload. Comparing a journal of a million rows holds up checks for about 0.1 s.
 
 ## What's proved
 These hold for any list of events. The proofs begin after the files have been parsed, and take today's date as given.
@@ -126,8 +126,9 @@ Below, a purchase is a payment or an upgrade that raises one. A period is all th
 
 ## What's only tested
 - Reading the events file: its cells, how many days a gift's months have, skipping blank lines, and refusing bad, contradictory, cut-off or hidden rows by their line. Drawn files are cut off at every byte, and given stray quotes, line breaks and blank lines anywhere.
+- When a changed events file is taken up, and what's logged about it. src/reloading.tests draws slow and abandoned exports, and good and bad versions that are renamed in at any pace. A script renames a million rows over the built server's file.
 - Recording: the wording and order of its replies, that a good event is accepted and gets just one row, that sent cells follow the file's rules and their row reads back, conflicts, and `note=unmatched`.
-- The journal's lock, its recovery at startup, and that recorded events outlast reloads, kills, power cuts and a failing disk. src/recording.tests simulates those, and races records with each other and with a reload.
+- The journal's lock, its recovery at startup, and that recorded events outlast reloads, kills, power cuts and a failing disk. src/recording.tests simulates those, and races records with each other and with a reload. It also draws changes to a running server's journal, which have to stop recording until the bytes are put back.
 - That a check's reply prints the verdict's edition, reason and expiry, and which error a malformed check gets.
 - Which reason a denial gives when several are true, that a refund that undoes no day doesn't sway that choice, and that gifts of one edition are spent in order of date.
 - That the server uses the tokens that it was given, the latest good file, the journal's events and UTC's date, that it really sends its replies, and its limits on sizes.
