@@ -50,7 +50,7 @@ None.
 - A payment's refunded days leave a gap, and later periods keep their dates. An upgrade of those days goes with them, and they stop counting toward a paid year, even one that was complete.
 - A gift dated before a refund still waits behind the refunded days, and stays where it was, unless it's waiting behind a gift that comes forward, which it follows. So a month given the day before a year is refunded begins when that year would have ended.
 - Events count by their dates. A gift dated on or after a refund never had the refunded days to wait behind, so it comes forward, along with any gifts that were waiting behind it, and keeps all its days. Its grace is counted from where it then ends. That's the only way in which a refund may cost a day of grace.
-- A period that's refunded, in whole or in part, still earns grace if its renewal fails, counted from the last day that was bought. A payment that fails near `through` earns none. An upgrade whose own refund undoes that day doesn't raise that grace, unless the refund is dated after the failure.
+- A period that's refunded, in whole or in part, still earns grace if its renewal fails, counted from the last day that was bought. That grace doesn't move to the days after `through`. An upgrade whose own refund undoes that day doesn't raise that grace, unless the refund is dated after the failure.
 
 ### A paid year
 - Any 365 paid days make a year, with or without gaps. A prepaid year is earned on its 365th day, and not on the day of payment.
