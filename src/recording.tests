@@ -285,7 +285,8 @@ test "whatever fails, a recorded event lasts, and the journal can be read back" 
 
 test "whatever fails, an event that's sent again lasts, in one row" {
   with_server(() => {
-    _ = simulate(() => record(payment(9, "p9")))
+    udp_connect_to("first-try", 8090)  // A late reply mustn't pass for that of a later request.
+    _ = simulate(() => record(payment(9, "p9"), "first-try"))
     expect record(payment(9, "p9")) == "recorded customer=9 id=p9\n"
     power_loss()
     start([])
@@ -374,8 +375,11 @@ test "a journal that's changed under the server is left alone, and used again on
 
 fn year(customer: Int) -> Text { "p1,{customer},2026-10-01,payment,pro,2027-09-30,,\n" }
 
-fn record_year(customer: Int) -> Text {
-  record("id=p1 customer={customer} date=2026-10-01 kind=payment edition=pro through=2027-09-30")
+fn record_year(customer: Int, client: Str = "backend") -> Text {
+  record(
+    "id=p1 customer={customer} date=2026-10-01 kind=payment edition=pro through=2027-09-30",
+    client,
+  )
 }
 
 fn recorded(customer: Int) -> Text { "recorded customer={customer} id=p1\n" }
@@ -576,7 +580,8 @@ test "whatever fails as a copy of the journal is taken over, every recorded even
   with_journal(() => {
     expect record_year(2) == recorded(2)
     io.save("journal.csv", saved)
-    _ = simulate(() => record_year(3))
+    udp_connect_to("first-try", 8090)
+    _ = simulate(() => record_year(3, "first-try"))
     expect record_year(3) == recorded(3)
     power_loss()
     start([])
