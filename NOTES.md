@@ -1,27 +1,19 @@
 # Notes
 
-## Open questions
-None.
-
 ## Rules that must always hold
-1. A customer gets the same verdict whatever order the events were loaded in.
-2. An event that arrives twice changes nothing.
-3. A refund removes only the days that its payment bought, as "Refunds" below reads that.
-4. Canceling never shortens paid or gifted time.
-5. Nobody is let in without a trial, a payment, a gift or a grace period to show for it.
-6. A failed renewal earns a grace period. It never runs more than 14 days past the paid period or gift that earned it, however often the card fails.
-7. A full paid year earns older releases for good, and nothing less does.
-8. A file that's cut off in the middle of a cell, or has rows hidden inside a cell, never changes anyone's verdict.
-9. Once an event is answered `recorded`, every later check counts it, through any reload, crash, power cut or restart.
-10. The verdict is the same whether events were recorded, were in the events file or both, in any order and however often.
+1. The same events give the same verdict in any order, however often each arrives, and whether they were recorded, were in the events file or both.
+2. A refund removes only the days that its payment bought, as "Refunds" below reads that. Those days never count as paid, unless another payment pays for them.
+3. Canceling never shortens paid or gifted time.
+4. Nobody is let in without a trial, a payment, a gift or a grace period to show for it.
+5. A failed renewal earns a grace period. It never runs more than 14 days past the paid period or gift that earned it, however often the card fails.
+6. A full paid year earns older releases for good, and nothing less does.
+7. A row that's cut off never means something else, and a file that's cut off in the middle of a cell, or has rows hidden inside one, never changes anyone's verdict.
+8. A file that's still being written, with no pause of a second, changes nobody's verdict, except at startup or on SIGHUP.
+9. An older version of the events file never follows a newer one.
+10. Once an event is answered `recorded`, every later check counts it, through any reload, crash, power cut or restart.
 11. Nobody without `RECORD_TOKEN` changes anything or learns anything from `record`.
-12. No request leaves a journal that can't be read back, and the server never writes the events file.
-13. A refunded day never counts as paid, unless another payment pays for it.
-14. A customer whose refunds have no `through` gets just the replies that they got before refunds could have one.
-15. A file that's cut off inside a row never makes that row mean something else.
-16. A file that's still being written, with no pause of a second, changes nobody's verdict, except at startup or on SIGHUP.
-17. An older version of the events file never follows a newer one.
-18. Two servers never both write to one journal.
+12. No request leaves a journal that can't be read back, and two servers never both write to one journal.
+13. The server never writes the events file.
 
 ## Other rules
 ### Editions, trials and gifts
