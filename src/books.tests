@@ -1,9 +1,4 @@
-import ./event_file
-
-fn book_of(rows: [Str]) -> Frozen<Book> {
-  header = "id,customer,date,kind,edition,through,months,refunds"
-  Frozen.of(event_file.parse("{header}\n{rows.join("\n")}\n"))
-}
+import ./samples { book_of }
 
 fn books_of(filed: [Str], recorded: [Str]) -> Books {
   Books { filed: book_of(filed), recorded: book_of(recorded) }

@@ -1,6 +1,6 @@
 import random
+import ./samples { header }
 
-const header = "id,customer,date,kind,edition,through,months,refunds"
 const header_with_note = "{header},note"
 
 // Returns the file's events, in the order of its rows.

@@ -1,4 +1,5 @@
-const header = "id,customer,date,kind,edition,through,months,refunds"
+import ./samples { header }
+
 const payment = "p9,9,2027-01-01,payment,pro,2027-01-31,,"
 
 // Returns what's logged if this journal is refused.

@@ -1,7 +1,7 @@
 // The billing rules, by example. Each history is written as rows of the events file.
 import random
 import time
-import ./event_file
+import ./samples { book_of }
 
 fn day(date: Str) -> Day {
   (time.Date.parse(date) else panic("that's a date")).day_number()
@@ -9,9 +9,8 @@ fn day(date: Str) -> Day {
 
 // Returns customer 1's verdict in a few words.
 fn on(today: Str, rows: [Str], release: Str = "2025-06-01") -> Text {
-  file = "id,customer,date,kind,edition,through,months,refunds\n{rows.join("\n")}\n"
   question = Question { customer: 1, release: day(release) }
-  match event_file.parse(file).ledger.verdict(question, day(today)) {
+  match book_of(rows).ledger.verdict(question, day(today)) {
     :allow(edition, basis, through) => "{edition} {basis} {time.Date.from_day_number(through)}"
     :allow_forever(edition) => "{edition} forever"
     :deny(denial) => "{denial}"

@@ -1,9 +1,9 @@
 // Takes drawn histories the whole way: from the text of an events file to the line of a reply.
 import random
-import ./book { Book }
 import ./event_file
 import ./history { Fact, Gift }
 import ./model
+import ./samples { book_of, header }
 
 const token = "0123456789abcdef"
 
@@ -71,10 +71,6 @@ fn books_of(histories: [List<Fact>], edit rng: random.Rng) -> Books {
   Books { filed: book_of(rows[..split]), recorded: book_of(rows[split..]) }
 }
 
-fn book_of(rows: [Text]) -> Frozen<Book> {
-  Frozen.of(event_file.parse("{header}\n{rows.join("\n")}\n"))
-}
-
 fn expected_reply(customer: Int, release: Int, verdict: Verdict) -> Text {
   (word, rank, reason, expires): (Str, Int, Text, Text) = match verdict {
     :deny(denial) => ("deny", -1, denial.name, "none")
@@ -123,8 +119,6 @@ test "sample.csv gives the replies that README.md shows" {
   expect reply_from(sample, "5120 2027-01-01")
     == "allow customer=5120 release=2027-01-01 edition=pro reason=paid expires=2027-01-31\n"
 }
-
-const header = "id,customer,date,kind,edition,through,months,refunds"
 
 test "a whole refund of p12 leaves p1" {
   payments = "{header}\np1,1,2027-01-01,payment,pro,2027-12-31,,\n"

@@ -1,11 +1,7 @@
-import ./book { Book }
 import ./books { Books }
+import ./samples { book_of }
 
 const token = "fedcba9876543210"
-
-fn book_of(rows: [Str]) -> Frozen<Book> {
-  Frozen.of(event_file.parse("{event_file.usual_header}\n{rows.join("\n")}\n"))
-}
 
 // Returns the reply to a record of these words, if the files are left with these rows.
 fn reply_to(words: [u8], filed: [Str] = [], recorded: [Str] = []) -> Text {
