@@ -1,55 +1,31 @@
-// These tests change the events file under the real main, on a simulated network, disk and clock.
+// These tests change the events file under the real main.
 import io
 import random
-import server/scenarios {
-  checkpoint, reload_config, remove_file, udp_connect_to, wait, write_bytes_until, write_file,
-}
-import ./main
+import tasks
+import server/scenarios { checkpoint, reload_config, remove_file, udp_connect_to, wait, write_file }
+import ./samples { no_events, year, years }
+import ./scene { allowed, check, refused_start, rename_over, send, token, unknown, with_server }
 
 with scenarios
 
-const header = "id,customer,date,kind,edition,through,months,refunds\n"
 const bad_row = "p1,0,soon,payment,pro,2027-09-30,,\n"
-const allowed = "pro reason=paid expires=2027-09-30"
-const unknown = "none reason=unknown_customer expires=none"
+const refund = "r1,1,2027-01-06,refund,,,,p1\n"
+const refunded = "none reason=refunded expires=none"
 
-fn year(customer: Int) -> Text { "p1,{customer},2026-10-01,payment,pro,2027-09-30,,\n" }
-
-// Returns a file with a year for each customer from 1 to `last`.
-fn years(last: Int) -> Text {
-  header + List.filled_by(last, index => year(index + 1)).join("")
-}
-
-fn with_server(events: Str, scenario: fn()) {
-  scenarios.run(
-    main.main,
-    settings: ["TOKEN=0123456789abcdef", "--listen", "127.0.0.1:8090", "--events", "events.csv"],
-    files: [("events.csv", events)],
-    () => {
-      udp_connect_to("backend", 8090)
-      scenario()
-    },
-  )
-}
-
-// Returns the reply from its edition on.
-fn check(customer: Int) -> Text {
-  request = "check 0123456789abcdef {customer} 2027-01-01"
-  reply = write_bytes_until("backend", request, 1s, got => got.bytes().has('\n')).bytes()
-  (reply.cut_bytes(" edition=").1 else reply).trim().utf8_lossy()
-}
-
-fn rename_over(events: Str) {
-  write_file("events.new", events)
-  io.rename("events.new", "events.csv", durable: false)
-}
+fn years_up_to(last: Int) -> Text { years(List.filled_by(last, index => index + 1)) }
 
 fn append(text: Str) { io.open_to_write("events.csv", durable: false).add(text) }
+
+// Writes the file and sends SIGHUP, and gives the server a moment to read it.
+fn reload_now(events: Str) {
+  reload_config([("events.csv", events)])
+  wait(10ms)
+}
 
 fn refusal(reason: Str) -> Text { "reload: failed, so the last good value is kept: {reason}" }
 
 test "an unchanged file is read again only on SIGHUP" {
-  with_server(years(1), () => {
+  with_server(years([1]), () => {
     since = checkpoint()
     wait(5s)
     expect since.log_lines().is_empty()
@@ -60,10 +36,81 @@ test "an unchanged file is read again only on SIGHUP" {
 }
 
 test "SIGHUP reads a changed file at once" {
-  with_server(years(1), () => {
-    reload_config([("events.csv", years(2))])
-    wait(10ms)
+  with_server(years([1]), () => {
+    reload_now(years([1, 2]))
     expect check(2) == allowed
+  })
+}
+
+test "an event that arrives late is taken up without a restart" {
+  with_server(years([1]), () => {
+    wait(5s)
+    write_file("events.csv", years([1]) + refund)
+    wait(3s)
+    expect check(1) == refunded
+  })
+}
+
+test "checks that race with a reload see the old file or the new one" {
+  request = "check {token} 1 2027-01-01"
+  with_server(years([1]), () => {
+    for i in 0..3 { udp_connect_to("backend-{i}", 8090) }
+    before = send(request)
+    (_, replies) = simulate(
+      only: [],
+      () => tasks.all(
+        () => reload_config([("events.csv", years([1]) + refund)]),
+        () => tasks.map_index(3, i => send(request, "backend-{i}")),
+      ),
+    )
+    after = send(request)
+    expect after.contains(" reason=refunded ")
+    expect replies.all(reply => reply == before or reply == after)
+  })
+}
+
+test "a bad edit is logged, and the last good file stays in use until it's mended" {
+  with_server(years([1, 2]), () => {
+    since = checkpoint()
+    reload_config([("events.csv", years([1, 2]) + refund + bad_row)])
+    wait(3s)
+    expect since.was_logged("line 5")
+    expect check(1) == allowed
+
+    write_file("events.csv", years([1, 2]) + refund)
+    wait(3s)
+    expect check(1) == refunded
+  })
+}
+
+test "a refund that's cut off is logged, and doesn't undo another payment" {
+  with_server(years([1, 2]), () => {
+    since = checkpoint()
+    reload_config([("events.csv", years([1, 2]) + "r12,1,2027-01-06,refund,,,,p1")])
+    wait(3s)
+    expect check(1) == allowed
+    expect since.was_logged("line 4 (if it's whole, end it with a line break)")
+  })
+}
+
+test "a partial refund that's cut off before its `through` isn't taken for a whole one" {
+  through_last = "id,customer,date,kind,edition,months,refunds,through\n"
+    + "p1,1,2026-10-01,payment,pro,,,2027-09-30\n"
+  cut_off = "{through_last}r1,1,2027-01-06,refund,,,p1,"
+  with_server(no_events, () => {
+    reload_now("{through_last}c1,1,2027-01-06,cancel,,,,")
+    expect check(1) == allowed
+
+    since = checkpoint()
+    reload_now(cut_off)
+    expect check(1) == allowed
+    expect since.was_logged("line 3 (if it's whole, end it with a line break)")
+    expect refused_start().contains("line 3")
+
+    reload_now("{cut_off}2027-01-31\n")
+    expect check(1) == "pro reason=paid expires=2027-01-31"
+    reload_now("{cut_off}\n")
+    expect check(1) == refunded
   })
 }
 
@@ -73,7 +120,7 @@ test "a file that's bad, empty or missing is logged, and the last good one stays
     ("", `"events.csv" is empty (if that's intended, put a blank line in it)`),
     (none, `config: "events.csv": no such file or folder`),
   )
-  with_server(years(1), () => {
+  with_server(years([1]), () => {
     wait(3s)
     since = checkpoint()
     if events is some(contents) {
@@ -86,17 +133,17 @@ test "a file that's bad, empty or missing is logged, and the last good one stays
     expect since.log_lines().first() == refusal(reason)
     expect (check(1), check(2)) == (allowed, unknown)
 
-    write_file("events.csv", years(2))
+    write_file("events.csv", years([1, 2]))
     wait(3s)
     expect check(2) == allowed
   })
 }
 
 test "a refused file is tried again less and less often, down to once a minute" {
-  with_server(years(1), () => {
+  with_server(years([1]), () => {
     wait(3s)
     since = checkpoint()
-    rename_over(header + bad_row)
+    rename_over(no_events + bad_row)
     wait(40s)
     expect since.log_lines().size == 6
     wait(230s)
@@ -107,11 +154,11 @@ test "a refused file is tried again less and less often, down to once a minute" 
 }
 
 test "a file that has lost over half its size is used, with a warning" {
-  with_server(years(8), () => {
+  with_server(years_up_to(8), () => {
     wait(3s)
     since = checkpoint()
     for last in [4, 0] {
-      rename_over(years(last))
+      rename_over(years_up_to(last))
       wait(3s)
     }
 
@@ -122,7 +169,7 @@ test "a file that has lost over half its size is used, with a warning" {
 }
 
 test "a file that keeps changing is logged once" {
-  with_server(years(1), () => {
+  with_server(years([1]), () => {
     wait(3s)
     since = checkpoint()
     for customer in 2..=40 {
@@ -151,7 +198,7 @@ fn clear(how: Clearing) {
 }
 
 test "an export changes no verdict until it's finished" {
-  rows = header
+  rows = no_events
     + year(2)
     + List.filled_by(28, index => year(100 + index)).join("")
     + year(1)
@@ -162,7 +209,7 @@ test "an export changes no verdict until it's finished" {
     for row in (rows + year(3)).lines() {
       append("{row}\n")
       wait(100ms)
-      expect (check(1), check(2)) == (allowed, "none reason=refunded expires=none")
+      expect (check(1), check(2)) == (allowed, refunded)
     }
 
     expect check(3) == unknown
@@ -183,9 +230,9 @@ fn expect_throughout(time: Duration, customer: Int, reply: Str) {
 // Customer 0's row comes last, so they're allowed only by a whole file.
 test "however exports begin, pause or are given up, only a finished one counts" (seed: u64) {
   var rng = random.new(seed)
-  with_server(header + year(0), () => {
+  with_server(years([0]), () => {
     for export in 1..=4 {
-      rows = (years(export) + year(0)).lines().map(row => "{row}\n")
+      rows = (years_up_to(export) + year(0)).lines().map(row => "{row}\n")
       written = if rng.below(2) == 0 { rows.size } else { rng.below(rows.size) }
       expect_throughout(10ms * rng.below(5), 0, allowed)
       clear(Clearing.all[rng.below(Clearing.all.size)])
@@ -215,10 +262,10 @@ fn last_allowed(known: Int) -> Int {
 
 test "a file that's renamed over several times a second is taken up all along" {
   per_second = each(2, 4, 10)
-  with_server(header, () => {
+  with_server(no_events, () => {
     var in_use = 0
     for customer in 1..=8 * per_second {
-      rename_over(years(customer))
+      rename_over(years_up_to(customer))
       wait(1s / per_second)
       in_use = last_allowed(in_use)
       expect in_use > customer - 4 * per_second
@@ -234,11 +281,11 @@ test "however versions are renamed in, each good one or a later one is soon in u
   var rng = random.new(seed)
   usual_gap = [60ms, 250ms, 500ms, 1s, 1.2s][rng.below(5)]
   bad_percent = [0, 50, 90][rng.below(3)]
-  with_server(header, () => {
+  with_server(no_events, () => {
     var good: List<(Int, MonotonicTime)> = [(0, Clock.monotonic())], in_use = 0
     for version in 1..=30 {
       is_good = rng.below(100) >= bad_percent
-      rename_over(years(version) + if is_good { "" } else { bad_row })
+      rename_over(years_up_to(version) + if is_good { "" } else { bad_row })
       if is_good { good.push((version, Clock.monotonic())) }
       if rng.below(10) == 0 { reload_config([]) }
       wait(if rng.below(8) == 0 { 60ms + 10ms * rng.below(300) } else { usual_gap })
@@ -256,22 +303,22 @@ test "however versions are renamed in, each good one or a later one is soon in u
 }
 
 test "a half-written file doesn't count if a whole one is renamed over it within a second" {
-  with_server(years(1), () => {
+  with_server(years([1]), () => {
     clear(each(Clearing.all))
-    append(header)
+    append(no_events)
     wait(each(100ms, 900ms))
-    rename_over(years(2))
+    rename_over(years([1, 2]))
     expect_throughout(3s, 1, allowed)
     expect check(2) == allowed
   })
 }
 
 test "a file that's still being written doesn't count after it has been replaced" {
-  with_server(years(1), () => {
-    rename_over(header)
+  with_server(years([1]), () => {
+    rename_over(no_events)
     exporter = io.open_to_write("events.csv", durable: false)
     wait(200ms)
-    rename_over(header + bad_row)
+    rename_over(no_events + bad_row)
     for customer in 2..8 {
       expect_throughout(600ms, 1, allowed)
       exporter.add(year(customer))
@@ -280,10 +327,10 @@ test "a file that's still being written doesn't count after it has been replaced
 }
 
 test "frequent renames cause one reload a second, and no warning" {
-  with_server(header, () => {
+  with_server(no_events, () => {
     (since, end) = (checkpoint(), Clock.monotonic() + 5.9s)
     while Clock.monotonic() < end {
-      rename_over(years(1))
+      rename_over(years([1]))
       wait(20ms)
     }
 

@@ -9,3 +9,15 @@ pub const header = "id,customer,date,kind,edition,through,months,refunds"
 pub fn book_of(rows: [Str]) -> Frozen<Book> {
   Frozen.of(event_file.parse("{header}\n{rows.join("\n")}\n"))
 }
+
+// A file with no events, which is also how every other file begins.
+pub const no_events = "{header}\n"
+
+pub fn year(customer: Int, edition: Str = "pro") -> Text {
+  "p1,{customer},2026-10-01,payment,{edition},2027-09-30,,\n"
+}
+
+// Returns a file with a year for each of these customers.
+pub fn years(customers: [Int]) -> Text {
+  no_events + customers.map(customer => year(customer)).join("")
+}
