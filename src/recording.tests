@@ -1,184 +1,128 @@
-// These tests run the real main with a journal, on a simulated network, disk and clock.
+// These tests run the real main with a journal.
 import file_details
 import io
 import random
 import system
 import tasks
-import time
 import server/scenarios {
-  checkpoint, kill, move_clock, power_loss, read_file, reload_config, remove_file, run_command,
-  set_disk_fault, start, start_command, udp_connect_to, wait, write_bytes, write_file,
+  checkpoint, kill, power_loss, read_file, reload_config, remove_file, set_disk_fault, start,
+  start_command, udp_connect_to, wait, write_file,
 }
-import ./main
+import ./samples { basic_for_1, header, no_events, year, years }
+import ./scene {
+  allowed, allowed_basic, check, conflict, not_saved, payment, record, record_token, recorded,
+  recording, refused_start, rename_over, restart, send, token, unknown, with_files, with_journal,
+}
 
 with scenarios
 
-const token = "0123456789abcdef"
-const record_token = "fedcba9876543210"
-const header = "id,customer,date,kind,edition,through,months,refunds\n"
-const events = "{header}p1,1,2027-01-01,payment,basic,2027-01-31,,\n"
-
-// Starts the server, at noon on January 6, 2027.
-fn with_server(journal: Str? = none, filed: Str = events, scenario: fn()) {
-  var files: List<(Str, [u8])> = [("events.csv", filed)]
-  if journal is some(contents) { files.push(("journal.csv", contents)) }
-  command = "{tokens} --listen 127.0.0.1:8090 --events events.csv --journal journal.csv"
-  scenarios.run(main.main, settings: command.words().list(), files: files, () => {
-    noon = time.parse("2027-01-06T12:00:00Z") else panic("that's a time")
-    move_clock(noon - Moment.from_ms(checkpoint().at))
-    udp_connect_to("backend", 8090)
-    scenario()
-  })
-}
-
-const tokens = "TOKEN={token} RECORD_TOKEN={record_token}"
-
-// Returns the log of a server that has to exit with 2 as it starts.
-fn refused_start(variables: Str = tokens, journal: Str = "journal.csv") -> Text {
-  ran = run_command("{variables} --listen 127.0.0.1:8091 --events events.csv --journal {journal}")
-  expect ran.exit_code == 2
-  ran.stderr
-}
-
-fn send(request: [u8], client: Str = "backend") -> Text {
-  write_bytes(client, request, 1s).bytes().utf8_lossy()
-}
-
-// Returns the reply from its edition on.
-fn check(customer: Int, client: Str = "backend") -> Text {
-  reply = send("check {token} {customer} 2027-01-01", client)
-  (reply.cut_text(" customer={customer} release=2027-01-01 edition=").1 else reply).trim()
-}
-
-fn record(words: Str, client: Str = "backend") -> Text {
-  send("record {record_token} {words}", client)
-}
-
-// Returns the words for a payment for January.
-fn payment(customer: Int, id: Str = "p1", edition: Str = "pro") -> Text {
-  "id={id} customer={customer} date=2027-01-01 kind=payment edition={edition} through=2027-01-31"
-}
-
-fn restart() {
-  kill()
-  start([])
-}
-
-const payment_2 = "id=p1 customer=2 date=2027-01-06 kind=payment edition=pro through=2027-02-05"
-const unknown = "none reason=unknown_customer expires=none"
-const basic_january = "basic reason=paid expires=2027-01-31"
-const pro_january = "pro reason=paid expires=2027-01-31"
-const row_9 = "p9,9,2027-01-01,payment,pro,2027-01-31,,"
-
 test "a journal that's missing, empty or cut off in its header is created" {
-  with_server(each(none, "", "id,cust", header.trim()), () => {
-    expect read_file("journal.csv") == header
-    expect check(1) == basic_january
+  with_journal(each(none, "", "id,cust", header), () => {
+    expect read_file("journal.csv") == no_events
+    expect check(1) == allowed_basic
   })
 }
 
 test "customers are judged by both files together" {
-  with_server("{header}{row_9}\nu,1,2027-01-02,upgrade,pro,,,\n", () => {
-    expect check(9) == pro_january
-    expect check(1) == "pro reason=upgraded expires=2027-01-31"
+  with_journal(years([9]) + "u,1,2027-01-02,upgrade,pro,,,\n", () => {
+    expect check(9) == allowed
+    expect check(1) == "pro reason=upgraded expires=2027-09-30"
   })
 }
 
 test "a last line with no line break is logged and removed, even if it looks whole" {
-  with_server(header + row_9, () => {
-    expect scenarios.Checkpoint {}.was_logged(row_9)
+  with_journal(years([9]).trim(), () => {
+    expect scenarios.Checkpoint {}.was_logged(year(9).trim())
     expect check(9) == unknown
-    expect read_file("journal.csv") == header
+    expect read_file("journal.csv") == no_events
 
-    expect record(payment(9, "p9")) == "recorded customer=9 id=p9\n"
-    expect read_file("journal.csv") == "{header}{row_9}\n"
+    expect record(payment(9)) == recorded(9)
+    expect read_file("journal.csv") == years([9])
     restart()
-    expect check(9) == pro_january
+    expect check(9) == allowed
   })
 }
 
 test "the server won't start on a journal that's damaged or in conflict, and keeps every byte" {
   (journal, logged) = each(
-    ("{header}{row_9.replace("payment", "paymnt")}\n", "on line 2"),
-    ("note,{header}", "on line 1"),
-    ("{header}\np1,1,2027-01-01,cancel,,,,\n", "(line 3 of the journal), on line 2"),
+    (years([9]).replace("payment", "paymnt"), "on line 2"),
+    ("note,{no_events}", "on line 1"),
+    ("{no_events}\np1,1,2027-01-01,cancel,,,,\n", "(line 3 of the journal), on line 2"),
   )
   contents = journal + each("", "unfinished")
-  files: [(Str, [u8]); 2] = [("events.csv", events), ("journal.csv", contents)]
-  scenarios.run(main.main, autostart: false, files: files, () => {
-    expect refused_start().contains(logged)
+  with_files([("events.csv", basic_for_1), ("journal.csv", contents)], () => {
+    expect refused_start(recording()).contains(logged)
     expect read_file("journal.csv") == contents
   })
 }
 
 test "the server won't start on an only line that's unfinished and no header, and keeps it" {
-  contents = each("hello", row_9, "{header.trim()},note")
-  files: [(Str, [u8]); 2] = [("events.csv", events), ("journal.csv", contents)]
-  scenarios.run(main.main, autostart: false, files: files, () => {
-    expect refused_start().contains("on line 1")
+  contents = each("hello", year(9).trim(), "{header},note")
+  with_files([("events.csv", basic_for_1), ("journal.csv", contents)], () => {
+    expect refused_start(recording()).contains("on line 1")
     expect read_file("journal.csv") == contents
   })
 }
 
 test "a journal needs a token of its own, and a file of its own" {
-  scenarios.run(main.main, autostart: false, files: [("events.csv", events.trim())], () => {
-    expect refused_start("TOKEN={token}").contains("RECORD_TOKEN")
+  with_files([("events.csv", basic_for_1.trim())], () => {
+    expect refused_start(recording("TOKEN={token}")).contains("RECORD_TOKEN")
     for bad in [token, "x".repeat(15), "'fedcba9876 543210'", "x".repeat(257)] {
-      expect refused_start("TOKEN={token} RECORD_TOKEN={bad}").contains("RECORD_TOKEN")
+      expect refused_start(recording("TOKEN={token} RECORD_TOKEN={bad}")).contains("RECORD_TOKEN")
     }
 
     expect read_file("journal.csv") is none
-    expect refused_start(journal: each("events.csv", "./events.csv")).contains("is the events file")
-    expect read_file("events.csv") == events.trim()
+    same_file = each("events.csv", "./events.csv")
+    expect refused_start(recording(journal: same_file)).contains("is the events file")
+    expect read_file("events.csv") == basic_for_1.trim()
   })
 }
 
 test "a second server can't use a running one's journal" {
-  with_server(() => {
-    expect refused_start().contains("another server")
-    expect check(1) == basic_january
+  with_journal(() => {
+    expect refused_start(recording()).contains("another server")
+    expect check(1) == allowed_basic
   })
 }
 
 test "an events file that conflicts with the journal is refused, by its line and the journal's" {
-  with_server(() => {
-    expect record(payment_2) == "recorded customer=2 id=p1\n"
+  with_journal(() => {
+    expect record(payment(2)) == recorded(2)
     since = checkpoint()
-    january = "2027-01-01,payment,basic,2027-01-31,,"
-    reload_config([("events.csv", "{header}p1,4,{january}\np1,2,{january}\n")])
+    reload_config([("events.csv", years([4]) + year(2, "basic"))])
     wait(3s)
     expect since.was_logged("(line 2 of the journal), on line 3")
     expect check(4) == unknown
-    expect check(1) == basic_january
+    expect check(1) == allowed_basic
 
     expect record("id=g1 customer=2 date=2027-01-06 kind=gift edition=pro months=1")
       == "recorded customer=2 id=g1\n"
-    expect check(2) == "pro reason=paid expires=2027-03-08"
+    expect check(2) == "pro reason=paid expires=2027-10-31"
 
     kill()
-    expect refused_start().contains("(line 2 of the journal), on line 3")
+    expect refused_start(recording()).contains("(line 2 of the journal), on line 3")
   })
 }
 
 test "a recorded event counts at once, has one row however often it's sent, and outlasts a kill" {
-  with_server(() => {
-    expect record(payment_2) == "recorded customer=2 id=p1\n"
-    expect check(2) == "pro reason=paid expires=2027-02-05"
-    expect record(payment_2.words().list().reversed().join(" ")) == "recorded customer=2 id=p1\n"
+  with_journal(() => {
+    expect record(payment(2)) == recorded(2)
+    expect check(2) == allowed
+    expect record(payment(2).words().list().reversed().join(" ")) == recorded(2)
     restart()
-    expect check(2) == "pro reason=paid expires=2027-02-05"
-    expect record(payment_2) == "recorded customer=2 id=p1\n"
-    expect read_file("journal.csv") == "{header}p1,2,2027-01-06,payment,pro,2027-02-05,,\n"
+    expect check(2) == allowed
+    expect record(payment(2)) == recorded(2)
+    expect read_file("journal.csv") == years([2])
   })
 }
 
 test "a refund that comes before its payment is noted, and counts once that arrives" {
-  with_server(() => {
+  with_journal(() => {
     id = `a,"b`
     refund = "id=r1 customer=3 date=2027-01-05 kind=refund refunds={id}"
     expect record(refund) == "recorded customer=3 id=r1 note=unmatched\n"
     expect check(3) == "none reason=not_started expires=none"
-    expect record(payment(3, id, "basic")) == "recorded customer=3 id={id}\n"
+    expect record(payment(3, "basic", id)) == "recorded customer=3 id={id}\n"
     expect check(3) == "none reason=refunded expires=none"
     restart()
     expect check(3) == "none reason=refunded expires=none"
@@ -187,15 +131,14 @@ test "a refund that comes before its payment is noted, and counts once that arri
 }
 
 test "a partial refund is recorded with its `through`, which can't be changed afterward" {
-  with_server(() => {
+  with_journal(() => {
     whole = "id=r1 customer=2 date=2027-01-06 kind=refund refunds=p1"
     expect record("{whole} through=2027-01-31") == "recorded customer=2 id=r1 note=unmatched\n"
-    expect read_file("journal.csv") == "{header}r1,2,2027-01-06,refund,,2027-01-31,,p1\n"
-    expect record("id=p1 customer=2 date=2026-10-01 kind=payment edition=pro through=2027-09-30")
-      == "recorded customer=2 id=p1\n"
-    expect check(2) == pro_january
+    expect read_file("journal.csv") == "{no_events}r1,2,2027-01-06,refund,,2027-01-31,,p1\n"
+    expect record(payment(2)) == recorded(2)
+    expect check(2) == "pro reason=paid expires=2027-01-31"
     restart()
-    expect check(2) == pro_january
+    expect check(2) == "pro reason=paid expires=2027-01-31"
     expect record("{whole} through=2027-01-31") == "recorded customer=2 id=r1\n"
     expect record(whole) == "rejected customer=2 id=r1 reason=conflict\n"
     expect record("{whole} through=2027-02-30") == "rejected customer=2 id=r1 reason=bad_through\n"
@@ -203,8 +146,8 @@ test "a partial refund is recorded with its `through`, which can't be changed af
 }
 
 test "neither token does the other's job, and a refused record adds no row" {
-  with_server(() => {
-    for request in ["record", "record {token} {payment_2}", "check {record_token} 1 2027-01-01"] {
+  with_journal(() => {
+    for request in ["record", "record {token} {payment(2)}", "check {record_token} 1 2027-01-01"] {
       expect send(request) == "error bad_token\n"
     }
 
@@ -215,59 +158,57 @@ test "neither token does the other's job, and a refused record adds no row" {
     expect record("id=c customer=5 date=2027-01-06 kind=payment edition=pro through=2027-01-05")
       == "rejected customer=5 id=c reason=bad_through\n"
     expect check(5) == unknown
-    expect read_file("journal.csv") == header
+    expect read_file("journal.csv") == no_events
   })
 }
 
 test "a record may have 1,024 bytes, and no more" {
-  with_server(() => {
-    id = `"`.repeat(1024 - "record {record_token} {payment(2, "")}".size)
-    expect record(payment(3, "{id}x")) == ""
-    expect record(payment(2, id)) == "recorded customer=2 id={id}\n"
+  with_journal(() => {
+    id = `"`.repeat(1024 - "record {record_token} {payment(2, id: "")}".size)
+    expect record(payment(3, id: "{id}x")) == ""
+    expect record(payment(2, id: id)) == "recorded customer=2 id={id}\n"
     restart()
-    expect (check(2), check(3)) == (pro_january, unknown)
+    expect (check(2), check(3)) == (allowed, unknown)
   })
 }
 
 test "an event that the events file has can't be contradicted, and gets a row of its own" {
-  with_server(() => {
-    expect record(payment(1)) == "rejected customer=1 id=p1 reason=conflict\n"
-    expect record(payment(1, edition: "basic")) == "recorded customer=1 id=p1\n"
-    expect read_file("events.csv") == events
-    reload_config([("events.csv", "{header}{row_9}\n")])
+  with_journal(() => {
+    expect record(payment(1)) == conflict(1)
+    expect record(payment(1, "basic")) == recorded(1)
+    expect read_file("events.csv") == basic_for_1
+    reload_config([("events.csv", years([9]))])
     wait(3s)
-    expect (check(1), check(9)) == (basic_january, pro_january)
-    reload_config([("events.csv", header)])
+    expect (check(1), check(9)) == (allowed_basic, allowed)
+    reload_config([("events.csv", no_events)])
     wait(3s)
-    expect (check(1), check(9)) == (basic_january, unknown)
+    expect (check(1), check(9)) == (allowed_basic, unknown)
   })
 }
 
 test "an event that can't be saved doesn't count, and can be sent again" {
-  with_server("{header}{row_9}\n", () => {
+  with_journal(years([9]), () => {
     set_disk_fault(each(:full, :error, :error_after(1)))
-    for _ in 0..2 {
-      expect record(payment(2)) == "rejected customer=2 id=p1 reason=not_saved\n"
-    }
+    for _ in 0..2 { expect record(payment(2)) == not_saved(2) }
 
-    expect (check(1), check(2)) == (basic_january, unknown)
-    expect record(payment(1)) == "rejected customer=1 id=p1 reason=conflict\n"
-    expect record(payment(9, "p9")) == "recorded customer=9 id=p9\n"
+    expect (check(1), check(2)) == (allowed_basic, unknown)
+    expect record(payment(1)) == conflict(1)
+    expect record(payment(9)) == recorded(9)
 
     set_disk_fault(:ok)
-    expect refused_start().contains("another server")
+    expect refused_start(recording()).contains("another server")
     if each(false, true) { restart() }
     expect check(2) == unknown
-    expect record(payment(2)) == "recorded customer=2 id=p1\n"
+    expect record(payment(2)) == recorded(2)
     power_loss()
     start([])
-    expect check(2) == pro_january
-    expect read_file("journal.csv") == "{header}{row_9}\n{row_9.replace("p9,9", "p1,2")}\n"
+    expect check(2) == allowed
+    expect read_file("journal.csv") == years([9, 2])
   })
 }
 
 test "whatever fails, a recorded event lasts, and the journal can be read back" {
-  with_server(() => {
+  with_journal(() => {
     for i in 0..2 { udp_connect_to("backend-{i}", 8090) }
     var replies = simulate(() => tasks.map_index(2, i => record(payment(2 + i), "backend-{i}")))
 
@@ -279,142 +220,117 @@ test "whatever fails, a recorded event lasts, and the journal can be read back" 
     }
 
     // A later row mustn't be built on bytes that never reached the disk.
-    expect record(payment(4)) == "recorded customer=4 id=p1\n"
+    expect record(payment(4)) == recorded(4)
     power_loss()
     start([])
-    expect check(4) == pro_january
+    expect check(4) == allowed
     for i, reply in replies {
-      if reply.starts_with("recorded ") { expect check(2 + i) == pro_january }
+      if reply.starts_with("recorded ") { expect check(2 + i) == allowed }
       if reply.starts_with("rejected ") { expect check(2 + i) == unknown }
     }
   })
 }
 
 test "whatever fails, an event that's sent again lasts, in one row" {
-  with_server(() => {
+  with_journal(() => {
     udp_connect_to("first-try", 8090)  // A late reply mustn't pass for that of a later request.
-    _ = simulate(() => record(payment(9, "p9"), "first-try"))
-    expect record(payment(9, "p9")) == "recorded customer=9 id=p9\n"
+    _ = simulate(() => record(payment(9), "first-try"))
+    expect record(payment(9)) == recorded(9)
     power_loss()
     start([])
-    expect check(9) == pro_january
-    expect read_file("journal.csv") == "{header}{row_9}\n"
+    expect check(9) == allowed
+    expect read_file("journal.csv") == years([9])
   })
 }
 
 test "whatever fails while a journal is created or mended, the next start can use it" {
-  with_server(() => {
+  with_journal(() => {
     kill()
-    rows = each("", "{row_9}\n")
+    rows = each("", year(9))
     if rows.is_empty() {
       remove_file("journal.csv")
     } else {
-      write_file("journal.csv", "{header}{rows}p1,2")
+      write_file("journal.csv", "{no_events}{rows}p1,2")
     }
 
     simulate(() => start([]))
-    expect record(payment(2)) == "recorded customer=2 id=p1\n"
+    expect record(payment(2)) == recorded(2)
     power_loss()
-    expect read_file("journal.csv") == "{header}{rows}{row_9.replace("p9,9", "p1,2")}\n"
+    expect read_file("journal.csv") == no_events + rows + year(2)
   })
 }
 
 test "of different events sent at once under one id, one is recorded, however often it's sent" {
-  with_server(() => {
+  with_journal(() => {
     editions = ["pro", "basic", "pro", "basic"]
     for i in 0..4 { udp_connect_to("backend-{i}", 8090) }
     replies = simulate(
       only: [],
-      () => tasks.map_index(4, i => record(payment(2, edition: editions[i]), "backend-{i}")),
+      () => tasks.map_index(4, i => record(payment(2, editions[i]), "backend-{i}")),
     )
-    winner = if check(2) == pro_january { "pro" } else { "basic" }
-    expect read_file("journal.csv") == "{header}p1,2,2027-01-01,payment,{winner},2027-01-31,,\n"
+    winner = if check(2) == allowed { "pro" } else { "basic" }
+    expect read_file("journal.csv") == no_events + year(2, winner)
     for i, reply in replies {
-      expect reply
-        == if editions[i] == winner {
-          "recorded customer=2 id=p1\n"
-        } else {
-          "rejected customer=2 id=p1 reason=conflict\n"
-        }
+      expect reply == if editions[i] == winner { recorded(2) } else { conflict(2) }
     }
   })
 }
 
 test "of a record and a new events file that race and conflict, just one counts" {
-  with_server(() => {
+  with_journal(() => {
     wait(3s)
-    file = "{events}{row_9}\n"
+    file = basic_for_1 + year(9)
     (_, reply) = simulate(
       only: [],
       () => tasks.all(
         () => reload_config([("events.csv", file)]),
-        () => record(payment(9, "p9", "basic")),
+        () => record(payment(9, "basic")),
       ),
     )
     wait(5s)
     expect (reply, check(9))
-      == if read_file("journal.csv") == header {
-        ("rejected customer=9 id=p9 reason=conflict\n", pro_january)
+      == if read_file("journal.csv") == no_events {
+        (conflict(9), allowed)
       } else {
-        ("recorded customer=9 id=p9\n", basic_january)
+        (recorded(9), allowed_basic)
       }
   })
 }
 
 test "a journal that's changed under the server is left alone, and used again once it's put back" {
-  with_server(() => {
-    expect record(payment(9, "p9")) == "recorded customer=9 id=p9\n"
-    saved = "{header}{row_9}\n"
-    edited: Text = each(header, "{saved}c,9,2027-01-02,cancel,,,,\n")
+  with_journal(() => {
+    expect record(payment(9)) == recorded(9)
+    saved = years([9])
+    edited: Text = each(no_events, "{saved}c,9,2027-01-02,cancel,,,,\n")
     write_file("journal.csv", edited)
-    for _ in 0..2 {
-      expect record(payment(2)) == "rejected customer=2 id=p1 reason=not_saved\n"
-    }
+    for _ in 0..2 { expect record(payment(2)) == not_saved(2) }
 
     expect read_file("journal.csv") == edited
-    expect check(9) == pro_january
+    expect check(9) == allowed
 
     write_file("journal.csv", saved)
-    expect record(payment(2)) == "recorded customer=2 id=p1\n"
-    expect refused_start().contains("another server")
+    expect record(payment(2)) == recorded(2)
+    expect refused_start(recording()).contains("another server")
   })
 }
 
-fn year(customer: Int) -> Text { "p1,{customer},2026-10-01,payment,pro,2027-09-30,,\n" }
-
-fn record_year(customer: Int, client: Str = "backend") -> Text {
-  record(
-    "id=p1 customer={customer} date=2026-10-01 kind=payment edition=pro through=2027-09-30",
-    client,
-  )
-}
-
-fn recorded(customer: Int) -> Text { "recorded customer={customer} id=p1\n" }
-
-fn not_saved(customer: Int) -> Text { "rejected customer={customer} id=p1 reason=not_saved\n" }
-
-const pro_year = "pro reason=paid expires=2027-09-30"
-
-// Starts the server with a year for customer 1 in the journal, and no rows in the events file.
-fn with_journal(scenario: fn()) { with_server(header + year(1), filed: header, scenario) }
-
 test "an edit that keeps the journal's length is noticed, and can be undone" {
-  with_journal(() => {
-    expect record_year(2) == recorded(2)
+  with_journal(years([1]), events: no_events, () => {
+    expect record(payment(2)) == recorded(2)
     wait(1s)
     since = checkpoint()
-    edited = header + year(1).replace("2027-09-30", "2026-10-30") + year(2)
+    edited = years([1]).replace("2027-09-30", "2026-10-30") + year(2)
     write_file("journal.csv", edited)
-    expect record_year(3) == not_saved(3)
+    expect record(payment(3)) == not_saved(3)
     expect since.was_logged("it has changed since it was read")
     expect read_file("journal.csv") == edited
-    expect (check(1), check(3)) == (pro_year, unknown)
-    expect refused_start().contains("another server")
+    expect (check(1), check(3)) == (allowed, unknown)
+    expect refused_start(recording()).contains("another server")
 
-    write_file("journal.csv", header + year(1) + year(2))
-    expect record_year(3) == recorded(3)
+    write_file("journal.csv", years([1, 2]))
+    expect record(payment(3)) == recorded(3)
     restart()
-    expect [1, 2, 3].all(customer => check(customer) == pro_year)
+    expect [1, 2, 3].all(customer => check(customer) == allowed)
   })
 }
 
@@ -424,8 +340,12 @@ type Placing = in_place | in_place_with_old_time | renamed_over | moved_and_copi
 fn place(contents: Str, how: Placing) {
   before = io.stat("journal.csv")
   if how is :moved_and_copied and before is not none { io.rename("journal.csv", "journal.bak") }
-  write_file(if how is :renamed_over { "journal.new" } else { "journal.csv" }, contents)
-  if how is :renamed_over { io.rename("journal.new", "journal.csv", durable: false) }
+  if how is :renamed_over {
+    rename_over(contents, "journal.csv")
+  } else {
+    write_file("journal.csv", contents)
+  }
+
   if how is :in_place_with_old_time and before is some(stat) {
     file_details.set_times("journal.csv", stat.modified, stat.modified)
   }
@@ -452,67 +372,66 @@ fn tamper(journal: Str, edit rng: random.Rng) -> Text? {
 }
 
 test "nothing is written to a journal that has any bytes but those the server left" (seed: u64) {
-  var rng = random.new(seed), journal = header + year(1)
-  with_journal(() => {
+  var rng = random.new(seed), journal = years([1])
+  with_journal(years([1]), events: no_events, () => {
     for customer in 2..2 + rng.below(3) {
-      expect record_year(customer) == recorded(customer)
+      expect record(payment(customer)) == recorded(customer)
       journal.add(year(customer))
     }
 
     edited = tamper(journal, edit rng)
     for _ in 0..2 {
       since = checkpoint()
-      expect record_year(9) == not_saved(9)
+      expect record(payment(9)) == not_saved(9)
       expect since.was_logged("it has changed since it was read")
       expect read_file("journal.csv") == edited
     }
 
-    expect (check(1), check(9)) == (pro_year, unknown)
+    expect (check(1), check(9)) == (allowed, unknown)
   })
 }
 
 test "recording goes on once a copy of the journal is put back" {
-  saved = header + year(1) + year(2)
+  saved = years([1, 2])
   is_moved_away = each(false, true)
-  with_journal(() => {
-    expect record_year(2) == recorded(2)
+  with_journal(years([1]), events: no_events, () => {
+    expect record(payment(2)) == recorded(2)
     if is_moved_away {
       io.rename("journal.csv", "away.csv")
     } else {
       write_file("journal.csv", saved + year(9))
     }
 
-    expect record_year(3) == not_saved(3)
+    expect record(payment(3)) == not_saved(3)
     place(saved, if is_moved_away { :in_place } else { :renamed_over })
-    expect record_year(3) == recorded(3)
+    expect record(payment(3)) == recorded(3)
     expect read_file("journal.csv") == saved + year(3)
-    expect refused_start().contains("another server")
+    expect refused_start(recording()).contains("another server")
 
     restart()
-    expect [1, 2, 3].all(customer => check(customer) == pro_year)
+    expect [1, 2, 3].all(customer => check(customer) == allowed)
     expect check(9) == unknown
   })
 }
 
 test "a journal may be touched before the first record" {
-  with_journal(() => {
+  with_journal(years([1]), events: no_events, () => {
     now = system.FileTime.of(Clock.now() + 1h)
     file_details.set_times("journal.csv", now, now)
-    expect record_year(2) == recorded(2)
+    expect record(payment(2)) == recorded(2)
   })
 }
 
 test "a copy of the journal isn't written while a second server has it" {
-  saved = header + year(1) + year(2)
+  saved = years([1, 2])
   is_used = each(false, true)
-  with_journal(() => {
-    expect record_year(2) == recorded(2)
+  with_journal(years([1]), events: no_events, () => {
+    expect record(payment(2)) == recorded(2)
     place(saved, :renamed_over)
-    second =
-      start_command("{tokens} --listen 127.0.0.1:8091 --events events.csv --journal journal.csv")
+    second = start_command("{recording()} --listen 127.0.0.1:8091")
     wait(1s)
     since = checkpoint()
-    expect record_year(3) == not_saved(3)
+    expect record(payment(3)) == not_saved(3)
     expect read_file("journal.csv") == saved
     expect since.was_logged("another server is using it")
 
@@ -520,76 +439,76 @@ test "a copy of the journal isn't written while a second server has it" {
     if is_used { expect record(payment(4), "second") == recorded(4) }
     second.signal(:term)
     expect second.wait_for_exit(10s) == 0
-    expect record_year(3) == if is_used { not_saved(3) } else { recorded(3) }
+    expect record(payment(3)) == if is_used { not_saved(3) } else { recorded(3) }
   })
 }
 
 test "whatever has happened to the journal, recording goes on once it has its bytes" (seed: u64) {
-  var rng = random.new(seed), journal = header + year(1)
-  with_journal(() => {
+  var rng = random.new(seed), journal = years([1])
+  with_journal(years([1]), events: no_events, () => {
     for customer in 2..=5 {
       if rng.below(3) == 0 {  // What's added by hand mustn't pass for the remains of this row.
         set_disk_fault(if rng.below(2) == 0 { :full } else { :error })
-        expect record_year(9) == not_saved(9)
+        expect record(payment(9)) == not_saved(9)
         set_disk_fault(:ok)
       }
 
       for _ in 0..rng.below(3) {
         edited = tamper(journal, edit rng)
-        if rng.below(3) > 0 { expect record_year(9) == not_saved(9) }
+        if rng.below(3) > 0 { expect record(payment(9)) == not_saved(9) }
         expect read_file("journal.csv") == edited
       }
 
       place(journal, random_placing(edit rng))
-      expect record_year(customer) == recorded(customer)
+      expect record(payment(customer)) == recorded(customer)
       journal.add(year(customer))
       expect read_file("journal.csv") == journal
-      expect refused_start().contains("another server")
+      expect refused_start(recording()).contains("another server")
     }
 
     power_loss()
     start([])
     expect read_file("journal.csv") == journal
-    expect (check(5), check(9)) == (pro_year, unknown)
+    expect (check(5), check(9)) == (allowed, unknown)
   })
 }
 
 test "a row that couldn't be saved, and is then added by hand, is left alone" {
-  with_journal(() => {
+  with_journal(years([1]), events: no_events, () => {
     set_disk_fault(each(:full, :error, :error_after(1)))
-    expect record_year(2) == not_saved(2)
+    expect record(payment(2)) == not_saved(2)
     set_disk_fault(:ok)
-    write_file("journal.csv", header + year(1) + year(2))
-    expect record_year(3) == not_saved(3)
-    expect read_file("journal.csv") == header + year(1) + year(2)
+    write_file("journal.csv", years([1, 2]))
+    expect record(payment(3)) == not_saved(3)
+    expect read_file("journal.csv") == years([1, 2])
   })
 }
 
 test "a row that a second server has recorded isn't taken for a failed write's remains" {
-  with_journal(() => {
+  with_journal(years([1]), events: no_events, () => {
     set_disk_fault(:slow(400ms))
     (reply, _) = tasks.all(
-      () => record_year(2),
+      () => record(payment(2)),
       () => {
         wait(each(200ms, 600ms))
-        place(header + year(1), :renamed_over)
+        place(years([1]), :renamed_over)
       },
     )
     set_disk_fault(:ok)
-    write_file("journal.csv", header + year(1) + year(2))  // as a second server would leave it
-    expect (reply, record_year(3)) == (not_saved(2), not_saved(3))
-    expect read_file("journal.csv") == header + year(1) + year(2)
+    write_file("journal.csv", years([1, 2]))  // as a second server would leave it
+    expect (reply, record(payment(3))) == (not_saved(2), not_saved(3))
+    expect read_file("journal.csv") == years([1, 2])
   })
 }
 
 test "whatever fails as a copy of the journal is taken over, every recorded event lasts" {
-  saved = header + year(1) + year(2)
-  with_journal(() => {
-    expect record_year(2) == recorded(2)
+  saved = years([1, 2])
+  with_journal(years([1]), events: no_events, () => {
+    expect record(payment(2)) == recorded(2)
     io.save("journal.csv", saved)
     udp_connect_to("first-try", 8090)
-    _ = simulate(() => record_year(3, "first-try"))
-    expect record_year(3) == recorded(3)
+    _ = simulate(() => record(payment(3), "first-try"))
+    expect record(payment(3)) == recorded(3)
     power_loss()
     start([])
     expect read_file("journal.csv") == saved + year(3)
@@ -597,10 +516,10 @@ test "whatever fails as a copy of the journal is taken over, every recorded even
 }
 
 test "the events file isn't taken for the journal, even if it has the same bytes" {
-  with_server(header, filed: header, () => {
+  with_journal(no_events, events: no_events, () => {
     remove_file("journal.csv")
     file_details.make_hard_link("events.csv", "journal.csv")
-    expect record_year(2) == not_saved(2)
-    expect read_file("events.csv") == header
+    expect record(payment(2)) == not_saved(2)
+    expect read_file("events.csv") == no_events
   })
 }

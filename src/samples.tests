@@ -21,3 +21,6 @@ pub fn year(customer: Int, edition: Str = "pro") -> Text {
 pub fn years(customers: [Int]) -> Text {
   no_events + customers.map(customer => year(customer)).join("")
 }
+
+// The usual events file in tests of the journal, whose own years are of `pro`.
+pub const basic_for_1: Text = no_events + year(1, "basic")
