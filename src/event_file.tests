@@ -47,6 +47,18 @@ test "a bad cell is refused by its line and column" {
   expect fault("c,1,2027-01-01,cancel,,2027-01-31,,") == (2, "through")
 }
 
+test "of a row's bad cells, the log names an empty id, then an unwanted cell, then `through`" {
+  (row, logged) = each(
+    (",1,2027-01-01,cancel,pro,,,", "id: can't be empty"),
+    ("p,1,2027-01-01,payment,,,1,p", "months: must be empty for this kind of event"),
+    ("t,1,2027-01-01,trial,,,,", "through: can't be empty"),
+    ("g,1,2027-01-01,gift,,,0,", "edition: can't be empty"),
+    ("g,1,2027-01-01,gift,pro,,0,", "months: must be at least 1"),
+    ("g,1,9999-12-06,gift,pro,,1,", "months: runs past the year 9999"),
+  )
+  expect refusal("{header}\n{row}\n") == "{logged}, on line 2"
+}
+
 test "spaces, blank rows and CR LF are allowed" {
   expect events_in("{header}\r\n\r\n,,,,,,,\r\np , 1, 2027-01-01, payment, pro, 2027-01-01, ,\r\n")
     == events_in("{header}\np,1,2027-01-01,payment,pro,2027-01-01,,")

@@ -133,6 +133,22 @@ test "recording goes on once a copy of the journal is put back" {
   })
 }
 
+test "a journal that's deleted isn't made again until the next start, which has lost its events" {
+  with_journal(events: years([1]), () => {
+    expect record(payment(2)) == recorded(2)
+    remove_file("journal.csv")
+    expect (record(payment(2)), record(payment(3))) == (recorded(2), not_saved(3))
+    expect check(2) == allowed
+    expect read_file("journal.csv") is none
+
+    since = checkpoint()
+    restart()
+    expect read_file("journal.csv") == no_events
+    expect since.log_lines().is_empty()
+    expect check(2) == unknown
+  })
+}
+
 test "a journal may be touched before the first record" {
   with_journal(years([1]), events: no_events, () => {
     now = system.FileTime.of(Clock.now() + 1h)
@@ -238,7 +254,10 @@ test "the events file isn't taken for the journal, even if it has the same bytes
   with_journal(no_events, events: no_events, () => {
     remove_file("journal.csv")
     file_details.make_hard_link("events.csv", "journal.csv")
+    since = checkpoint()
     expect record(payment(2)) == not_saved(2)
+    expect since.log_lines()
+      == ["an event of customer 2 wasn't saved: the journal is the events file"]
     expect read_file("events.csv") == no_events
   })
 }

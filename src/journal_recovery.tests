@@ -68,7 +68,7 @@ test "a journal needs a token of its own, and a file of its own" {
 
 test "a second server can't use a running one's journal" {
   with_journal(() => {
-    expect refused_start(recording()).contains("another server")
+    expect refused_start(recording()).contains(`"journal.csv": another server is using it`)
     expect check(1) == allowed_basic
   })
 }

@@ -1,7 +1,9 @@
 // These tests send records to the real main, and race them with each other and with reloads.
 import tasks
-import server/scenarios { checkpoint, kill, read_file, reload_config, udp_connect_to, wait }
-import ./samples { basic_for_1, no_events, year, years }
+import server/scenarios {
+  checkpoint, kill, read_file, reload_config, udp_connect_to, wait, write_file,
+}
+import ./samples { basic_for_1, header, no_events, year, years }
 import ./scene {
   allowed, allowed_basic, check, conflict, payment, record, record_token, recorded, recording,
   refused_start, restart, send, token, unknown, with_journal,
@@ -73,6 +75,33 @@ test "a partial refund is recorded with its `through`, which can't be changed af
     expect record("{whole} through=2027-01-31") == "recorded customer=2 id=r1\n"
     expect record(whole) == "rejected customer=2 id=r1 reason=conflict\n"
     expect record("{whole} through=2027-02-30") == "rejected customer=2 id=r1 reason=bad_through\n"
+  })
+}
+
+test "a second refund gives back none of the days that a mistaken one took" {
+  with_journal(events: years([1]), () => {
+    refund = "customer=1 kind=refund refunds=p1"
+    expect record("id=r1 date=2027-01-06 {refund}") == "recorded customer=1 id=r1\n"
+    expect record("id=r2 date=2027-01-07 {refund} through=2027-01-31")
+      == "recorded customer=1 id=r2\n"
+    expect check(1) == "none reason=refunded expires=none"
+  })
+}
+
+test "a row with two bad cells is named by one column in a file, and by another in a record" {
+  (row, logged) = each(
+    ("p,1,2027-01-01,payment,,2026-12-31,,", "through: can't be before the date"),
+    ("g,1,2027-01-01,gift,,,0,p", "refunds: must be empty for this kind of event"),
+    ("r,1,2027-01-01,refund,pro,soon,,", "through: must be a date, such as 2026-01-02"),
+  )
+  (names, cells) = (header.split(',').list(), row.split(',').list())
+  words = List.filled_by(names.size, index => "{names[index]}={cells[index]}")
+  with_journal(events: years([1]), () => {
+    expect record(words.join(" ")) == "rejected customer=1 id={cells[0]} reason=bad_edition\n"
+
+    kill()
+    write_file("events.csv", "{no_events}{row}\n")
+    expect refused_start().contains("{logged}, on line 2")
   })
 }
 

@@ -1,10 +1,13 @@
 // These tests change the events file under the real main.
+import file_details
 import io
 import random
 import tasks
 import server/scenarios { checkpoint, reload_config, remove_file, udp_connect_to, wait, write_file }
 import ./samples { no_events, year, years }
-import ./scene { allowed, check, refused_start, rename_over, send, token, unknown, with_server }
+import ./scene {
+  allowed, check, refused_start, rename_over, restart, send, token, unknown, with_server,
+}
 
 with scenarios
 
@@ -136,6 +139,78 @@ test "a file that's bad, empty or missing is logged, and the last good one stays
     write_file("events.csv", years([1, 2]))
     wait(3s)
     expect check(2) == allowed
+  })
+}
+
+test "a file that isn't UTF-8 is refused, by a reload and by a start" {
+  with_server(years([1]), () => {
+    since = checkpoint()
+    rename_over(concat([years([2]), [0xff], "\n"]))
+    wait(2s)
+    expect since.log_lines().first() == refusal(`config: "events.csv": it isn't UTF-8 text`)
+    expect (check(1), check(2)) == (allowed, unknown)
+    expect refused_start().contains("it isn't UTF-8 text")
+  })
+}
+
+test "a file with no events needs its header, and a blank line isn't enough" {
+  with_server(years([1]), () => {
+    since = checkpoint()
+    rename_over("\n")
+    wait(2s)
+    expect since.was_logged("id: is missing from the header, on line 1")
+    expect check(1) == allowed
+
+    rename_over(no_events)
+    wait(2s)
+    expect check(1) == unknown
+  })
+}
+
+test "a pipe is logged once and isn't read, and a file that replaces it is" {
+  with_server(years([1]), () => {
+    since = checkpoint()
+    remove_file("events.csv")
+    file_details.make_pipe("events.csv", 0o600)
+    wait(5s)
+    expect check(1) == allowed
+    expect since.log_lines() == [refusal(`"events.csv" is a pipe, which can only be read once`)]
+
+    rename_over(years([1, 2]))
+    wait(2s)
+    expect check(2) == allowed
+  })
+}
+
+fn rename_link_over(target: Path, events: Str) {
+  write_file(target.display(), events)
+  file_details.make_symlink(target, at: "link")
+  io.rename("link", "events.csv", durable: false)
+}
+
+test "a link to another file is taken up" {
+  with_server(no_events, () => {
+    rename_link_over("first.csv", years([1]))
+    restart()
+    expect check(1) == allowed
+
+    rename_link_over("second.csv", years([2]))
+    wait(2s)
+    expect (check(1), check(2)) == (unknown, allowed)
+  })
+}
+
+test "a change in place that keeps the size and the modification time waits for SIGHUP" {
+  with_server(years([1]), () => {
+    before = io.stat("events.csv") else panic("the file is there")
+    write_file("events.csv", years([2]))
+    file_details.set_times("events.csv", before.modified, before.modified)
+    wait(5s)
+    expect (check(1), check(2)) == (allowed, unknown)
+
+    reload_config([])
+    wait(10ms)
+    expect (check(1), check(2)) == (unknown, allowed)
   })
 }
 
