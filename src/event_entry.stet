@@ -1,8 +1,6 @@
 // Reads one event from cells that the backend sent, by the events file's rules.
 part of event_file
 
-pub type Column = id | customer | date | kind | edition | through | months | refunds
-
 // A column that's left out is an empty cell.
 pub type Cells = Map<Column, List<u8>>
 
@@ -31,28 +29,38 @@ fn required<T: csv.Csv + Owned + Copy>(cells: Cells, column: Column) -> T fails 
   optional<T>(cells, column) else fail column
 }
 
-// Fails with the first column whose cell is missing, invalid or unwanted.
+// Fails with the first column whose cell is missing, invalid or unwanted. So each is checked before
+// the next is read.
 fn row_of(id: Str, customer: u64, cells: Cells) -> Row fails Column {
+  claim if succeeds {
+    every column: Column { result.fault(column) is none }
+  }
+
   date = required<time.Date>(cells, :date)
   kind = required<Kind>(cells, :kind)
-  edition = optional<Edition>(cells, :edition)
-  if (edition is not none) != kind.has_edition { fail :edition }
-
-  through = optional<time.Date>(cells, :through)
-  var row = Row { id, customer, date, kind, edition, through, months: none, refunds: none }
-  if through is not none and not kind.has_through { fail :through }
-  if kind is :trial | :payment {
-    _ = row.period() catch _ { fail :through }
+  var row = Row {
+    id,
+    customer,
+    date,
+    kind,
+    edition: none,
+    through: none,
+    months: none,
+    refunds: none,
   }
 
-  row.months = optional<Int>(cells, :months)
-  if (row.months is not none) != (kind is :gift) { fail :months }
-  if kind is :gift {
-    _ = row.gifted_days() catch _ { fail :months }
+  for column in Column.all {
+    match column {
+      :id | :customer | :date | :kind => {}
+      :edition => row.edition = optional<Edition>(cells, column)
+      :through => row.through = optional<time.Date>(cells, column)
+      :months => row.months = optional<Int>(cells, column)
+      :refunds => row.refunds = optional<Text>(cells, column)
+    }
+
+    if row.fault(column) is not none { fail column }
   }
 
-  row.refunds = optional<Text>(cells, :refunds)
-  if (row.refunds is not none) != (kind is :refund) { fail :refunds }
   row
 }
 
@@ -67,6 +75,5 @@ pub fn Entry.of(cells: Cells) -> Entry fails BadEntry {
   id = required<Text>(cells, :id) catch _ { fail :bad_id }
   customer = required<u64>(cells, :customer) catch _ { fail :bad_customer }
   row = row_of(id, customer, cells) catch column { fail :bad_cell(customer, id, column) }
-  fact = row.fact() catch _ { panic("each cell has been checked") }
-  Entry { id, event: Event { customer, fact }, row: row.line() }
+  Entry { id, event: row.event(), row: row.line() }
 }

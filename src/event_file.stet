@@ -1,6 +1,6 @@
 // Reads the developer's CSV file of billing events. One bad row refuses the whole file, since
 // skipping a row would silently give its customer the wrong verdict.
-part event_entry
+part event_entry, event_row
 
 import csv
 import error
@@ -11,94 +11,32 @@ import ./edition { Edition }
 import ./file_lines
 import ./history { Event, Fact, Gift, Payment, Refund, Trial, Upgrade }
 
-// Which of the optional columns each kind of event has. A refund's `through` may be left empty.
-table Kind       | has_edition: Bool | has_through: Bool {
-  trial          | true              | true
-  payment        | true              | true
-  upgrade        | true              | false
-  gift           | true              | false
-  refund         | false             | true
-  failed_payment | false             | false
-  cancel         | false             | false
-}
-
-data Row {
-  id: Text,
-  customer: u64,
-  date: time.Date,
-  kind: Kind,
-  edition: Edition?,
-  through: time.Date?,
-  months: Int?,
-  refunds: Text?,
-}
-
-Row is csv.Csv
-
 pub const usual_header = "id,customer,date,kind,edition,through,months,refunds"
 
-data BadCell { column: Text, message: error.Sentence }
-
-fn missing(column: Str) -> BadCell { BadCell { column, message: "can't be empty" } }
-
-fn unwanted(column: Str) -> BadCell {
-  BadCell { column, message: "must be empty for this kind of event" }
+// Of a row's bad cells, the log names the leftmost of those with the lowest rank.
+table log_rank(column: Column, fault: Fault) -> Int {
+  :id      | _         => 0
+  _        | :unwanted => 1
+  :through | _         => 2
+  _        | _         => 3
 }
 
-fn Row.required_edition(self) -> Edition { @edition else fail missing("edition") }
-
-fn Row.period(self) -> Span {
-  first = @date.day_number()
-  last = (@through else fail missing("through")).day_number()
-  if last < first {
-    fail BadCell { column: "through", message: "can't be before the date" }
+fn Row.refuse_bad_cells(self, line: Size) {
+  claim if succeeds {
+    every column: Column { @fault(column) is none }
   }
 
-  Span { first, last }
-}
-
-// A gift's months are counted on the calendar from its date, whenever its days come to be used.
-fn Row.gifted_days(self) -> Size {
-  months = @months else fail missing("months")
-  if months < 1 {
-    fail BadCell { column: "months", message: "must be at least 1" }
-  }
-
-  end = @date.plus_months(months)
-    else fail BadCell { column: "months", message: "runs past the year 9999" }
-  time.days_between(@date, end)
-}
-
-// A cell that would be ignored is probably a mistake, such as an upgrade meant to end early.
-fn Row.refuse_unwanted_cells(self) {
-  if @edition is not none and not @kind.has_edition { fail unwanted("edition") }
-  if @through is not none and not @kind.has_through { fail unwanted("through") }
-  if @months is not none and @kind is not :gift { fail unwanted("months") }
-  if @refunds is not none and @kind is not :refund { fail unwanted("refunds") }
-}
-
-fn Row.fact(self) -> Fact {
-  if @id.is_empty() { fail missing("id") }
-  @refuse_unwanted_cells()
-  date = @date.day_number()
-  match @kind {
-    :trial => :trial(Trial { days: @period(), edition: @required_edition() })
-    :payment => :payment(Payment { days: @period(), edition: @required_edition(), id: @id })
-    :upgrade => :upgrade(Upgrade { date, edition: @required_edition(), id: @id })
-    :gift => :gift(Gift { date, edition: @required_edition(), day_count: @gifted_days(), id: @id })
-    :refund => :refund(Refund {
-      date,
-      through: @through?.day_number() else history.keeps_nothing,
-      charge: @refunds else fail missing("refunds"),
-    })
-    :failed_payment => :failed_payment(date)
-    :cancel => :cancel(date)
+  bad_cells = Column.all.filter_map(column => (column, try @fault(column)))
+  if bad_cells.min_by(cell => log_rank(cell.0, cell.1)) is some((column, fault)) {
+    fail csv.RecordError { column: column.name, line, message: fault.message() }
   }
 }
 
 // Whether the row would still be good, and mean something else, with text in this empty cell.
-fn Row.may_have_lost(self, column: Str) -> Bool {
-  column == "through" and @kind is :refund and @through is none
+fn Row.may_have_lost(self, name: Str) -> Bool {
+  Column.from_name(name) is some(column)
+    and @kind.need(column) is :optional
+    and not @is_filled(column)
 }
 
 fn read_header(text: Str) -> csv.Reader {
@@ -130,15 +68,13 @@ pub fn parse(text: Str) -> Book {
     if reader.row.all(cell => cell.is_blank()) { continue }
     line = reader.line
     row = reader.decode<Row>(csv.RecordOptions { trim_cells: true })
-    fact = row.fact() catch cell {
-      fail csv.RecordError { column: cell.column, line, message: cell.message }
-    }
-
+    row.refuse_bad_cells(line)
     if line == unfinished_line and reader.names.last() is some(last) and row.may_have_lost(last) {
       fail file_lines.Damage.cut_off(line)
     }
 
-    if events.add(row.id, Event { customer: row.customer, fact }, line) is some(first_line) {
+    event = row.event()
+    if events.add(row.id, event, line) is some(first_line) {
       fail csv.RecordError {
         column: "id",
         line,
