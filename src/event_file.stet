@@ -8,7 +8,7 @@ import time
 import ./book { Book }
 import ./days { Span }
 import ./edition { Edition }
-import ./file_lines
+import ./file_lines { Lines }
 import ./history { Event, Fact, Gift, Payment, Refund, Trial, Upgrade }
 
 pub const usual_header = "id,customer,date,kind,edition,through,months,refunds"
@@ -32,13 +32,6 @@ fn Row.refuse_bad_cells(self, line: Size) {
   }
 }
 
-// Whether the row would still be good, and mean something else, with text in this empty cell.
-fn Row.may_have_lost(self, name: Str) -> Bool {
-  Column.from_name(name) is some(column)
-    and @kind.need(column) is :optional
-    and not @is_filled(column)
-}
-
 fn read_header(text: Str) -> csv.Reader {
   var reader = csv.named_reader(text, ',')
   reader.rename_columns(name => name.trim())
@@ -53,25 +46,24 @@ fn read_header(text: Str) -> csv.Reader {
 
 // Returns the header's line, unless it names just the usual columns, in their usual order.
 pub fn unusual_header_line(text: Str) -> Size? {
-  checked = file_lines.checked(text)
-  reader = read_header(checked)
+  lines = Lines.of(text)
+  reader = read_header(lines.text)
   if reader.names.join(",") == usual_header { none } else { reader.line }
 }
 
 // A row may be repeated. But two different rows of one customer can't share an id, since only their
 // order could say which to believe.
 pub fn parse(text: Str) -> Book {
-  checked = file_lines.checked(text)
-  unfinished_line = file_lines.unfinished_line(text)
-  var reader = read_header(checked), events = Book()
+  lines = Lines.of(text)
+  var reader = read_header(lines.text), events = Book()
+  last_column = Column.from_name(reader.names.last() else panic("the header has its columns"))
   while reader.next() {
     if reader.row.all(cell => cell.is_blank()) { continue }
     line = reader.line
     row = reader.decode<Row>(csv.RecordOptions { trim_cells: true })
     row.refuse_bad_cells(line)
-    if line == unfinished_line and reader.names.last() is some(last) and row.may_have_lost(last) {
-      fail file_lines.Damage.cut_off(line)
-    }
+    is_optional = last_column is some(column) and row.kind.need(column) is :optional
+    lines.refuse_cut_off_cell(line, is_optional)
 
     event = row.event()
     if events.add(row.id, event, line) is some(first_line) {

@@ -5,9 +5,9 @@ import csv
 const spaces = ascii_set(" \t")
 
 // Each case holds the number of the line on which the damaged row begins.
-pub type Damage = cut_off(Size) | line_break_in_cell(Size)
+type Damage = cut_off(Size) | line_break_in_cell(Size)
 
-pub Damage is Shown {
+Damage is Shown {
   fn text(self) -> Text {
     match self {
       :cut_off(line) =>
@@ -20,16 +20,26 @@ pub Damage is Shown {
 
 fn has_unpaired_quote(line: Str) -> Bool { line.count(`"`) % 2 == 1 }
 
-// Returns the number of the last line, if it has no line break.
-pub fn unfinished_line(text: Str) -> Size? {
-  if text.ends_with("\n") { none } else { text.count("\n") + 1 }
+pub type Lines {
+  // Lines of only spaces or tabs are empty here, so that a CSV reader skips them and still counts
+  // them.
+  pub readonly text: Text,
+  unfinished: Size?,  // the number of the last line, if it has no line break
 }
 
-// Only a line break shows that the last cell is whole. Whether an empty one needs it depends on the
-// row's kind, so event_file decides that.
-fn needs_line_break(line: Str) -> Bool {
+// Only a line break shows that a row's last cell is whole. So the unfinished line is refused if
+// that cell has text in it, which could have gone on, or if it's optional, and could have had some.
+fn Lines.refuse_cut_off_text(self, line: Str, number: Size) {
+  if number != @unfinished { return }
   last_cell = (line.cut_last(',').1 else line).trim()
-  has_unpaired_quote(line) or not (last_cell.is_empty() or last_cell == `""`)
+  if has_unpaired_quote(line) or not (last_cell.is_empty() or last_cell == `""`) {
+    fail Damage.cut_off(number)
+  }
+}
+
+// The second half has to wait until the row has been read, since it depends on the row's kind.
+pub fn Lines.refuse_cut_off_cell(self, number: Size, is_optional: Bool) {
+  if number == @unfinished and is_optional { fail Damage.cut_off(number) }
 }
 
 fn refuse_line_break_in_cell(line: Str, number: Size) {
@@ -43,17 +53,17 @@ fn refuse_line_break_in_cell(line: Str, number: Size) {
   fail Damage.line_break_in_cell(number)
 }
 
-// Fails at the first damaged line. Lines of only spaces or tabs come back empty, so that a CSV
-// reader skips them and still counts them.
-pub fn checked(text: Str) -> Text {
-  unfinished = unfinished_line(text)
-  var kept = ""
-  for index, line in text.lines() {
-    if index + 1 == unfinished and needs_line_break(line) { fail Damage.cut_off(index + 1) }
+// Fails at the first damaged line.
+pub fn Lines.of(file: Str) -> Lines {
+  lines = file.lines()
+  var checked = Lines { text: "", unfinished: if file.ends_with("\n") { none } else { lines.size } }
+  checked.text.reserve(file.size + 1)
+  for index, line in lines {
+    checked.refuse_cut_off_text(line, index + 1)
     refuse_line_break_in_cell(line, index + 1)
-    if not line.trim_chars(spaces).is_empty() { kept.add(line) }
-    kept.push('\n')
+    if not line.trim_chars(spaces).is_empty() { checked.text.add(line) }
+    checked.text.push('\n')
   }
 
-  kept
+  checked
 }
