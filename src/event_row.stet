@@ -75,7 +75,7 @@ inline fn Row.fault(self, column: Column) -> Fault? {
 
   // A refund's `through` is the last day that's kept, which may be any day.
   if column is :through and @kind is not :refund and @through is some(last) {
-    if last.day_number() < @date.day_number() { return :before_date }
+    if last < @date { return :before_date }
   }
 
   if column is :months and @months is some(months) {
