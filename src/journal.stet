@@ -18,10 +18,10 @@ pub Damage is Shown {
   }
 }
 
-// Why a file with just the journal's bytes can't be taken over.
-type Obstacle = in_use | events_file
+// Why the file at the journal's path can't be locked.
+pub type Obstacle = in_use | events_file
 
-Obstacle is Shown {
+pub Obstacle is Shown {
   fn text(self) -> LogLine {
     match self {
       :in_use => "the journal is locked, so another server is using it"
@@ -50,14 +50,39 @@ fn Stamp.of(file: unix.Metadata) -> Stamp {
   }
 }
 
+// What the server knows of the file, as its last save left it.
+type State =
+  // It has just the whole lines, for as long as it has this stamp.
+  | clean(Stamp)
+  // Its bytes have to be compared before the next save. After the whole lines, it may have any
+  // start of `remains`, which a failed write left.
+  | in_doubt(remains: Text)
+
+// Between saves, the journal is in one of three conditions:
+// - locked and clean, as a good save leaves it
+// - locked and in doubt, if a failed write couldn't be undone or the file couldn't be looked at
+// - unlocked and in doubt, if taking the file over failed once the old lock had been given up
 pub type Journal {
   path: Path,
   events_path: Path,
-  log: io.Appender?,  // holds the lock that keeps other servers out, unless reopening has failed
-  saved: List<u8>,    // the whole lines
-  line_count: Size,
-  unsaved: Text = "",  // what a failed write may have left after them
-  stamp: Stamp?,       // the file as this server left it, or none if that's in doubt
+  appender: io.Appender? = none,  // holds the lock that keeps other servers out
+  state: State = :in_doubt(""),
+  saved: List<u8> = [],  // the whole lines
+  line_count: Size = 0,
+}
+
+fn Journal.remains(self) -> Str {
+  match @state {
+    :clean(_) => ""
+    :in_doubt(remains) => remains
+  }
+}
+
+// Gives up any lock that this server has, and returns one on the file that's now at the path.
+fn Journal.lock(edit self) -> io.Appender {
+  if io.is_same_file(@path, @events_path) { fail Obstacle.events_file }
+  (@appender, @state) = (none, :in_doubt(@remains()))
+  io.open_appender(@path, wait: 0s) catch io.Error { reason: :busy, .. } { fail Obstacle.in_use }
 }
 
 fn whole_lines(contents: [u8]) -> [u8] {
@@ -89,33 +114,39 @@ fn parse(contents: [u8]) -> Book {
 }
 
 // Locks the journal and returns its events. It's created if it's missing, but no byte is changed.
+// It isn't fit to add to until it has been recovered.
 pub fn open(path: Path, events_path: Path) -> (Journal, Book) {
-  log = io.open_appender(path, wait: 0s)
-  stamp = Stamp.of(file_details.metadata_of(log.file))
-  contents = log.file.read_all()
-  line_count = contents.count(byte => byte == '\n')
-  saved = whole_lines(contents)
-  (Journal { path, events_path, log, saved, line_count, stamp }, parse(contents))
+  var opened = Journal { path, events_path }
+  appender = opened.lock()
+  opened.state = :clean(Stamp.of(file_details.metadata_of(appender.file)))
+  contents = appender.file.read_all()
+  opened.appender = appender
+  opened.saved = whole_lines(contents)
+  opened.line_count = contents.count(byte => byte == '\n')
+  (opened, parse(contents))
 }
 
 // Removes an unfinished last line, and gives an empty journal its header.
 pub fn Journal.recover(edit self) {
-  edit log = @log else fail @changed()
+  edit appender = @appender else fail @changed()
   end = @saved.size
-  if log.size > end {
-    line = log.file.read_exact(end, log.size - end) else fail log.file.error(:changed)
+  if appender.size > end {
+    line =
+      appender.file.read_exact(end, appender.size - end) else fail appender.file.error(:changed)
     Log.line("removing the journal's unfinished line {@line_count + 1}: {line.utf8_lossy()}")
-    log.cut_to(end)
+    appender.cut_to(end)
   }
 
   // The last run may have been killed just before it synced a row. That row counts from now on.
-  log.sync()
+  appender.sync()
   if end == 0 { _ = @append(event_file.usual_header) }
 }
 
 // Whether this line and its line break were the last to be written, and the whole file is synced.
 spec fn Journal.has_synced(self, line: Str) -> Bool {
-  @log is some(log) and log.added.ends_with(line.bytes + ['\n']) and log.synced_size == log.size
+  @appender is some(appender)
+    and appender.added.ends_with(line.bytes + ['\n'])
+    and appender.synced_size == appender.size
 }
 
 // Returns the line's number, once it would survive a power cut. If this fails, it can be tried
@@ -124,29 +155,36 @@ pub fn Journal.append(edit self, line: Str) -> Size {
   claim if succeeds { @has_synced(line) }
 
   found = file_details.metadata(@path, follow: true) else fail @changed()
-  if Stamp.of(found) != @stamp { @reopen(found) }
-  @cut_unsaved() catch io.Error { reason: :changed, .. } { @reopen(found) }
-  (@unsaved, @stamp) = ("{line}\n", none)
+  if not @can_go_on(found) { @take_over(found) }
+  written = "{line}\n"
   @write(line) catch e {
-    @cut_unsaved() catch _ {}  // If this fails too, the next call makes the cut.
-    if e.reason is not :changed { @note_what_is_left() }
+    @cut_remains() catch _ {}  // If this fails too, the next call makes the cut.
+    @state = if e.reason is :changed { :in_doubt(written) } else { @state_after_write(written) }
     fail e
   }
 
-  @saved.extend(replace(edit @unsaved, ""))
+  @saved.extend(written)
   @line_count += 1
-  @note_what_is_left()
+  @state = @state_after_write(unsaved: "")
   @line_count
 }
 
-// Notes how a write left the file, so that nothing that's added by hand passes for its remains.
-// Unless that's just the whole lines there's no stamp, and the next call compares the bytes.
-fn Journal.note_what_is_left(edit self) {
-  log = @log else return
-  file = file_details.metadata_of(log.file) catch _ { return }
-  extra = Size.of(file.size - @saved.size) else return
-  @unsaved = @unsaved.first_bytes(extra)
-  if extra == 0 { @stamp = Stamp.of(file) }
+// Whether the file is as this server left it, and its Appender still works. The stamp doesn't show
+// the second, since an Appender also stops for good if it loses track of its file on a failing
+// disk. A cut does show it, and readies an Appender whose last sync failed.
+fn Journal.can_go_on(edit self, found: unix.Metadata) -> Bool {
+  if @state != :clean(Stamp.of(found)) { return false }
+  @cut_remains() catch io.Error { reason: :changed, .. } { return false }
+  true
+}
+
+// Only as much of `unsaved` as the file has room for counts as remains, so that nothing that's
+// added by hand passes for them.
+fn Journal.state_after_write(self, unsaved: Str) -> State {
+  appender = @appender else return :in_doubt(unsaved)
+  file = file_details.metadata_of(appender.file) catch _ { return :in_doubt(unsaved) }
+  extra = Size.of(file.size - @saved.size) else return :in_doubt(unsaved)
+  if extra == 0 { :clean(Stamp.of(file)) } else { :in_doubt(unsaved.first_bytes(extra)) }
 }
 
 // A power cut can keep the end of a write and lose its start. So the line break, which says that
@@ -154,25 +192,26 @@ fn Journal.note_what_is_left(edit self) {
 fn Journal.write(edit self, line: Str) {
   claim if succeeds { @has_synced(line) }
 
-  edit log = @log else fail @changed()
-  log.add(line)
-  log.sync()
-  log.add("\n")
-  log.sync()
+  edit appender = @appender else fail @changed()
+  appender.add(line)
+  appender.sync()
+  appender.add("\n")
+  appender.sync()
 }
 
 // After a failed sync, an Appender can only go on from its synced size, so that cut comes first.
-fn Journal.cut_unsaved(edit self) {
-  edit log = @log else fail @changed()
-  log.cut_to(log.synced_size)
-  log.cut_to(@saved.size)
+fn Journal.cut_remains(edit self) {
+  edit appender = @appender else fail @changed()
+  appender.cut_to(appender.synced_size)
+  appender.cut_to(@saved.size)
 }
 
 // Returns what may be cut off after the whole lines of this file. Unless this server has kept it
 // locked, that can't include a line break, since another may have recorded the very same row.
 fn Journal.own_remains(self, file: unix.Metadata) -> Text {
-  is_locked = @log is some(log) and file_details.metadata_of(log.file).is_same_file(file)
-  if is_locked { @unsaved } else { @unsaved.trim_suffix("\n") }
+  is_locked =
+    @appender is some(appender) and file_details.metadata_of(appender.file).is_same_file(file)
+  if is_locked { @remains() } else { @remains().trim_suffix("\n") }
 }
 
 fn Journal.refuse_other_bytes(self, contents: [u8], remains: Str) {
@@ -180,23 +219,17 @@ fn Journal.refuse_other_bytes(self, contents: [u8], remains: Str) {
   if not remains.bytes.starts_with(rest) { fail @changed() }
 }
 
-// An Appender stops for good once its file is replaced, or it loses track of it on a failing disk.
-// A new one may take over the file at the path, but only if that has just what this server wrote.
-fn Journal.reopen(edit self, found: unix.Metadata) {
-  // The lock is kept through these, so that no other server gets a journal that's being edited.
+// Gives the file at the path a new Appender, but only if it has just what this server wrote.
+fn Journal.take_over(edit self, found: unix.Metadata) {
+  // The old lock is kept through these, so that no other server gets a journal that's being edited.
   remains = @own_remains(found)
   if not (0 <= found.size - @saved.size <= remains.size) { fail @changed() }
   @refuse_other_bytes(io.read(@path), remains)
-  if io.is_same_file(@path, @events_path) { fail Obstacle.events_file }
 
-  (@log, @stamp) = (none, none)
-  log = io.open_appender(@path, wait: 0s) catch io.Error { reason: :busy, .. } {
-    fail Obstacle.in_use
-  }
-
-  @refuse_other_bytes(log.file.read_all(), remains)  // It wasn't locked for a moment.
-  @log = log
-  @cut_unsaved()
+  appender = @lock()
+  @refuse_other_bytes(appender.file.read_all(), remains)  // It wasn't locked for a moment.
+  @appender = appender
+  @cut_remains()
 }
 
 fn Journal.changed(self) -> io.Error { io.Error { path: @path.display(), reason: :changed } }

@@ -15,7 +15,7 @@ import server/config
 import server/mailbox
 import ./book { Book }
 import ./books { Books }
-import ./journal { Journal }
+import ./journal { Journal, Obstacle }
 import ./live { Current, Live, Saving, Turn }
 import ./protocol { TokenHash }
 import ./record_protocol
@@ -69,15 +69,10 @@ fn load(path: Path) -> Frozen<Book> {
 // The journal isn't changed unless both files are good.
 fn start_recording(journal_path: Path, events_path: Path) -> (Books, Journal?) {
   filed = load(events_path)
-  is_events_file = io.is_same_file(journal_path, events_path) catch e {
-    fail config.exit_error(2, "{e}")
-  }
-
-  if is_events_file { fail config.exit_error(2, "the journal is the events file") }
   var (opened, recorded) = journal.open(journal_path, events_path) catch e {
     fail config.exit_error(2, match e {
-      io.Error { reason: :busy, .. } => "{journal_path.display()}: another server is using it"
-      io.Error(failure) => "{failure}"
+      Obstacle(:in_use) => "{journal_path.display()}: another server is using it"
+      Obstacle(_) | io.Error(_) => "{e}"
       else => "{journal_path.display()}: {e}"
     })
   }
