@@ -58,7 +58,7 @@ pub fn record(entry: Entry) -> Outcome {
 
 // Puts this version of the events file in use, unless it conflicts with the journal. They're
 // compared on another thread, so that checks are still answered.
-pub fn adopt(filed: Frozen<Book>) {
+pub fn replace_filed(filed: Frozen<Book>) {
   semaphore.with_permit(Turn, () => {
     proposed = Books { filed, recorded: Live.get().recorded }
     found = cores.compute(() => proposed.conflict()) else fail NoAnswer {}

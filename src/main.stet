@@ -15,6 +15,7 @@ import server/config
 import server/mailbox
 import ./book { Book }
 import ./books { Books }
+import ./event_file
 import ./journal { Journal, Obstacle }
 import ./live { Current, Live, Saving, Turn }
 import ./protocol { TokenHash }
@@ -63,7 +64,7 @@ fn read_record_token(token_hash: TokenHash) -> TokenHash {
 
 fn load(path: Path) -> Frozen<Book> {
   text = io.read_text(path) catch e { fail config.exit_error(2, "{e}") }
-  reloading.parse(path, text)
+  Frozen.of(event_file.parse(text)) catch e { fail config.exit_error(2, "{path.display()}: {e}") }
 }
 
 // The journal isn't changed unless both files are good.
