@@ -38,7 +38,9 @@ data Options is cli.Cli {
 
 data Datagram { sender: net.Peer, bytes: List<u8> }
 
-// There's no record token unless recording is on.
+// What a server needs in order to record events. One that was started without --journal has none.
+type Recorder { token_hash: TokenHash, file: Journal }
+
 data TokenHashes { check: TokenHash, record: TokenHash? }
 
 // A sender's address can be forged, so guesses can't be slowed by address. The token has to be
@@ -67,8 +69,13 @@ fn load(path: Path) -> Frozen<Book> {
   Frozen.of(event_file.parse(text)) catch e { fail config.exit_error(2, "{path.display()}: {e}") }
 }
 
-// The journal isn't changed unless both files are good.
-fn start_recording(journal_path: Path, events_path: Path) -> (Books, Journal?) {
+// The journal isn't changed unless the token and both files are good.
+fn start_recording(
+  journal_path: Path,
+  events_path: Path,
+  check_hash: TokenHash,
+) -> (Books, Recorder?) {
+  token_hash = read_record_token(check_hash)
   filed = load(events_path)
   var (opened, recorded) = journal.open(journal_path, events_path) catch e {
     fail config.exit_error(2, match e {
@@ -84,7 +91,7 @@ fn start_recording(journal_path: Path, events_path: Path) -> (Books, Journal?) {
   }
 
   opened.recover() catch e { fail config.exit_error(2, "{e}") }
-  (known, opened)
+  (known, Recorder { token_hash, file: opened })
 }
 
 fn receive(socket: net.Socket) -> tasks.Next<Datagram> {
@@ -148,41 +155,48 @@ fn serve(socket: net.Socket, hashes: TokenHashes) {
   if not tasks.is_canceled() { fail config.exit_error(1, "the socket failed") }
 }
 
+// The things that a running server does side by side.
+type Job = follow(Watch) | keep_journal(Journal) | wait_for_term | serve(net.Socket, TokenHashes)
+
+fn Job.run(edit self) {
+  match edit self {
+    :follow(watch) => watch.follow()
+    :keep_journal(file) => live.keep_journal(edit file)
+    :wait_for_term => _ = Signal.wait_for_term()
+    :serve(socket, hashes) => serve(socket, hashes)
+  }
+}
+
+fn run_until_one_ends(edit jobs: [Job]) {
+  tasks.each(edit jobs, (_, job) => {
+    job.run()
+    tasks.cancel_siblings()
+  })
+}
+
 // The exit code is 2 for a bad option, token, events file or journal, and 1 for any other failure.
 fn main() {
   // SIGHUP ends the process until it's first waited for, so that comes before anything slow.
   claim before load(_) { Reload.wait called }
 
   _ = Reload.wait(-1)  // This returns at once.
-  Options { listen: address, events, journal: journal_file } = cli.read<Options>("standing")
-  path = events.path()
-  token_hash = read_token("TOKEN")
-  hashes = TokenHashes {
-    check: token_hash,
-    record: if journal_file is none { none } else { read_record_token(token_hash) },
+  options = cli.read<Options>("standing")
+  (address, events_path) = (options.listen, options.events.path())
+  check_hash = read_token("TOKEN")
+  watch = Watch(events_path)
+  (known, recorder) = match options.journal {
+    some(file) => start_recording(file.path(), events_path, check_hash)
+    none => (Books { filed: load(events_path) }, none)
   }
 
-  var watch = Watch(path)
-  var (known, opened) = match journal_file {
-    some(file) => start_recording(file.path(), path)
-    none => (Books { filed: load(path) }, none)
-  }
+  hashes = TokenHashes { check: check_hash, record: recorder?.token_hash }
+  var jobs: List<Job> = [:follow(watch), :wait_for_term]
+  if take recorder is some(Recorder { file, .. }) { jobs.push(:keep_journal(file)) }
 
   with Live = Current(known), Turn = semaphore.Semaphore.new(1), Saving = mailbox.new() {
     _serving = serving.begin()
-    socket = net.listen_udp(address.host, address.port)
+    jobs.push(:serve(net.listen_udp(address.host, address.port), hashes))
     Console.line("listening on {address}")
-    tasks.cancel_when_with(
-      edit watch,
-      () => tasks.cancel_when(
-        () => if edit opened is some(file) {
-          tasks.cancel_when_with(edit file, () => serve(socket, hashes), live.keep_journal)
-        } else {
-          serve(socket, hashes)
-        },
-        () => { _ = Signal.wait_for_term() },
-      ),
-      Watch.follow,
-    )
+    run_until_one_ends(edit jobs)
   }
 }
