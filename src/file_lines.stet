@@ -18,7 +18,8 @@ Damage is Shown {
   }
 }
 
-fn has_unpaired_quote(line: Str) -> Bool { line.count(`"`) % 2 == 1 }
+// Most lines have no quote, and looking for one is quicker than counting.
+fn has_unpaired_quote(line: Str) -> Bool { line.has('"') and line.count(`"`) % 2 == 1 }
 
 pub type Lines {
   // Lines of only spaces or tabs are empty here, so that a CSV reader skips them and still counts
