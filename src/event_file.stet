@@ -5,11 +5,11 @@ part event_entry, event_row
 import csv
 import error
 import time
-import ./book { Book }
 import ./days { Span }
 import ./edition { Edition }
 import ./file_lines { Lines }
 import ./history { Event, Fact, Gift, Payment, Refund, Trial, Upgrade }
+import ./parsed_file { ParsedFile }
 
 pub const usual_header = "id,customer,date,kind,edition,through,months,refunds"
 
@@ -53,9 +53,9 @@ pub fn unusual_header_line(text: Str) -> Size? {
 
 // A row may be repeated. But two different rows of one customer can't share an id, since only their
 // order could say which to believe.
-pub fn parse(text: Str) -> Book {
+pub fn parse(text: Str) -> ParsedFile {
   lines = Lines.of(text)
-  var reader = read_header(lines.text), events = Book()
+  var reader = read_header(lines.text), events = ParsedFile()
   last_column = Column.from_name(reader.names.last() else panic("the header has its columns"))
   while reader.next() {
     if reader.row.all(cell => cell.is_blank()) { continue }

@@ -6,7 +6,7 @@ const header_with_note = "{header},note"
 // Returns the file's events, in the order of its rows.
 fn events_in(file: Str) -> List<Event> {
   parsed = parse(file)
-  parsed.sightings.map((key, sighting) => copy parsed.ledger.events(key.0)[sighting.index])
+  parsed.sightings.map((key, sighting) => copy parsed.by_customer.events(key.0)[sighting.index])
 }
 
 // Returns the line and the column for which these rows are refused.

@@ -3,8 +3,8 @@ import file_details
 import io
 import system
 import unix
-import ./book { Book }
 import ./event_file
+import ./parsed_file { ParsedFile }
 
 // Each case holds the number of the damaged line.
 pub type Damage = not_utf8(Size) | another_header(Size)
@@ -96,11 +96,11 @@ fn is_unfinished_header(line: [u8]) -> Bool {
 }
 
 // A last line with no line break was never acknowledged, so it's left out.
-fn parse(contents: [u8]) -> Book {
+fn parse(contents: [u8]) -> ParsedFile {
   whole = whole_lines(contents)
   if whole.is_empty() {
     if not is_unfinished_header(contents) { fail Damage.another_header(1) }
-    return Book()
+    return ParsedFile()
   }
 
   text = whole.utf8() else {
@@ -115,7 +115,7 @@ fn parse(contents: [u8]) -> Book {
 
 // Locks the journal and returns its events. It's created if it's missing, but no byte is changed.
 // It isn't fit to add to until it has been recovered.
-pub fn open(path: Path, events_path: Path) -> (Journal, Book) {
+pub fn open(path: Path, events_path: Path) -> (Journal, ParsedFile) {
   var opened = Journal { path, events_path }
   appender = opened.lock()
   opened.state = :clean(Stamp.of(file_details.metadata_of(appender.file)))

@@ -14,7 +14,7 @@ test "wherever a journal is cut off, it gives just the rows that have their line
   for size in 0..=journal.size {
     kept = journal.bytes[..size]
     row_count = max(kept.count(byte => byte == '\n') - 1, 0)
-    expect parse(kept + zeros).ledger.events(9).size == row_count
+    expect parse(kept + zeros).by_customer.events(9).size == row_count
   }
 }
 
@@ -26,7 +26,7 @@ test "another header is refused, even one that an events file may have" {
 }
 
 test "a journal may have been saved by a spreadsheet" {
-  expect parse("\u{feff}{header}\r\n{payment}\r\n,,,,,,,\r\n").ledger.events(9).size == 1
+  expect parse("\u{feff}{header}\r\n{payment}\r\n,,,,,,,\r\n").by_customer.events(9).size == 1
 }
 
 test "a damaged line that has its line break is refused by its number" {

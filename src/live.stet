@@ -2,10 +2,10 @@
 import cores
 import semaphore
 import server/mailbox
-import ./book { Book }
-import ./books { Books, Outcome }
+import ./both_files { BothFiles, Outcome }
 import ./event_file { Entry }
 import ./journal { Journal }
+import ./parsed_file { ParsedFile }
 
 // The filed events are only ever replaced whole, so no reply mixes two versions of the file.
 pub shared port Live = Current { get, outcome, set_filed, add_recorded }
@@ -17,20 +17,20 @@ pub shared port Turn = semaphore.Semaphore
 // Carries an event to the one task that has the journal, and waits until it has tried to save it.
 pub shared port Saving = mailbox.Mailbox<Entry, ()>
 
-pub type Current { books: Books }
+pub type Current { known: BothFiles }
 
-pub fn Current.new(take known: Books) -> Current { Current { books: known } }
+pub fn Current.new(take known: BothFiles) -> Current { Current { known } }
 
-fn Current.get(self) -> Books { @books }
+fn Current.get(self) -> BothFiles { @known }
 
-fn Current.outcome(self, entry: Entry) -> Outcome { @books.outcome(entry) }
+fn Current.outcome(self, entry: Entry) -> Outcome { @known.outcome(entry) }
 
-fn Current.set_filed(edit self, take filed: Frozen<Book>) { @books.filed = filed }
+fn Current.set_filed(edit self, take filed: Frozen<ParsedFile>) { @known.filed = filed }
 
 // This would copy every recorded event if a task still held what `get` returned. So only the task
 // whose turn it is may hold that across a wait.
 fn Current.add_recorded(edit self, entry: Entry, line: Size) {
-  _ = @books.recorded.edit_value(recorded => recorded.add(entry.id, entry.event, line))
+  _ = @known.recorded.edit_value(recorded => recorded.add(entry.id, entry.event, line))
 }
 
 // Checks count an event only once it's on the disk.
@@ -58,9 +58,9 @@ pub fn record(entry: Entry) -> Outcome {
 
 // Puts this version of the events file in use, unless it conflicts with the journal. They're
 // compared on another thread, so that checks are still answered.
-pub fn replace_filed(filed: Frozen<Book>) {
+pub fn replace_filed(filed: Frozen<ParsedFile>) {
   semaphore.with_permit(Turn, () => {
-    proposed = Books { filed, recorded: Live.get().recorded }
+    proposed = BothFiles { filed, recorded: Live.get().recorded }
     found = cores.compute(() => proposed.conflict()) else fail NoAnswer {}
     if found is some(conflict) { fail conflict }
     Live.set_filed(filed)

@@ -13,11 +13,11 @@ import tasks
 import time
 import server/config
 import server/mailbox
-import ./book { Book }
-import ./books { Books }
+import ./both_files { BothFiles }
 import ./event_file
 import ./journal { Journal, Obstacle }
 import ./live { Current, Live, Saving, Turn }
+import ./parsed_file { ParsedFile }
 import ./protocol { TokenHash }
 import ./record_protocol
 import ./reloading { Watch }
@@ -64,7 +64,7 @@ fn read_record_token(token_hash: TokenHash) -> TokenHash {
   record_hash
 }
 
-fn load(path: Path) -> Frozen<Book> {
+fn load(path: Path) -> Frozen<ParsedFile> {
   text = io.read_text(path) catch e { fail config.exit_error(2, "{e}") }
   Frozen.of(event_file.parse(text)) catch e { fail config.exit_error(2, "{path.display()}: {e}") }
 }
@@ -74,7 +74,7 @@ fn start_recording(
   journal_path: Path,
   events_path: Path,
   check_hash: TokenHash,
-) -> (Books, Recorder?) {
+) -> (BothFiles, Recorder?) {
   token_hash = read_record_token(check_hash)
   filed = load(events_path)
   var (opened, recorded) = journal.open(journal_path, events_path) catch e {
@@ -85,7 +85,7 @@ fn start_recording(
     })
   }
 
-  known = Books { filed, recorded: Frozen.of(recorded) }
+  known = BothFiles { filed, recorded: Frozen.of(recorded) }
   if known.conflict() is some(conflict) {
     fail config.exit_error(2, "{events_path.display()}: {conflict}")
   }
@@ -186,7 +186,7 @@ fn main() {
   watch = Watch(events_path)
   (known, recorder) = match options.journal {
     some(file) => start_recording(file.path(), events_path, check_hash)
-    none => (Books { filed: load(events_path) }, none)
+    none => (BothFiles { filed: load(events_path) }, none)
   }
 
   hashes = TokenHashes { check: check_hash, record: recorder?.token_hash }

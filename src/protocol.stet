@@ -1,9 +1,9 @@
 // The datagrams. A request is `check TOKEN CUSTOMER RELEASE`, and its reply is one line.
 import sha256
 import time
-import ./books { Books }
+import ./both_files { BothFiles }
 import ./days { Day }
-import ./ledger { Question }
+import ./events_by_customer { Question }
 import ./standing { Verdict }
 
 pub const max_request_size = 1024
@@ -52,7 +52,7 @@ fn reply_line(question: Question, verdict: Verdict) -> Text {
 
 // Returns none for a datagram that isn't a check. If those were answered, one forged datagram could
 // set two servers trading errors forever.
-pub fn respond(request: [u8], token_hash: TokenHash, known: Books, today: Day) -> Text? {
+pub fn respond(request: [u8], token_hash: TokenHash, known: BothFiles, today: Day) -> Text? {
   claim never panics
   claim every question: Question {
     if asks(request, token_hash, question) {
@@ -74,7 +74,7 @@ pub fn respond(request: [u8], token_hash: TokenHash, known: Books, today: Day) -
 pub proof fn strangers_learn_nothing(
   request: [u8],
   token_hashes: (TokenHash, TokenHash),
-  known: (Books, Books),
+  known: (BothFiles, BothFiles),
   todays: (Day, Day),
 ) {
   require not has_token(request, token_hashes.0), not has_token(request, token_hashes.1)

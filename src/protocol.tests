@@ -3,7 +3,7 @@ import random
 import ./event_file
 import ./history { Fact, Gift }
 import ./model
-import ./samples { book_of, header }
+import ./samples { parse_rows, header }
 
 const token = "0123456789abcdef"
 
@@ -60,7 +60,7 @@ fn row(customer: Int, index: Int, fact: Fact) -> Text {
 
 // Each history is the customer's with its number. They use the same ids, and their rows are mixed
 // up, some are repeated, and they're split between the events file and the journal.
-fn books_of(histories: [List<Fact>], edit rng: random.Rng) -> Books {
+fn both_files_of(histories: [List<Fact>], edit rng: random.Rng) -> BothFiles {
   var rows = List<Text>()
   for customer, facts in histories {
     for index, fact in facts { rows.grow_by(1 + rng.below(2), row(customer, index, fact)) }
@@ -68,7 +68,7 @@ fn books_of(histories: [List<Fact>], edit rng: random.Rng) -> Books {
 
   rng.shuffle(edit rows)
   split = rng.below(rows.size + 1)
-  Books { filed: book_of(rows[..split]), recorded: book_of(rows[split..]) }
+  BothFiles { filed: parse_rows(rows[..split]), recorded: parse_rows(rows[split..]) }
 }
 
 fn expected_reply(customer: Int, release: Int, verdict: Verdict) -> Text {
@@ -86,7 +86,7 @@ fn expected_reply(customer: Int, release: Int, verdict: Verdict) -> Text {
 test "the reply to a check agrees with the model, whatever else is in either file" (seed: u64) {
   var rng = random.new(seed)
   histories = List.filled_by(3, _ => model.random_facts(edit rng))
-  known = books_of(histories, edit rng)
+  known = both_files_of(histories, edit rng)
   token_hash = sha256.sha256(token)
   customer = rng.below(3)
   facts = histories[customer].map(fact => in_whole_months(fact))
@@ -102,7 +102,7 @@ const sample: [u8] = embed "../sample.csv"
 
 // Returns the reply on January 6, 2027.
 fn reply_from(file: [u8], question: Str) -> Text? {
-  known = Books { filed: Frozen.of(event_file.parse(try file.utf8())) }
+  known = BothFiles { filed: Frozen.of(event_file.parse(try file.utf8())) }
   today = (time.Date.parse("2027-01-06") else panic("that's a date")).day_number()
   respond("check {token} {question}", sha256.sha256(token), known, today)
 }

@@ -1,6 +1,6 @@
 // The datagram that records an event, `record RECORD_TOKEN NAME=VALUE…`, and its one-line reply.
 import sha256
-import ./books { Outcome }
+import ./both_files { Outcome }
 import ./event_file { BadEntry, Cells, Column, Entry }
 import ./protocol { TokenHash }
 

@@ -1,5 +1,5 @@
-import ./books { Books }
-import ./samples { book_of }
+import ./both_files { BothFiles }
+import ./samples { parse_rows }
 
 const token = "fedcba9876543210"
 
@@ -9,7 +9,10 @@ fn reply_to(words: [u8], filed: [Str] = [], recorded: [Str] = []) -> Text {
     return refusal.reply_line()
   }
 
-  reply_line(entry, Books { filed: book_of(filed), recorded: book_of(recorded) }.outcome(entry))
+  reply_line(
+    entry,
+    BothFiles { filed: parse_rows(filed), recorded: parse_rows(recorded) }.outcome(entry),
+  )
 }
 
 test "the token is checked before anything else" {

@@ -1,8 +1,8 @@
 // One version of the events file, and the reasons for which a reload may refuse it.
 import cores
 import io
-import ./book { Book }
 import ./event_file
+import ./parsed_file { ParsedFile }
 
 pub type Refusal =
   | pipe(Path)
@@ -44,7 +44,7 @@ pub fn Version.open(path: Path) -> Version fails Refusal {
 }
 
 // Parses on another thread, so that checks are still answered.
-fn parse(path: Path, text: Str) -> Frozen<Book> fails Refusal {
+fn parse(path: Path, text: Str) -> Frozen<ParsedFile> fails Refusal {
   parsed = cores.compute(() => Frozen.of(event_file.parse(text))) catch e {
     fail :bad_contents(path, "{e}")
   }
@@ -53,7 +53,7 @@ fn parse(path: Path, text: Str) -> Frozen<Book> fails Refusal {
 }
 
 // Fails unless this version is good, and the file hasn't changed by the time that it's parsed.
-pub fn Version.read(self, path: Path) -> Frozen<Book> fails Refusal {
+pub fn Version.read(self, path: Path) -> Frozen<ParsedFile> fails Refusal {
   if @stat.kind is :file and @stat.size == 0 { fail :empty(path) }
   {
     filed = parse(path, @file.read_all().into_text() else fail @file.error(:not_utf8))

@@ -1,12 +1,15 @@
 // The events file and the journal, by which customers are judged as if they were one file.
-import ./book { Book }
 import ./days { Day }
 import ./event_file { Entry }
+import ./events_by_customer { EventsByCustomer, Question }
 import ./history { Event, Fact }
-import ./ledger { Ledger, Question }
+import ./parsed_file { ParsedFile }
 import ./standing { Verdict }
 
-pub data Books { filed: Frozen<Book>, recorded: Frozen<Book> = Frozen.of(Book()) }
+pub data BothFiles {
+  filed: Frozen<ParsedFile>,
+  recorded: Frozen<ParsedFile> = Frozen.of(ParsedFile()),
+}
 
 // The lines on which the two files have different events under one customer's id.
 pub data Conflict { filed_line: Size, recorded_line: Size }
@@ -18,27 +21,36 @@ pub Conflict is Shown {
   }
 }
 
-fn Books.events(self, customer: u64) -> List<Event> {
-  @filed.ledger.events(customer) + @recorded.ledger.events(customer)
+fn BothFiles.events(self, customer: u64) -> List<Event> {
+  @filed.by_customer.events(customer) + @recorded.by_customer.events(customer)
 }
 
-pub fn Books.verdict(self, question: Question, today: Day) -> Verdict {
-  Ledger.of(@events(question.customer)).verdict(question, today)
+// Neither file need have all of a customer's events. So they're gathered into an EventsByCustomer
+// with just that customer in it, since that's the type whose verdict the rules are proved of.
+pub fn BothFiles.verdict(self, question: Question, today: Day) -> Verdict {
+  EventsByCustomer.of(@events(question.customer)).verdict(question, today)
 }
 
 // However the events are split between the files, ordered or repeated, the verdict is the one that
-// a single list of them gives. So all that's proved of a ledger holds for the two files together.
-pub proof fn two_files_are_as_one(known: Books, events: [Event], question: Question, today: Day) {
+// a single list of them gives. So all that's proved of one list holds for the two files together.
+pub proof fn two_files_are_as_one(
+  known: BothFiles,
+  events: [Event],
+  question: Question,
+  today: Day,
+) {
   require every event: Event {
-    events.has(event) == (known.filed.ledger.has(event) or known.recorded.ledger.has(event))
+    events.has(event)
+      == (known.filed.by_customer.has(event) or known.recorded.by_customer.has(event))
   }
 
   require known.verdict(question, today) returns _
-  require Ledger.of(events) returns _, Ledger.of(events).verdict(question, today) returns _
+  require EventsByCustomer.of(events) returns _,
+    EventsByCustomer.of(events).verdict(question, today) returns _
 
-  claim known.verdict(question, today) == Ledger.of(events).verdict(question, today)
+  claim known.verdict(question, today) == EventsByCustomer.of(events).verdict(question, today)
 
-  ledger.order_and_duplicates_change_nothing(
+  events_by_customer.order_and_duplicates_change_nothing(
     known.events(question.customer),
     events,
     question,
@@ -46,31 +58,31 @@ pub proof fn two_files_are_as_one(known: Books, events: [Event], question: Quest
   )
 }
 
-pub fn Books.conflict(self) -> Conflict? {
+pub fn BothFiles.conflict(self) -> Conflict? {
   (recorded_line, filed_line) = try @recorded.first_conflict(@filed)
   Conflict { filed_line, recorded_line }
 }
 
 // Whether this file lacks what the event applies to. Only a refund or an upgrade needs anything.
-fn lacks_match(file: Book, event: Event) -> Bool {
+fn lacks_match(file: ParsedFile, event: Event) -> Bool {
   match event.fact {
     :refund(refund) =>
       file.find(event.customer, refund.charge) is not some(:payment(_) | :upgrade(_))
-    :upgrade(upgrade) => not file.ledger.events(event.customer)
+    :upgrade(upgrade) => not file.by_customer.events(event.customer)
       .any(other => other.fact is :payment(payment) and payment.days.has(upgrade.date))
     else => false
   }
 }
 
-fn Books.is_unmatched(self, event: Event) -> Bool {
+fn BothFiles.is_unmatched(self, event: Event) -> Bool {
   lacks_match(@filed, event) and lacks_match(@recorded, event)
 }
 
 pub type Outcome = conflict | not_saved | recorded | recorded_unmatched
 
 // What has become of an event that the backend sent. It's `not_saved` until the journal has it.
-pub fn Books.outcome(self, entry: Entry) -> Outcome {
-  claim if result is :recorded | :recorded_unmatched { @recorded.ledger.has(entry.event) }
+pub fn BothFiles.outcome(self, entry: Entry) -> Outcome {
+  claim if result is :recorded | :recorded_unmatched { @recorded.by_customer.has(entry.event) }
 
   Event { customer, fact } = entry.event
   if @filed.find(customer, entry.id) is some(filed) and filed != fact { return :conflict }

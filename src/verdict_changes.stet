@@ -1,5 +1,5 @@
 // Proofs that compare the verdict that a backend gets before and after one more event is loaded.
-part of ledger
+part of events_by_customer
 
 // Canceling gives nothing, and takes away nothing but grace, from its own date on.
 pub proof fn canceling_ends_only_grace(
@@ -14,12 +14,14 @@ pub proof fn canceling_ends_only_grace(
     fact: :cancel(date),
   })
 
-  require Ledger.of(before) returns _, Ledger.of(before).verdict(question, today) returns _
-  require Ledger.of(after) returns _, Ledger.of(after).verdict(question, today) returns _
+  require EventsByCustomer.of(before) returns _,
+    EventsByCustomer.of(before).verdict(question, today) returns _
+  require EventsByCustomer.of(after) returns _,
+    EventsByCustomer.of(after).verdict(question, today) returns _
 
-  was = Ledger.of(before).verdict(question, today)
-  now = Ledger.of(after).verdict(question, today)
-  earlier = Ledger.of(before).history(question.customer)
+  was = EventsByCustomer.of(before).verdict(question, today)
+  now = EventsByCustomer.of(after).verdict(question, today)
+  earlier = EventsByCustomer.of(before).history(question.customer)
   claim match was {
     :deny(_) => now is :deny(_)
     :allow_forever(_) => now == was
@@ -38,7 +40,7 @@ pub proof fn canceling_ends_only_grace(
     standing.first_reason(earlier, edition, today) is none | some(:grace) or now.allows(edition)
   }
 
-  later = Ledger.of(after).history(question.customer)
+  later = EventsByCustomer.of(after).history(question.customer)
   one_more_event(before, after, question.customer, :cancel(date))
   entitlement.cancel_ends_only_grace(earlier, later, date)
   prove was.is_right(earlier, question.release, today), now.is_right(later, question.release, today)
@@ -85,12 +87,14 @@ pub proof fn refund_removes_only_its_purchase(
     fact: :refund(refund),
   })
 
-  require Ledger.of(before) returns _, Ledger.of(before).verdict(question, today) returns _
-  require Ledger.of(after) returns _, Ledger.of(after).verdict(question, today) returns _
+  require EventsByCustomer.of(before) returns _,
+    EventsByCustomer.of(before).verdict(question, today) returns _
+  require EventsByCustomer.of(after) returns _,
+    EventsByCustomer.of(after).verdict(question, today) returns _
 
-  was = Ledger.of(before).verdict(question, today)
-  now = Ledger.of(after).verdict(question, today)
-  earlier = Ledger.of(before).history(question.customer)
+  was = EventsByCustomer.of(before).verdict(question, today)
+  now = EventsByCustomer.of(after).verdict(question, today)
+  earlier = EventsByCustomer.of(before).history(question.customer)
   claim every edition: Edition {
     if stands_without(refund, earlier, edition, today) { now.allows(edition) }
   }
@@ -117,7 +121,7 @@ pub proof fn refund_removes_only_its_purchase(
     not stands_without(refund, earlier, edition, through + 1)
   }
 
-  later = Ledger.of(after).history(question.customer)
+  later = EventsByCustomer.of(after).history(question.customer)
   one_more_event(before, after, question.customer, :refund(refund))
   refund_leaves_access(earlier, later, refund, today)
   prove if was is :allow(_, :trial, _) or entitlement.is_in_payment_grace(earlier, lowest, today) {
@@ -147,16 +151,22 @@ proof fn refund_leaves_access(earlier: History, later: History, refund: Refund, 
 proof fn one_more_event(before: [Event], after: [Event], customer: u64, fact: Fact) {
   require history.has_one_more(after, before, Event { customer, fact })
   require fact is :cancel(_) | :refund(_)
-  require Ledger.of(before) returns _, Ledger.of(before).history(customer) returns _
-  require Ledger.of(after) returns _, Ledger.of(after).history(customer) returns _
+  require EventsByCustomer.of(before) returns _,
+    EventsByCustomer.of(before).history(customer) returns _
+  require EventsByCustomer.of(after) returns _,
+    EventsByCustomer.of(after).history(customer) returns _
 
-  earlier = Ledger.of(before).history(customer)
-  later = Ledger.of(after).history(customer)
+  earlier = EventsByCustomer.of(before).history(customer)
+  later = EventsByCustomer.of(after).history(customer)
   claim if fact is :cancel(date) { later.adds_cancel(earlier, date) }
   claim if fact is :refund(refund) { later.adds_refund(earlier, refund) }
 
   // Both lists of facts follow their events.
   facts_are_the_customers(before, customer)
   facts_are_the_customers(after, customer)
-  history.one_more_fact(Ledger.of(before).facts(customer), Ledger.of(after).facts(customer), fact)
+  history.one_more_fact(
+    EventsByCustomer.of(before).facts(customer),
+    EventsByCustomer.of(after).facts(customer),
+    fact,
+  )
 }

@@ -1,5 +1,5 @@
-// Every customer's events.
-part ledger_changes
+// Events that are grouped by customer, and the verdict that they give each.
+part verdict_changes
 
 import ./days { Day }
 import ./edition { Edition }
@@ -10,37 +10,39 @@ import ./standing { Verdict }
 
 pub data Question { customer: u64, release: Day }
 
-pub type Ledger { by_customer: Map<u64, List<Event>> }
-  claim every customer, events in @by_customer {
+pub type EventsByCustomer { lists: Map<u64, List<Event>> }
+  claim every customer, events in @lists {
     every event in events { event.customer == customer }
   }
 
-pub spec fn Ledger.has(self, event: Event) -> Bool {
-  @by_customer.get(event.customer) is some(events) and events.has(event)
+pub spec fn EventsByCustomer.has(self, event: Event) -> Bool {
+  @lists.get(event.customer) is some(events) and events.has(event)
 }
 
-pub fn Ledger.of(events: [Event]) -> Ledger {
-  Ledger { by_customer: events.group_by(event => event.customer) }
+pub fn EventsByCustomer.of(events: [Event]) -> EventsByCustomer {
+  EventsByCustomer { lists: events.group_by(event => event.customer) }
 }
 
-pub fn Ledger.add(edit self, take event: Event) {
+pub fn EventsByCustomer.add(edit self, take event: Event) {
   claim every other: Event { @has(other) == ((old self).has(other) or other == old event) }
 
-  @by_customer.get_or_insert(event.customer, []).push(event)
+  @lists.get_or_insert(event.customer, []).push(event)
 }
 
-pub fn Ledger.events(self, customer: u64) -> [Event] {
+pub fn EventsByCustomer.events(self, customer: u64) -> [Event] {
   claim every event: Event {
     result.has(event) == (event.customer == customer and @has(event))
   }
 
-  events = @by_customer.get(customer) else return []
+  events = @lists.get(customer) else return []
   events
 }
 
-fn Ledger.facts(self, customer: u64) -> List<Fact> { @events(customer).map(event => event.fact) }
+fn EventsByCustomer.facts(self, customer: u64) -> List<Fact> {
+  @events(customer).map(event => event.fact)
+}
 
-fn Ledger.history(self, customer: u64) -> History {
+fn EventsByCustomer.history(self, customer: u64) -> History {
   claim result.records(@facts(customer))
   claim (result == History {}) == @facts(customer).is_empty()
 
@@ -48,7 +50,7 @@ fn Ledger.history(self, customer: u64) -> History {
   History.of(facts)
 }
 
-pub fn Ledger.verdict(self, question: Question, today: Day) -> Verdict {
+pub fn EventsByCustomer.verdict(self, question: Question, today: Day) -> Verdict {
   claim result.is_right(@history(question.customer), question.release, today)
   claim (result is :deny(:unknown_customer)) == @facts(question.customer).is_empty()
 
@@ -60,7 +62,7 @@ pub fn Ledger.verdict(self, question: Question, today: Day) -> Verdict {
 // A customer is judged by all of their own events, and by nobody else's.
 pub proof fn facts_are_the_customers(events: [Event], customer: u64) {
   claim every fact: Fact {
-    Ledger.of(events).facts(customer).has(fact) == events.has(Event { customer, fact })
+    EventsByCustomer.of(events).facts(customer).has(fact) == events.has(Event { customer, fact })
   }
 }
 
@@ -74,16 +76,19 @@ pub proof fn order_and_duplicates_change_nothing(
 ) {
   require every event in a { event.customer != question.customer or b.has(event) }
   require every event in b { event.customer != question.customer or a.has(event) }
-  require Ledger.of(a) returns _, Ledger.of(a).verdict(question, today) returns _
-  require Ledger.of(b) returns _, Ledger.of(b).verdict(question, today) returns _
+  require EventsByCustomer.of(a) returns _,
+    EventsByCustomer.of(a).verdict(question, today) returns _
+  require EventsByCustomer.of(b) returns _,
+    EventsByCustomer.of(b).verdict(question, today) returns _
 
-  claim Ledger.of(a).verdict(question, today) == Ledger.of(b).verdict(question, today)
+  claim EventsByCustomer.of(a).verdict(question, today)
+    == EventsByCustomer.of(b).verdict(question, today)
 
   customer = question.customer
   facts_are_the_customers(a, customer)
   facts_are_the_customers(b, customer)
-  from_a = Ledger.of(a).facts(customer)
-  from_b = Ledger.of(b).facts(customer)
+  from_a = EventsByCustomer.of(a).facts(customer)
+  from_b = EventsByCustomer.of(b).facts(customer)
   history.same_facts_same_history(from_a, from_b)
 }
 
@@ -99,12 +104,13 @@ pub proof fn paid_days_are_safe(events: [Event], payment: Payment, question: Que
       and refund.through < today
   }
 
-  require Ledger.of(events) returns _, Ledger.of(events).verdict(question, today) returns _
+  require EventsByCustomer.of(events) returns _,
+    EventsByCustomer.of(events).verdict(question, today) returns _
 
-  claim Ledger.of(events).verdict(question, today).allows(payment.edition)
+  claim EventsByCustomer.of(events).verdict(question, today).allows(payment.edition)
 
   facts_are_the_customers(events, question.customer)
-  facts = Ledger.of(events).facts(question.customer)
+  facts = EventsByCustomer.of(events).facts(question.customer)
 
   prove not entitlement.is_refunded(History.of(facts), payment.id, today)
 }
@@ -126,10 +132,11 @@ spec fn was_given_back(events: [Event], customer: u64, charge: Text, day: Int) -
 
 // Nobody keeps both the money and the day: whoever is let in as paying has a charge to show for it.
 pub proof fn refunded_days_are_not_paid(events: [Event], question: Question, today: Day) {
-  require Ledger.of(events) returns _, Ledger.of(events).verdict(question, today) returns _
+  require EventsByCustomer.of(events) returns _,
+    EventsByCustomer.of(events).verdict(question, today) returns _
 
   customer = question.customer
-  verdict = Ledger.of(events).verdict(question, today)
+  verdict = EventsByCustomer.of(events).verdict(question, today)
   claim match verdict {
     :allow(edition, :paid, _) => any payment: Payment {
       still_pays(events, customer, payment, today) and payment.edition.rank >= edition.rank
@@ -148,7 +155,7 @@ pub proof fn refunded_days_are_not_paid(events: [Event], question: Question, tod
   }
 
   facts_are_the_customers(events, customer)
-  known = Ledger.of(events).history(customer)
+  known = EventsByCustomer.of(events).history(customer)
   prove every charge: Text {
     every day: Int {
       was_given_back(events, customer, charge, day) == entitlement.is_refunded(known, charge, day)

@@ -1,7 +1,7 @@
 // The billing rules, by example. Each history is written as rows of the events file.
 import random
 import time
-import ./samples { book_of }
+import ./samples { parse_rows }
 
 fn day(date: Str) -> Day {
   (time.Date.parse(date) else panic("that's a date")).day_number()
@@ -10,7 +10,7 @@ fn day(date: Str) -> Day {
 // Returns customer 1's verdict in a few words.
 fn on(today: Str, rows: [Str], release: Str = "2025-06-01") -> Text {
   question = Question { customer: 1, release: day(release) }
-  match book_of(rows).ledger.verdict(question, day(today)) {
+  match parse_rows(rows).by_customer.verdict(question, day(today)) {
     :allow(edition, basis, through) => "{edition} {basis} {time.Date.from_day_number(through)}"
     :allow_forever(edition) => "{edition} forever"
     :deny(denial) => "{denial}"
