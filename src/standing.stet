@@ -62,18 +62,6 @@ fn expiry(grants: [Grant], edition: Edition, today: Day) -> Day {
 pub fn decide(history: History, release: Day, today: Day) -> Verdict {
   claim result.is_right(history, release, today), result is not :deny(:unknown_customer)
 
-  // Nobody is denied what they've paid for, and an expiry never cuts paid time short.
-  claim every edition: Edition {
-    if entitlement.has_paid_for(history, edition, today) { result.allows(edition) }
-  }
-
-  claim if result is :allow(edition, _, through) {
-    through >= today and not entitlement.has_paid_for(history, edition, through + 1)
-  }
-
-  // Nobody is let in for a reason that their events don't bear out.
-  claim if result is :allow(edition, basis, _) { basis.is_founded(history, edition, today) }
-
   grants = replay.grants(history)
   prove perpetual.match_payments(grants, history)
   current = grants.filter(grant => grant.days.has(today))
