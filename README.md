@@ -1,20 +1,41 @@
 # Subscription Standing Check
 
-A UDP server that works out which edition a subscriber may use today, from a file of billing events that may have arrived late, twice or out of order.
+This server tells your app's backend which edition of the app a customer may use today, `basic` or `pro`. You keep a CSV file of trials, payments, upgrades, refunds and gifted months. The backend sends a customer number and a release date over UDP, and gets back a verdict, its reason and its expiry. The verdict is the same even if the events arrived late, twice or out of order.
+
+## Your first check
+Run these lines in bash, from this folder. They build the server, start it on [sample.csv](sample.csv), and ask whether customer 1042 may use the release of October 1, 2025.
 
     stet build
-    TOKEN=change-me-0123456789 tmp/main --listen 127.0.0.1:7070 --events sample.csv
-
-Then, from bash:
+    export TOKEN=change-me-0123456789
+    tmp/main --listen 127.0.0.1:7070 --events sample.csv &
+    sleep 1
 
     exec 3<>/dev/udp/127.0.0.1/7070
-    echo 'check change-me-0123456789 1042 2025-10-01' >&3; timeout 2 head -n1 <&3
+    echo "check $TOKEN 1042 2025-10-01" >&3; timeout 2 head -n1 <&3
     # allow customer=1042 release=2025-10-01 edition=pro reason=paid_year expires=never
 
-Choose a random TOKEN of 16 to 256 bytes, with no spaces. Datagrams aren't encrypted or signed, so listen on loopback or a private network.
+    kill $!; wait $!
 
-## The protocol
-A check is one datagram, `check TOKEN CUSTOMER RELEASE_DATE`, and its reply is one line. Asking changes nothing, so ask again if no reply comes. On 2027-01-06, sample.csv gives:
+That customer paid for all of 2025, so they keep its releases for good. For real use, choose a random TOKEN of 16 to 256 bytes, with no spaces.
+
+## Recording your first event
+With `--journal FILE`, the backend can send events too, and the server saves them in that file. That needs a RECORD_TOKEN, which has TOKEN's limits and must differ from it. Neither token does the other's job. These lines record a past year's payment for a new customer, and then check that it counts.
+
+    export TOKEN=change-me-0123456789 RECORD_TOKEN=change-me-9876543210
+    tmp/main --listen 127.0.0.1:7070 --events sample.csv --journal tmp/journal.csv &
+    sleep 1
+
+    exec 3<>/dev/udp/127.0.0.1/7070
+    event='id=p1 customer=7 date=2025-01-01 kind=payment edition=basic through=2025-12-31'
+    echo "record $RECORD_TOKEN $event" >&3; timeout 2 head -n1 <&3
+    # recorded customer=7 id=p1
+    echo "check $TOKEN 7 2025-10-01" >&3; timeout 2 head -n1 <&3
+    # allow customer=7 release=2025-10-01 edition=basic reason=paid_year expires=never
+
+    kill $!; wait $!
+
+## Checks
+A check is one datagram, `check TOKEN CUSTOMER RELEASE_DATE`, and its reply is one line. Asking changes nothing, so ask again if no reply comes. On 2027-01-06, sample.csv gives these replies:
 
     allow customer=3001 release=2027-01-01 edition=pro reason=upgraded expires=2027-12-31
     allow customer=4500 release=2027-01-01 edition=basic reason=grace expires=2027-01-14
@@ -26,10 +47,10 @@ A check is one datagram, `check TOKEN CUSTOMER RELEASE_DATE`, and its reply is o
 | `deny` | `unknown_customer`, `not_started`, `trial_ended`, `gift_ended`, `expired`, `payment_failed`, `canceled`, `refunded`, `release_too_new` |
 | `error` | `bad_request`, `bad_token`, `bad_customer`, `bad_release`, as in `error bad_token` |
 
-`expires` is the last day (UTC) of the unbroken run of paid, gifted, trial and grace days in that edition or a higher one. It's `never` for `paid_year`.
+`expires` is the last day (UTC) of the unbroken run of paid, gifted, trial and grace days in that edition or a higher one. While that run lasts, any release is allowed. Once 365 paid days of an edition have come, the customer keeps it for good for every release dated up to their latest paid day of it. The reason is then `paid_year`, and the expiry is `never`.
 
 ## The events file
-It's a CSV with the header of [sample.csv](sample.csv). Every row has an `id`, a `customer` number, a `date` and a `kind`.
+The file is a CSV with the header of sample.csv. Every row has an `id`, a `customer` number, a `date` and a `kind`.
 
 | Kind | Other cells | What it does |
 |-|-|-|
@@ -41,31 +62,22 @@ It's a CSV with the header of [sample.csv](sample.csv). Every row has an `id`, a
 | `failed_payment` | | Gives the 14 days after a paid period or a gift, if it's dated in those or in the 7 before them. A gift earns them only if a payment has begun by its last day |
 | `cancel` | | Ends grace from `date` on, for the paid periods that have begun by then, and for any gift unless the customer buys again by its last day |
 
-Once 365 paid days of an edition have come, the customer keeps it for good for every release dated up to their latest paid day of it.
-
 In sample.csv, customer 5120 leaves four months into a year, and gets the other eight back:
 
     p5,5120,2026-10-01,payment,pro,2027-09-30,,
     r5,5120,2027-01-06,refund,,2027-01-31,,p5
 
-They get `edition=pro reason=paid expires=2027-01-31` through that day, and are then denied for `refunded`. A refund's `through` is the last day that's kept, and may be before, on or after its `date`. If it's before the charge's first day, all of it is refunded, and if it's on or after the last, nothing is. An upgrade of a payment's refunded days goes with them. On an upgrade's refunded days, the customer has the payment's edition.
+They're allowed through 2027-01-31, and are then denied for `refunded`. A refund's `through` is the last day that's kept, and may be any date, so a refund may undo all of a charge's days or none. An upgrade of a payment's refunded days goes with them. On an upgrade's refunded days, the customer has the payment's edition.
 
-The server takes up a changed file once it has been still for a second, however it came to that path. Startup and SIGHUP read it at once. It's safest to rename a finished file over the old one, since a writer that dies or pauses for a second leaves a half-written file to be used. However often it's renamed over, each good version or a later one is in use within about three seconds, plus the time that loading takes, and an older one never follows a newer. The server looks 20 times a second, so it may miss a version that's there for under 50 ms. A change in place that keeps the size and the modification time needs a SIGHUP.
+To change the file, rename a finished copy over it. The server takes up a changed file once it has been still for a second, however it came to that path. Startup and SIGHUP read it at once.
 
-A bad row, or two different events of one customer under one id, refuses the whole file, and the log names the line. At startup that exits with 2, and later the last good file stays in use.
+One bad row refuses the whole file, and the log names its line. At startup the server then exits with 2, and later it keeps the last good file in use. These are refused too, so that damage can't change a verdict:
+- One customer has two different events under one id, in this file or between it and the journal. The log names both lines.
+- The last row has no line break, and ends in a cell that has text or in a refund's empty `through`. It may have been cut off.
+- A cell has a line break inside it, since two stray quotes would hide the rows between them. Quoted cells on one line are fine.
 
-The file is held to more than CSV, so that damage can't change a verdict:
-- If its very last cell has text in it, or is a refund's empty `through`, that needs a line break after it, or the row may have been cut off. A file that's cut off between rows can't be told from a whole one.
-- No cell may have a line break inside it, since two stray quotes would hide the rows between them. Quoted cells on one line are fine.
-
-A million events load in a second or two and take up to 700 MB during a reload. Checks are answered one at a time, and each replays its customer's whole history, so a huge one holds up the rest. A century of eventful months takes 0.3 s. Overlapping payments cost far more: one customer with a thousand of them, a thousand upgrades and a thousand gifts stalls the server for 10 s at each check, and gets no reply.
-
-## Recording events
-With `--journal FILE`, the backend can send events too. That needs a RECORD_TOKEN, which has TOKEN's limits and must differ from it. Neither token does the other's job.
-
-    record RECORD_TOKEN id=p1 customer=2 date=2027-01-06 kind=payment edition=pro through=2027-02-05
-
-The names are the events file's columns, in any order, and its rules for cells apply. A name that's left out is an empty cell. A value is printable ASCII without spaces, and begins after the first `=`. The reply is the first of these that applies:
+## Records and the journal
+A record is one datagram, `record RECORD_TOKEN NAME=VALUE…`. The names are the events file's columns, in any order, and its rules for cells apply. A name that's left out is an empty cell. A value is printable ASCII without spaces, and begins after the first `=`. The reply is the first of these that applies:
 
 | Reply | When |
 |-|-|
@@ -77,17 +89,37 @@ The names are the events file's columns, in any order, and its rules for cells a
 | `rejected … reason=not_saved` | The journal couldn't be written, and the log says why. Send it again |
 | `recorded customer=2 id=p1` | It's on the disk, and every later check counts it |
 
-` note=unmatched` is added for a refund that names none of the customer's payments or upgrades, or an upgrade that's dated in none of their payments. It still counts once its payment arrives. Sending an event again is safe and adds no row, so do that if no reply comes. If a failing disk also refuses to undo a write, a `not_saved` event may count after a restart.
+The server adds ` note=unmatched` for a refund that names none of the customer's payments or upgrades, or an upgrade that's dated in none of their payments. The event still counts once its payment arrives. Sending an event again is safe and adds no row, so do that if no reply comes.
 
-The journal is an events file with the usual header and a row for each recorded event. The server creates it if it's missing or empty, and judges customers by both files together. An events file that conflicts with it is refused like any bad file, and the log names the line in each.
+The journal is an events file with the usual header and a row for each recorded event, and customers are judged by both files together. At startup, the server creates the journal if it's missing or empty, and logs and removes a last line that has no line break. It exits with 2, and leaves the journal alone, if that has any other damage or another header, is the events file, or is in use by another server.
 
-At startup, a last line with no line break is logged and removed. The server exits with 2, and leaves the journal alone, if that has any other damage or another header, is the events file, or is in use by another server.
+Edit the journal only while the server is stopped. If it's changed or moved under a running one, new events are `not_saved`, the log says why, and the file is left alone. Recording goes on after a restart, or once the file at that path has just the bytes that the server left and no other server is using it.
 
-Edit the journal only while the server is stopped. If it's changed or moved under a running one, new events are `not_saved`, the log says why, and the file is left alone. Recording goes on once the file at that path has just the bytes that the server left and no other server is using it, or after a restart. A copy that's put there is locked at the next new event, so a second server can take it until then.
+## Limits
+**The network**
+- Datagrams aren't encrypted or signed, so listen on loopback or a private network.
 
-The server compares the bytes only if the file's identity, size or times have changed. So it may miss an edit that keeps the length and comes during a save, or that keeps the modification time too, as one within a tick of the disk's clock does.
+**Mistakes in events**
+- A mistaken refund can't be corrected by `record`, since a second refund never gives days back. Edit or delete the refund's row instead, in each file that has it. For the journal, stop the server first, and keep the last line break. Make sure that the backend doesn't send a deleted refund again.
+- An unmatched refund or upgrade in the events file isn't logged. So a refund with a misspelled id does nothing, and you aren't told.
 
-Events are saved one at a time, with two syncs each. A thousand in a row took about a second, with a million in either file or both. A million in both take about 1 GB during a reload. Comparing a journal of a million rows holds up checks for about 0.1 s.
+**The events file**
+- A file with no events needs its header. The blank line that the log suggests for an empty file isn't enough.
+- A file that's cut off between rows can't be told from a whole one. So a writer that dies, or pauses for a second, can leave a half-written file in use.
+- A change in place that keeps the size and the modification time needs a SIGHUP.
+- However often the file is renamed over, each good version or a later one is in use within about three seconds, plus the time that loading takes. But the server looks 20 times a second, so it may miss a version that's there for under 50 ms.
+
+**The journal**
+- A journal that's deleted or emptied under the server loses its events at the next start, with no warning.
+- An edit that drops the journal's last line break loses that row at the next start.
+- If a failing disk also refuses to undo a write, a `not_saved` event may count after a restart.
+- A copy that's put at the journal's path is locked only at the next new event, so a second server can take it until then.
+- The server compares the journal's bytes only if the file's identity, size or times have changed. So it may miss an edit that keeps the length and comes during a save, or that keeps the modification time too, as one within a tick of the disk's clock does.
+
+**Time and memory**
+- A million events load in a second or two, and take up to 700 MB during a reload. A million in both files take about 1 GB.
+- Checks are answered one at a time, and each replays its customer's whole history, so a huge one holds up the rest. A century of eventful months takes 0.3 s. Overlapping payments cost far more: one customer with a thousand of them, a thousand upgrades and a thousand gifts stalls the server for 10 s at each check, and gets no reply.
+- Events are saved one at a time, with two syncs each. A thousand in a row take about a second, with a million in either file or both. Comparing a journal of a million rows holds up checks for about 0.1 s.
 
 ## What's proved
 These hold for any list of events. The proofs begin after the files have been parsed, and take today's date as given.
@@ -125,19 +157,14 @@ Below, a purchase is a payment or an upgrade that raises one. A period is all th
 - Answering a request sends at most one datagram, which is its reply, to the sender that it came with. No other code replies to anyone. Pairing each request with its sender, and answering it just once, are only tested.
 
 ## What's only tested
-- Reading the events file: its cells, how many days a gift's months have, skipping blank lines, and refusing bad, contradictory, cut-off or hidden rows by their line. Drawn files are cut off at every byte, and given stray quotes, line breaks and blank lines anywhere.
-- When a changed events file is taken up, and what's logged about it. src/reloading.tests draws slow and abandoned exports, and good and bad versions that are renamed in at any pace. A script renames a million rows over the built server's file.
-- Recording: the wording and order of its replies, that a good event is accepted and gets just one row, that sent cells follow the file's rules and their row reads back, conflicts, and `note=unmatched`.
-- The journal's lock, its recovery at startup, and that recorded events outlast reloads, kills, power cuts and a failing disk. src/recording.tests simulates those, and races records with each other and with a reload. It also draws changes to a running server's journal, which have to stop recording until the bytes are put back.
-- That a check's reply prints the verdict's edition, reason and expiry, and which error a malformed check gets.
-- Which reason a denial gives when several are true, that a refund that undoes no day doesn't sway that choice, and that gifts of one edition are spent in order of date.
-- That the server uses the tokens that it was given, the latest good file, the journal's events and UTC's date, that it really sends its replies, and its limits on sizes.
+- The tests read events files, and check their cells, the days in a gift's months, and that blank lines are skipped. They check that a bad, contradictory, cut-off or hidden row is refused by its line. Drawn files are cut off at every byte, and given stray quotes, line breaks and blank lines anywhere.
+- They check when a changed events file is taken up, and what's logged about it. They draw slow and abandoned exports, and good and bad versions that are renamed in at any pace. A script renames a million rows over the built server's file.
+- They check the wording and order of the replies to records, including conflicts and `note=unmatched`. They also check that a good event is accepted and gets just one row, that sent cells follow the file's rules, and that their row reads back.
+- They check the journal's lock and its recovery at startup, and that recorded events outlast reloads, kills, power cuts and a failing disk. They race records with each other and with a reload. They also draw changes to a running server's journal, which have to stop recording until the bytes are put back.
+- They check that a check's reply prints the verdict's edition, reason and expiry, and which error a malformed check gets.
+- They check which reason a denial gives when several are true, that a refund that undoes no day doesn't sway that choice, and that gifts of one edition are spent in order of date.
+- They check that the server uses the tokens that it was given, the latest good file, the journal's events and UTC's date, that it really sends its replies, and that it keeps its limits on sizes.
 
-Drawn histories are compared with a model (src/model.tests) on every day. They're also written out as rows, shuffled, repeated and mixed with other customers', split between the two files, and compared by their reply lines. src/main.tests runs the real server on a simulated network, and the scripts in test/ run the built one.
+Drawn histories are compared with a slow model on every day. They're also written out as rows, shuffled, repeated, mixed with other customers' and split between the two files, and then compared by their reply lines. Other tests run the real server on a simulated network and disk, and the scripts in test/ run the built one.
 
-## The code
-A check goes through src/main.stet, protocol.stet, books.stet (both files) and ledger.stet. Then history.stet puts the customer's events in order, replay.stet turns them into granted days, and standing.stet gives the verdict. event_file.stet reads a file into a book (book.stet), once file_lines.stet has checked that each line is a whole row, and reloading.stet decides when to read it again.
-
-A record is read by record_protocol.stet and event_entry.stet. live.stet has records and reloads take turns, and journal.stet writes the row.
-
-entitlement.stet states, a day at a time, the terms that the proofs hold them to, and `Verdict.is_right` in standing.stet puts those together. ledger_changes.stet has the proofs about one more cancellation or refund, and gift_lemmas.stet those about a gift's total.
+To run the proofs and all the tests, use `stet prove --thorough` and `stet test --thorough --scripts`. [NOTES.md](NOTES.md) has the finer rules, and [AGENTS.md](AGENTS.md) has a map of the code.
