@@ -2,6 +2,7 @@
 // skipping a row would silently give its customer the wrong verdict.
 part event_entry, event_row
 
+import cores
 import csv
 import error
 import time
@@ -76,4 +77,9 @@ pub fn parse(text: Str) -> ParsedFile {
   }
 
   events
+}
+
+// Lets other tasks run meanwhile. Returns none if it's canceled.
+pub fn parse_on_another_thread(text: Str) -> Frozen<ParsedFile>? {
+  cores.compute(() => Frozen.of(parse(text)))
 }

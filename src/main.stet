@@ -64,9 +64,14 @@ fn read_record_token(token_hash: TokenHash) -> TokenHash {
   record_hash
 }
 
+// No check is waiting yet, but the first reload is quicker if its thread has parsed before.
 fn load(path: Path) -> Frozen<ParsedFile> {
   text = io.read_text(path) catch e { fail config.exit_error(2, "{e}") }
-  Frozen.of(event_file.parse(text)) catch e { fail config.exit_error(2, "{path.display()}: {e}") }
+  parsed = event_file.parse_on_another_thread(text) catch e {
+    fail config.exit_error(2, "{path.display()}: {e}")
+  }
+
+  parsed else fail config.exit_error(1, "loading was interrupted")
 }
 
 // The journal isn't changed unless the token and both files are good.

@@ -1,5 +1,4 @@
 // One version of the events file, and the reasons for which a reload may refuse it.
-import cores
 import io
 import ./event_file
 import ./parsed_file { ParsedFile }
@@ -43,12 +42,9 @@ pub fn Version.open(path: Path) -> Version fails Refusal {
   }
 }
 
-// Parses on another thread, so that checks are still answered.
+// Checks are still answered meanwhile.
 fn parse(path: Path, text: Str) -> Frozen<ParsedFile> fails Refusal {
-  parsed = cores.compute(() => Frozen.of(event_file.parse(text))) catch e {
-    fail :bad_contents(path, "{e}")
-  }
-
+  parsed = event_file.parse_on_another_thread(text) catch e { fail :bad_contents(path, "{e}") }
   parsed else fail :interrupted
 }
 
